@@ -1,0 +1,3 @@
+module flightfilter
+
+go 1.22

@@ -1,0 +1,98 @@
+// The Go side of written_times.stet. stet adds its types and a main function to this package.
+//
+// The date, the clock and the offset each go to time.Parse alone, and a zone's name never does.
+// Given a name, time.Parse takes one that it doesn't know for universal time, looks up others in
+// this machine's own zone, moves the clock for "GMT+3", and drops the offset from "+0200 UTC".
+package main
+
+import (
+	"regexp"
+	"slices"
+	"strings"
+	"time"
+)
+
+var shape = regexp.MustCompile(`^(?:(?P<weekday>MON|TUE|WED|THU|FRI|SAT|SUN),? )?` +
+	`(?P<date>.+?)(?:T|,? )` +
+	`(?P<clock>\d\d?:\d\d(?::\d\d(?:\.\d+)?)?(?: ?[AP]M\b)?)` +
+	`(?: ?(?:UTC|GMT)?(?P<offset>[+-][\d:]+))?` +
+	`(?: ?(?P<name>[A-Z]+|\([A-Z]+\)))?$`)
+
+// No layout is like 03/10/2027, which is in March for some suppliers and in October for others.
+var dateLayouts = []string{
+	"2006-01-02", "2006/01/02",
+	"2 Jan 2006", "2 January 2006", "2-Jan-2006", "2Jan2006",
+	"Jan 2, 2006", "January 2, 2006", "Jan 2 2006", "January 2 2006",
+}
+
+var clockLayouts = []string{"15:04", "15:04:05", "3:04PM", "3:04:05PM"}
+
+var offsetLayouts = []string{"-07:00", "-0700", "-07"}
+
+var universalNames = []string{"Z", "UT", "UTC", "GMT"}
+
+func Parse(texts []string) []Reading {
+	readings := make([]Reading, len(texts))
+	for i, text := range texts {
+		readings[i] = read(text)
+	}
+	return readings
+}
+
+func read(text string) Reading {
+	parts := shape.FindStringSubmatch(strings.ToUpper(strings.Join(strings.Fields(text), " ")))
+	if parts == nil {
+		return ReadingFlawed{FlawUnknownLayout}
+	}
+	part := func(name string) string { return parts[shape.SubexpIndex(name)] }
+
+	date, isDate := parseAny(dateLayouts, part("date"))
+	clock, isClock := parseAny(clockLayouts, strings.ReplaceAll(part("clock"), " ", ""))
+	if !isDate || !isClock {
+		return ReadingFlawed{FlawUnknownLayout}
+	}
+	if clock.Second() != 0 || clock.Nanosecond() != 0 {
+		return ReadingFlawed{FlawHasSeconds}
+	}
+	if weekday := part("weekday"); weekday != "" && !strings.EqualFold(weekday, date.Format("Mon")) {
+		return ReadingFlawed{FlawWrongWeekday}
+	}
+
+	written := Written{Wall: int(date.Unix()/60) + clock.Hour()*60 + clock.Minute()}
+	if offset := part("offset"); offset != "" {
+		minutes, isOffset := parseOffset(offset)
+		if !isOffset {
+			return ReadingFlawed{FlawUnknownLayout}
+		}
+		written.Offset = &minutes
+	}
+
+	if name := strings.Trim(part("name"), "()"); slices.Contains(universalNames, name) {
+		if written.Offset != nil && *written.Offset != 0 {
+			return ReadingFlawed{FlawTwoOffsets}
+		}
+		written.Offset = new(int)
+	} else if name != "" {
+		written.Abbreviation = &name
+	}
+	return ReadingTime{written}
+}
+
+// parseOffset returns the minutes in an offset such as "-05:00" or "+3".
+func parseOffset(text string) (minutes int, ok bool) {
+	if len(text) == 2 || text[2] == ':' { // time.Parse needs two digits for the hours.
+		text = text[:1] + "0" + text[1:]
+	}
+	parsed, ok := parseAny(offsetLayouts, text)
+	_, seconds := parsed.Zone()
+	return seconds / 60, ok
+}
+
+func parseAny(layouts []string, text string) (parsed time.Time, ok bool) {
+	for _, layout := range layouts {
+		if parsed, err := time.Parse(layout, text); err == nil {
+			return parsed, true
+		}
+	}
+	return time.Time{}, false
+}

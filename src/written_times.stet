@@ -1,0 +1,25 @@
+// Reads times as suppliers write them. written_times.go answers the port, with Go's time.Parse.
+//
+// The answer says only what the text says. It's never an instant, since only the airport's clock
+// can tell which instant a local time is.
+
+// A clock's reading, in minutes since it showed 1970-01-01 00:00. It's in the years 0 to 9999.
+pub type Wall = Int where -1_036_120_320 <= it < 4_223_371_680
+
+// Minutes ahead of universal time. Go reads offsets up to 24:60.
+pub type Offset = Int where -1500 <= it <= 1500
+
+pub data Written {
+  wall: Wall,
+  offset: Offset? = none,
+  abbreviation: Text? = none,  // In capitals. UTC and GMT count as offsets instead.
+}
+
+pub type Flaw = unknown_layout | has_seconds | wrong_weekday | two_offsets
+
+pub type Reading = time(Written) | flawed(Flaw)
+
+pub port GoTime {
+  parse(texts: [Text]) readonly -> List<Reading>
+    guarded claim result.size == texts.size
+}
