@@ -1,0 +1,85 @@
+// An airport's clock, and the rule that checks a written time against it.
+import ./written_times { Offset, Wall, Written }
+
+// A stretch of time in which a clock keeps one offset. Its ends are in minutes since 1970 in
+// universal time. It includes `from` but not `until`, and an end that's none is open.
+pub data Period {
+  offset: Offset,
+  abbreviation: Text? = none,
+  from: Int? = none,
+  until: Int? = none,
+}
+
+// A reading of an airport's clock, with the offset that was in force.
+pub data LocalTime { wall: Wall, offset: Offset }
+
+pub const minutes_per_day = 1440
+
+// Returns the minutes since 1970 in universal time.
+pub fn LocalTime.instant(self) -> Int { @wall - @offset }
+
+// Returns the local date, as days since 1970.
+pub fn LocalTime.day(self) -> Int { @wall.floor_div(minutes_per_day) }
+
+// Writes an offset as in "-05:00".
+pub fn offset_text(offset: Offset) -> Text {
+  sign = if offset < 0 { "-" } else { "+" }
+  "{sign}{(offset.abs() / 60).zero_pad(2)}:{(offset.abs() % 60).zero_pad(2)}"
+}
+
+// Why a written time isn't one instant at its airport.
+pub type Doubt = not_in_table | skipped | repeated | wrong_zone(expected: Period)
+
+// Whether the clock shows `wall` at some instant of the period.
+fn Period.shows(self, wall: Wall) -> Bool {
+  instant = wall - @offset
+  if @from is some(from) and instant < from { return false }
+  if @until is some(until) and instant >= until { return false }
+  true
+}
+
+// Whether all that the supplier wrote about the zone is true of the period.
+fn Period.confirms(self, written: Written) -> Bool {
+  if written.offset is some(offset) and offset != @offset { return false }
+  written.abbreviation is none or written.abbreviation == @abbreviation
+}
+
+// Whether the clock jumps over `wall` as the period ends.
+fn Period.ends_by_skipping(self, wall: Wall, clock: [Period]) -> Bool {
+  change = @until else return false
+  next = clock.first_where(period => period.from == change) else return false
+  wall - next.offset < change <= wall - @offset
+}
+
+// Whether the supplier could have meant a time in this period.
+pub spec fn could_mean(written: Written, period: Period) -> Bool {
+  instant = written.wall - period.offset
+  (period.from else instant) <= instant < (period.until else (instant + 1))
+    and (written.offset else period.offset) == period.offset
+    and (written.abbreviation is none or written.abbreviation == period.abbreviation)
+}
+
+// Finds the one instant that a written time can mean on this clock.
+pub fn resolve(clock: [Period], written: Written) -> LocalTime {
+  claim succeeds == (clock.count(period => could_mean(written, period)) == 1)
+  claim if succeeds { result.wall == written.wall }
+  claim if succeeds {
+    every period in clock {
+      if could_mean(written, period) { result.offset == period.offset }
+    }
+  }
+
+  // No time is taken for universal time at an airport that never keeps it.
+  claim if succeeds and result.offset == 0 { clock.any(period => period.offset == 0) }
+
+  wall = written.wall
+  meant = clock.filter(period => period.shows(wall) and period.confirms(written))
+  if meant.size == 1 { return LocalTime { wall, offset: meant[0].offset } }
+  if meant.size > 1 { fail Doubt.repeated }
+  if clock.first_where(period => period.shows(wall)) is some(period) {
+    fail Doubt.wrong_zone(period)
+  }
+
+  if clock.any(period => period.ends_by_skipping(wall, clock)) { fail Doubt.skipped }
+  fail Doubt.not_in_table
+}
