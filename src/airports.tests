@@ -1,0 +1,65 @@
+import ./helpers { minutes, table_json }
+
+test "the sample table is read" {
+  airports = read(table_json)
+  heathrow = airports.get("LHR") else panic("it's in the table")
+  expect (heathrow.code, heathrow.city, heathrow.min_connection) == ("LHR", "LON", 75)
+  expect heathrow.transfers == Map.of_pairs([("LGW", 180)])
+  expect heathrow.clock[1] == Period {
+    offset: 60,
+    abbreviation: "BST",
+    from: minutes("2027-03-28 01:00"),
+    until: minutes("2027-10-31 01:00"),
+  }
+
+  delhi = airports.get("DEL") else panic("it's in the table")
+  expect (delhi.city, delhi.clock) == ("DEL", [Period { offset: 330, abbreviation: "IST" }])
+}
+
+test "every offset under a day reads back" (offset: Offset) {
+  expect parse_offset(clocks.offset_text(offset)) == if offset.abs() < 1440 { offset } else { none }
+}
+
+expect parse_offset(each("", "5", "05:00", " 05:00", "+5:00", "+05:60", "+-5:00", "+é:00")) is none
+
+fn complaint(source: Str) -> Text {
+  _ = read(source) catch e { return e.message }
+  "none"
+}
+
+fn clock_complaint(periods: Str) -> Text {
+  complaint(`{"AAA": {"min_connection": 0, "clock": [` + periods + "]}}")
+}
+
+test "a clock has one offset at a time, and its periods may come in any order" {
+  early = `{"offset": "+01:00", "until": "2027-01-01T00:00:00Z"}`
+  late = `{"offset": "+02:00", "from": "2027-01-01T00:00:00Z"}`
+  overlap = "AAA: two periods of its clock overlap"
+  expect clock_complaint("{late}, {early}") == "none"
+  expect clock_complaint("{early.replace("00:00Z", "01:00Z")}, {late}") == overlap
+  expect clock_complaint("{late}, {late}") == overlap
+  expect clock_complaint("{early}, {early}") == overlap
+  expect clock_complaint("") == "AAA: its clock has no periods"
+}
+
+test "a bad period is refused" {
+  expect clock_complaint(`{"offset": "EST"}`) == `AAA: "EST" isn't an offset like -05:00`
+  expect clock_complaint(`{"offset": "+01:00", "from": "2027-01-01T00:00:01Z"}`)
+    == "AAA: 2027-01-01T00:00:01.000Z isn't on a whole minute"
+  expect clock_complaint(
+    `{"offset": "+01:00", "from": "2027-01-01T00:00:00Z", "until": "2027-01-01T00:00:00Z"}`
+  ) == "AAA: a period of its clock doesn't end after it begins"
+}
+
+test "a slip in the table is refused, since it could hide a minimum" {
+  (before, after, expected) = each(
+    (`"min_connection": 45,`, "", "DUB.min_connection: is needed"),
+    (`: 45`, ": -45", "DUB.min_connection: must be at least 0"),
+    (`"transfers"`, `"transfer"`, "JFK.transfer: "),
+    (`"DXB": {`, `"DUB": {`, "twice"),
+    (`"DXB": {`, `"dxb": {`, `"dxb": must be capital letters or digits`),
+    (`{"EWR": 200}`, `{"LGA": 200}`, `JFK: "LGA" isn't another airport in the table`),
+    (`{"EWR": 200}`, `{"JFK": 200}`, `JFK: "JFK" isn't another airport in the table`),
+  )
+  expect complaint(table_json.replace(before, after)).contains(expected)
+}
