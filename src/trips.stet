@@ -1,0 +1,144 @@
+// Joins flights into a trip, if a traveler could make every connection.
+import ./airports { Airport, Minutes }
+import ./clocks { LocalTime, minutes_per_day }
+import ./written_times { Wall }
+
+// A departure or an arrival.
+pub data Event { airport: Frozen<Airport>, time: LocalTime }
+
+pub data Flight { number: Text, departure: Event, arrival: Event }
+
+pub data Layover { minutes: Int, changes_airport: Bool, is_overnight: Bool }
+
+// Why flights don't make a trip. Airports are given by their codes.
+pub type Impossible =
+  | no_flights
+  | goes_nowhere(flight: Text)
+  | lands_too_soon(flight: Text)
+  | no_transfer(from: Text, to: Text)
+  | short_connection(from: Text, to: Text, minutes: Int, minimum: Minutes)
+
+// Each layover follows the flight that has the same index.
+pub type Trip {
+  pub readonly flights: List<Flight>,
+  pub readonly layovers: List<Layover>,
+  pub readonly minutes: Int,
+}
+  claim @flights.size == @layovers.size + 1
+  claim @minutes == elapsed(@flights[0].departure, @flights[@layovers.size].arrival)
+  // Flight and layover minutes add up exactly to the trip's length.
+  claim @flights.sum(flight => flight.minutes()) + @layovers.sum(wait => wait.minutes) == @minutes
+  claim every flight in @flights { can_fly(flight) }
+  claim every at, layover in @layovers {
+    layover.minutes == elapsed(@flights[at].arrival, @flights[at + 1].departure)
+      and can_connect(@flights[at].arrival, @flights[at + 1].departure)
+  }
+
+// The minutes that really pass between two events, whatever their clocks show.
+spec fn elapsed(first: Event, second: Event) -> Int {
+  (second.time.wall - first.time.wall) - (second.time.offset - first.time.offset)
+}
+
+spec fn can_fly(flight: Flight) -> Bool {
+  flight.departure.airport.code != flight.arrival.airport.code
+    and elapsed(flight.departure, flight.arrival) > 0
+}
+
+spec fn can_connect(arrival: Event, departure: Event) -> Bool {
+  wait = elapsed(arrival, departure)
+  wait >= arrival.airport.min_connection
+    and wait >= departure.airport.min_connection
+    and (arrival.airport.code == departure.airport.code
+      or (arrival.airport.transfers.get(departure.airport.code) is some(needed) and wait >= needed))
+}
+
+pub fn Flight.minutes(self) -> Int {
+  claim result == elapsed(@departure, @arrival)
+
+  @arrival.time.instant() - @departure.time.instant()
+}
+
+// Returns none if the table has no way from one airport to the other.
+fn minimum_connection(from: Airport, to: Airport) -> Minutes? {
+  transfer = if from.code == to.code { 0 } else { try from.transfers.get(to.code) }
+  max(transfer, max(from.min_connection, to.min_connection))
+}
+
+const night_start = 22 * 60
+const night_length = 8 * 60
+const overnight_minimum = 4 * 60
+
+// Whether a wait has at least four hours between 22:00 and 06:00 of one night.
+fn is_overnight(start: Wall, end: Wall) -> Bool {
+  // Find the first night that still has four hours left at the start.
+  last_chance = night_start + night_length - overnight_minimum
+  day = (start - last_chance).ceil_div(minutes_per_day)
+  end - max(start, day * minutes_per_day + night_start) >= overnight_minimum
+}
+
+fn connect(arrival: Event, departure: Event) -> Layover {
+  claim succeeds == can_connect(arrival, departure)
+  claim if succeeds { result.minutes == elapsed(arrival, departure) }
+
+  from = arrival.airport
+  to = departure.airport
+  minimum = minimum_connection(from, to) else fail Impossible.no_transfer(from.code, to.code)
+  minutes = departure.time.instant() - arrival.time.instant()
+  if minutes < minimum {
+    fail Impossible.short_connection(from.code, to.code, minutes, minimum)
+  }
+
+  Layover {
+    minutes,
+    changes_airport: from.code != to.code,
+    is_overnight: is_overnight(arrival.time.wall, departure.time.wall),
+  }
+}
+
+pub fn Trip.of(flights: [Flight]) -> Trip {
+  // No trip that can be flown is refused.
+  claim succeeds
+    == (flights.size > 0
+      and (every flight in flights { can_fly(flight) })
+      and every at in 1..flights.size {
+        can_connect(flights[at - 1].arrival, flights[at].departure)
+      })
+
+  claim if succeeds { identical(result.flights, flights) }
+
+  if flights.is_empty() { fail Impossible.no_flights }
+  for flight in flights {
+    if flight.departure.airport.code == flight.arrival.airport.code {
+      fail Impossible.goes_nowhere(flight.number)
+    }
+
+    if flight.minutes() <= 0 { fail Impossible.lands_too_soon(flight.number) }
+  }
+
+  var layovers = List<Layover>()
+  for at in 1..flights.size {
+    layovers.push(connect(flights[at - 1].arrival, flights[at].departure))
+  }
+
+  minutes = flights[flights.size - 1].arrival.time.instant() - flights[0].departure.time.instant()
+  Trip { flights: copy flights, layovers, minutes }
+}
+
+pub fn Trip.departure(self) -> read Event { @flights[0].departure }
+
+pub fn Trip.arrival(self) -> read Event { @flights[@flights.size - 1].arrival }
+
+pub fn Trip.stops(self) -> Size { @layovers.size }
+
+// Returns the next-day marker for an event: how many days its local date is after the one on which
+// the trip leaves. It can be negative after the date line.
+pub fn Trip.day_marker(self, event: Event) -> Int {
+  // Counted from the local midnight that begins the trip's first day, the event is on that day.
+  claim {
+    leaves = @flights[0].departure.time.wall
+    midnight = leaves - leaves.floor_mod(1440)
+    midnight + result * 1440 <= event.time.wall < midnight + (result + 1) * 1440
+  }
+
+  event.time.day() - @departure().time.day()
+}

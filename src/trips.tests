@@ -1,0 +1,89 @@
+import ./helpers { flight, minutes }
+
+// A trip that lands at Heathrow at 09:00, and goes on from `departure`.
+fn via_london(departure: Str) -> Trip {
+  Trip.of([flight("DUB 03-10 07:30", "LHR 03-10 09:00"), flight(departure, "DXB 03-12 06:00")])
+}
+
+test "a trip's minutes are real ones, across a clock change" {
+  trip = Trip.of([
+    flight("LHR 03-13 18:00", "JFK 03-13 21:00"),
+    flight("JFK 03-14 08:00", "HNL 03-14 13:00"),
+  ])
+  expect trip.flights.map(each_flight => each_flight.minutes()) == [480, 660]
+  expect trip.layovers == [Layover { minutes: 600, changes_airport: false, is_overnight: true }]
+  expect (trip.minutes, trip.stops()) == (1740, 1)
+}
+
+test "a connection needs the airport's minimum, and no more" {
+  expect via_london("LHR 03-10 10:15").layovers[0].minutes == 75
+  expect via_london("LHR 03-10 10:14") fails :short_connection("LHR", "LHR", 74, 75)
+  expect via_london("LHR 03-10 08:00") fails :short_connection("LHR", "LHR", -60, 75)
+}
+
+test "a clock change can make a connection too short" {
+  expect Trip.of([
+    flight("HNL 03-13 11:00", "JFK 03-14 01:45"),
+    flight("JFK 03-14 03:15", "LHR 03-14 14:00"),
+  ]) fails :short_connection("JFK", "JFK", 30, 60)
+}
+
+test "a change of airport needs a transfer in the table, and its time" {
+  expect via_london("LGW 03-10 12:00").layovers
+    == [Layover { minutes: 180, changes_airport: true, is_overnight: false }]
+  expect via_london("LGW 03-10 11:59") fails :short_connection("LHR", "LGW", 179, 180)
+  expect via_london("DEL 03-11 12:00") fails :no_transfer("LHR", "DEL")
+}
+
+test "a quick transfer doesn't undercut either airport's minimum" {
+  (first, second) = each((90, 30), (30, 90))
+  transfers: Map<Text, Minutes> = Map.of_pairs([("B", 10)])
+  from = Airport { code: "A", city: "A", clock: [], min_connection: first, transfers }
+  to = Airport { code: "B", city: "A", clock: [], min_connection: second }
+  expect minimum_connection(from, to) == 90
+  expect minimum_connection(to, from) is none
+}
+
+test "a flight has to take time and go somewhere" {
+  expect Trip.of([]) fails :no_flights
+  expect Trip.of([flight("LHR 03-10 09:00", "LHR 03-10 10:00")]) fails :goes_nowhere("XX1")
+  expect Trip.of([flight("LHR 03-10 09:00", "DXB 03-10 13:00")]) fails :lands_too_soon("XX1")
+}
+
+test "day markers follow the local calendars" {
+  (departure, arrival, marker) = each(
+    ("LHR 03-10 18:00", "JFK 03-10 23:59", 0),  // It's already March 11 in universal time.
+    ("LHR 03-10 18:00", "JFK 03-11 00:00", 1),
+    ("HND 03-10 00:30", "HNL 03-09 12:30", -1),
+    ("HNL 03-10 23:30", "HND 03-12 03:30", 2),
+    ("JFK 12-30 23:00", "LHR 12-31 11:00", 1),
+  )
+  trip = Trip.of([flight(departure, arrival)])
+  expect trip.day_marker(trip.departure()) == 0
+  expect trip.day_marker(trip.arrival()) == marker
+}
+
+test "an overnight wait has four hours of one night" {
+  (start, end, expected) = each(
+    ("10 23:30", "11 00:30", false),
+    ("11 00:30", "11 07:00", true),
+    ("10 18:00", "11 01:59", false),
+    ("10 18:00", "11 02:00", true),
+    ("11 02:00", "11 06:00", true),
+    ("11 02:01", "11 23:00", false),
+    ("11 03:00", "12 02:00", true),
+  )
+  expect is_overnight(minutes("2027-03-{start}"), minutes("2027-03-{end}")) == expected
+}
+
+test "overnight agrees with a count of the minutes" (start: i16, length: u16) {
+  end = Int(start) + length % 3000
+  var run = 0, longest_run = 0
+  for minute in Int(start)..end {
+    hour = minute.floor_mod(1440) / 60
+    run = if hour >= 22 or hour < 6 { run + 1 } else { 0 }
+    longest_run = max(longest_run, run)
+  }
+
+  expect is_overnight(start, end) == (longest_run >= 240)
+}
