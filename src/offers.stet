@@ -1,0 +1,151 @@
+// Reads suppliers' offers, and checks each one against the table of airports.
+import json { Json }
+import ./airports { Airports }
+import ./clocks { Doubt }
+import ./trips { Event, Flight, Impossible, Trip }
+import ./written_times { Flaw, GoTime, Reading }
+
+// Some currencies have three decimal places.
+pub type Amount = Decimal(3)
+
+// A free trip is a supplier's mistake, and would beat the real ones.
+pub type Price = Amount where it > 0
+
+// `number` is the offer's place in the file, from 1. Suppliers' own ids may clash or be missing.
+pub data Label { number: Int, supplier: Text?, id: Text? }
+
+pub data Offer { label: Label, price: Price, currency: Text, trip: Trip }
+
+// Why an offer isn't a valid trip.
+pub type Problem =
+  | malformed(Text)
+  | unknown_airport(Text)
+  | unreadable_time(written: Text, Flaw)
+  | doubtful_time(written: Text, airport: Text, Doubt)
+  | impossible(Impossible)
+
+pub data Rejection { label: Label, problem: Problem }
+
+pub data Batch { valid: List<Offer>, rejected: List<Rejection> }
+
+type Currency = Text where is_currency(it), "must be three letters"
+type FlightNumber = Text where not it.is_blank(), "can't be blank"
+
+fn is_currency(text: Str) -> Bool { text.size == 3 and text.bytes.all(byte => byte.is_letter()) }
+
+data OfferEntry is Json { price: Price, currency: Currency, flights: List<FlightEntry> }
+
+data FlightEntry is Json {
+  number: FlightNumber,
+  from: Text,
+  departs: Text,
+  to: Text,
+  arrives: Text,
+}
+
+type Readings = Map<Text, Reading>
+
+// A name only labels an offer, so one that's missing or of another type isn't a reason to lose it.
+fn read_name(node: json.Node) -> Text? {
+  if node.as_text() is some(text) { return text }
+  node.as_int().map(number => "{number}")
+}
+
+fn malformed(error: json.Error) -> Problem {
+  :malformed(if error.path.is_empty() { "{error.reason}" } else { "{error.path}: {error.reason}" })
+}
+
+type Decoded = entry(Label, OfferEntry) | rejected(Rejection)
+
+fn decode(number: Int, raw: json.RawJson) -> Decoded {
+  var label = Label { number, supplier: none, id: none }
+  {
+    document = json.parse(raw.text())
+    label.supplier = read_name(document.at("supplier"))
+    label.id = read_name(document.at("id"))
+    :entry(label, document.root().decode<OfferEntry>())
+  } catch e {
+    :rejected(Rejection { label, problem: malformed(e) })
+  }
+}
+
+// Go runs in another process, so it gets each different text once, and all in one call.
+fn read_times(offers: [Decoded]) -> Readings {
+  var distinct = Set<Text>()
+  for offer in offers {
+    :entry(_, entry) = offer else continue
+    for flight in entry.flights {
+      distinct.add(flight.departs)
+      distinct.add(flight.arrives)
+    }
+  }
+
+  texts = distinct.keys()
+  var readings = Map<Text, Reading>()
+  for at, reading in GoTime.parse(texts) { readings[texts[at]] = reading }
+  readings
+}
+
+// Gives "ba 0117" and "BA-117" the one spelling "BA117", so that their offers can be merged.
+fn normal_flight_number(written: Str) -> Text {
+  compact = written.words().list().join("").replace("-", "").upper_ascii()
+
+  // An airline's code is two letters or digits, or else three letters.
+  code_size = if compact.get(2) is some(third) and third.is_letter() { 3 } else { 2 }
+  if not compact.is_ascii() or compact.size <= code_size { return compact }
+  var start = code_size
+  while compact[start] == '0' and compact.get(start + 1) is some(next) and next.is_digit() {
+    start += 1
+  }
+
+  "{compact[..code_size]}{compact[start..]}"
+}
+
+fn check_event(airports: Airports, readings: Readings, written_code: Str, text: Str) -> Event {
+  code = written_code.trim().upper_ascii()
+  airport = airports.get(code) else fail Problem.unknown_airport(written_code)
+  written = match (readings.get(text) else panic("every time was sent to Go")) {
+    :time(written) => written
+    :flawed(flaw) => fail Problem.unreadable_time(text, flaw)
+  }
+
+  time = clocks.resolve(airport.clock, written) catch doubt {
+    fail Problem.doubtful_time(text, code, doubt)
+  }
+
+  Event { airport, time }
+}
+
+fn check_trip(airports: Airports, readings: Readings, entries: [FlightEntry]) -> Trip {
+  flights = entries.map(entry => Flight {
+    number: normal_flight_number(entry.number),
+    departure: check_event(airports, readings, entry.from, entry.departs),
+    arrival: check_event(airports, readings, entry.to, entry.arrives),
+  })
+
+  Trip.of(flights) catch why { fail Problem.impossible(why) }
+}
+
+pub fn check_all(airports: Airports, offers: [json.RawJson]) -> Batch {
+  claim result.valid.size + result.rejected.size == offers.size
+
+  decoded = List.filled_by(offers.size, at => decode(at + 1, offers[at]))
+  readings = read_times(decoded)
+  var batch = Batch { valid: [], rejected: [] }
+  for offer in decoded {
+    match offer {
+      :rejected(rejection) => batch.rejected.push(rejection)
+      :entry(label, entry) => {
+        trip = check_trip(airports, readings, entry.flights) catch problem {
+          batch.rejected.push(Rejection { label, problem })
+          continue
+        }
+
+        currency = entry.currency.upper_ascii()
+        batch.valid.push(Offer { label, price: entry.price, currency, trip })
+      }
+    }
+  }
+
+  batch
+}

@@ -1,0 +1,71 @@
+import ./helpers { flight, sample_airports }
+
+const good = `{"supplier": "Acme", "id": 7, "price": 412.5, "currency": "usd", "flights": [`
+  + `{"number": "ba 0112", "from": "jfk", "departs": "10 Mar 2027 6:30 PM EST", "seat": "1A",`
+  + ` "to": "LHR", "arrives": "2027-03-11T06:30:00Z"}]}`
+
+fn checked(offers: [Text]) -> Batch {
+  raw = json.decode<List<json.RawJson>>("[{offers.join(",")}]") catch _ { panic("bad JSON") }
+  check_all(sample_airports(), raw)
+}
+
+test "a careless offer is read" {
+  [offer] = checked([good]).valid else panic("it's valid")
+  expect offer.label == Label { number: 1, supplier: "Acme", id: "7" }
+  expect (offer.price, offer.currency) == (412.5, "USD")
+  expect offer.trip.flights == [flight("JFK 03-10 18:30", "LHR 03-11 06:30", "BA112")]
+}
+
+test "a price may be in quotes" {
+  expect checked([good.replace("412.5", `"412.50"`)]).valid.map(offer => offer.price) == [412.5]
+}
+
+fn problem_after(before: Str, after: Str) -> Problem {
+  batch = checked([good, good.replace(before, after), good])
+  if batch.valid.map(offer => offer.label.number) != [1, 3] { panic("a good offer was lost") }
+  batch.rejected[0].problem
+}
+
+test "a malformed offer is rejected alone" {
+  (before, after) = each(
+    ("412.5", "0"),
+    ("412.5", "-1"),
+    ("412.5", "1e40"),
+    ("412.5", "412.5001"),
+    ("412.5", `1, "price": 2`),
+    ("usd", "dollars"),
+    ("ba 0112", " "),
+    (`"to"`, `"too"`),
+    (good, "null"),
+    (good, "[]"),
+  )
+  expect problem_after(before, after) is :malformed(_)
+}
+
+test "an offer that the table doesn't confirm is rejected alone" {
+  expect problem_after("jfk", "xyz") == :unknown_airport("xyz")
+  expect problem_after("10 Mar", "32 Mar")
+    == :unreadable_time("32 Mar 2027 6:30 PM EST", :unknown_layout)
+  expect problem_after("EST", each("EDT", "XYZ", "UTC", "+00:00"))
+    is :doubtful_time(_, "JFK", :wrong_zone(_))
+  expect problem_after("03-11T06", "03-10T06") == :impossible(:lands_too_soon("BA112"))
+}
+
+test "a flight number has one spelling" {
+  (written, normal) = each(
+    ("ba 0117", "BA117"),
+    ("BA-100", "BA100"),
+    ("U2 0008", "U28"),
+    ("G0 012", "G012"),
+    ("BAW012A", "BAW12A"),
+    ("BA000", "BA0"),
+    ("BA", "BA"),
+    ("aé01", "Aé01"),
+  )
+  expect normal_flight_number(written) == normal
+}
+
+test "a normal flight number stays as it is" (written: Text) {
+  normal = normal_flight_number(written)
+  expect normal_flight_number(normal) == normal
+}
