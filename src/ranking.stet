@@ -1,9 +1,9 @@
 // Decides which valid offers are worth showing.
-import ./offers { Offer }
+import ./offers { Amount, Offer }
 import ./trips { Flight }
 
-// `into` is an index in the same Ranking.
-pub type Verdict = listed | merged(into: Size)
+// `into` and `winner` are indexes in the same Ranking.
+pub type Verdict = listed | merged(into: Size) | beaten(winner: Size)
 
 // The offers, cheapest first, each with its verdict at the same index.
 pub type Ranking { pub readonly offers: List<Offer>, pub readonly verdicts: List<Verdict> }
@@ -16,6 +16,8 @@ pub type Ranking { pub readonly offers: List<Offer>, pub readonly verdicts: List
       if same_flights(@offers[a], @offers[b]) { @verdicts[a] is :merged(_) }
     }
   }
+  // No result is beaten by another.
+  claim is_unbeaten(@offers, @verdicts)
 
 spec fn is_justified(offers: [Offer], verdicts: [Verdict], at: Int) -> Bool {
   match verdicts[at] {
@@ -24,7 +26,30 @@ spec fn is_justified(offers: [Offer], verdicts: [Verdict], at: Int) -> Bool {
       and verdicts[into] is not :merged(_)
       and same_flights(offers[into], offers[at])
       and offers[into].price <= offers[at].price
+    :beaten(winner) =>
+      winner < at and verdicts[winner] is :listed and is_better(offers[winner], offers[at])
   }
+}
+
+spec fn is_unbeaten(offers: [Offer], verdicts: [Verdict]) -> Bool {
+  every a in 0..verdicts.size {
+    every b in 0..verdicts.size {
+      if verdicts[a] is :listed and verdicts[b] is :listed { not is_better(offers[a], offers[b]) }
+    }
+  }
+}
+
+spec fn is_better(a: Offer, b: Offer) -> Bool {
+  (x, y) = (a.trip, b.trip)
+  a.currency == b.currency
+    and x.departure().airport.city == y.departure().airport.city
+    and x.arrival().airport.city == y.arrival().airport.city
+    and x.departure().airport.city != x.arrival().airport.city
+    and x.departure().time.day() == y.departure().time.day()
+    and a.price <= b.price
+    and x.minutes <= y.minutes
+    and x.flights.size <= y.flights.size
+    and (a.price < b.price or x.minutes < y.minutes or x.flights.size < y.flights.size)
 }
 
 // Prices in different currencies can't be compared, so those offers stay apart.
@@ -73,15 +98,161 @@ fn first_appearances(keys: [OfferKey]) -> List<Size> {
   firsts
 }
 
+// Trips compete only with others in their market. `from` and `to` are cities.
+pub data Market { day: Int, from: Text, to: Text, currency: Text }
+
+pub fn market(offer: Offer) -> Market {
+  Market {
+    day: offer.trip.departure().time.day(),
+    from: offer.trip.departure().airport.city,
+    to: offer.trip.arrival().airport.city,
+    currency: offer.currency,
+  }
+}
+
+data Score { market: Market, price: Amount, minutes: Int, stops: Size }
+
+fn score(offer: Offer) -> Score {
+  trip = offer.trip
+  Score { market: market(offer), price: offer.price, minutes: trip.minutes, stops: trip.stops() }
+}
+
+fn Score.beats(self, other: Score) -> Bool {
+  // Trips that end where they began may visit different places, so they don't compete.
+  @market == other.market
+    and @market.from != @market.to
+    and @price <= other.price
+    and @minutes <= other.minutes
+    and @stops <= other.stops
+    and (@price, @minutes, @stops) != (other.price, other.minutes, other.stops)
+}
+
+// For each market and number of stops, the index of the quickest result so far. If any result so
+// far beats a later offer then one of these does, so the others needn't be looked at.
+type Leaders = Map<(Market, Int), Size>
+
+fn Score.leader_key(self) -> (Market, Int) { (@market, @stops) }
+
+fn find_winner(scores: [Score], leaders: Leaders, candidate: Score) -> Size? {
+  proved require every key, leader in leaders {
+    leader < scores.size and key == scores[leader].leader_key()
+  }
+
+  claim if result is some(winner) {
+    scores[winner].beats(candidate) and any _, leader in leaders { leader == winner }
+  }
+
+  claim if result is none {
+    every _, leader in leaders { not scores[leader].beats(candidate) }
+  }
+
+  for stops in 0..=candidate.stops {
+    leader = leaders.get((candidate.market, stops)) else continue
+    if scores[leader].beats(candidate) { return leader }
+  }
+
+  none
+}
+
+spec fn comes_before(a: Score, b: Score) -> Bool {
+  a.price < b.price
+    or (a.price == b.price
+      and (a.minutes < b.minutes or (a.minutes == b.minutes and a.stops <= b.stops)))
+}
+
+// Whether the leader beats every later offer that this result does.
+spec fn has_leader(scores: [Score], leaders: Leaders, listed: Score) -> Bool {
+  leaders.get(listed.leader_key()) is some(leader)
+    and (scores[leader].minutes < listed.minutes
+      or (scores[leader].minutes == listed.minutes and scores[leader].price <= listed.price))
+}
+
+spec fn is_sound(scores: [Score], firsts: [Size], verdicts: [Verdict], at: Int) -> Bool {
+  match verdicts[at] {
+    :listed => firsts[at] == at
+    :merged(into) => firsts[at] == into and into != at
+    :beaten(winner) => firsts[at] == at
+      and winner < at
+      and verdicts[winner] is :listed
+      and scores[winner].beats(scores[at])
+  }
+}
+
+spec fn none_beaten(scores: [Score], verdicts: [Verdict]) -> Bool {
+  every a in 0..verdicts.size {
+    every b in 0..verdicts.size {
+      if verdicts[a] is :listed and verdicts[b] is :listed { not scores[a].beats(scores[b]) }
+    }
+  }
+}
+
+fn judge(scores: [Score], firsts: [Size]) -> List<Verdict> {
+  proved require firsts.size == scores.size
+  proved require every b in 0..scores.size {
+    every a in 0..b { comes_before(scores[a], scores[b]) }
+  }
+
+  claim result.size == scores.size
+  claim every at in 0..scores.size { is_sound(scores, firsts, result, at) }
+  claim none_beaten(scores, result)
+
+  var leaders: Leaders = Map(), verdicts = List<Verdict>()
+  for at, candidate in scores {
+    invariant verdicts.size == at
+    invariant every key, leader in leaders {
+      leader < at and verdicts[leader] is :listed and key == scores[leader].leader_key()
+    }
+
+    invariant every done in 0..at { is_sound(scores, firsts, verdicts, done) }
+    invariant every done in 0..at {
+      if verdicts[done] is :listed and scores[done].market.from != scores[done].market.to {
+        has_leader(scores, leaders, scores[done])
+      }
+    }
+
+    invariant none_beaten(scores, verdicts)
+
+    if firsts[at] != at {
+      verdicts.push(:merged(firsts[at]))
+    } else if find_winner(scores, leaders, candidate) is some(winner) {
+      verdicts.push(:beaten(winner))
+    } else {
+      verdicts.push(:listed)
+      leaders[candidate.leader_key()] = at
+    }
+  }
+
+  verdicts
+}
+
 pub fn Ranking.of(take offers: List<Offer>) -> Ranking {
   claim is_permutation(result.offers, old offers)
 
+  // In this order, whatever beats an offer comes before it.
   offers.sort_by(offer => (offer.price, offer.trip.minutes, offer.trip.stops()))
   firsts = first_appearances(offers.map(offer => offer_key(offer)))
-  var verdicts = List<Verdict>()
-  for at, first in firsts {
-    verdicts.push(if first == at { :listed } else { :merged(first) })
+  verdicts = judge(offers.map(offer => score(offer)), firsts)
+  Ranking { offers, verdicts }
+}
+
+// The harm that removals must never do: whichever offer a traveler would have taken, there's a
+// result that costs no more, takes no longer and stops no more often.
+pub proof fn nobody_is_worse_off(ranking: Ranking, at: Size) {
+  require at < ranking.offers.size
+  claim any kept in 0..ranking.offers.size {
+    ranking.verdicts[kept] is :listed and is_no_worse(ranking.offers[kept], ranking.offers[at])
   }
 
-  Ranking { offers, verdicts }
+  first = if ranking.verdicts[at] is :merged(into) { into } else { at }
+  stand_in = if ranking.verdicts[first] is :beaten(winner) { winner } else { first }
+  prove is_no_worse(ranking.offers[first], ranking.offers[at])
+  prove ranking.verdicts[stand_in] is :listed
+  prove is_no_worse(ranking.offers[stand_in], ranking.offers[at])
+}
+
+spec fn is_no_worse(a: Offer, b: Offer) -> Bool {
+  a.currency == b.currency
+    and a.price <= b.price
+    and a.trip.minutes <= b.trip.minutes
+    and a.trip.flights.size <= b.trip.flights.size
 }
