@@ -1,4 +1,5 @@
 // An airport's clock, and the rule that checks a written time against it.
+import time
 import ./written_times { Offset, Wall, Written }
 
 // A stretch of time in which a clock keeps one offset. Its ends are in minutes since 1970 in
@@ -20,6 +21,8 @@ pub fn LocalTime.instant(self) -> Int { @wall - @offset }
 
 // Returns the local date, as days since 1970.
 pub fn LocalTime.day(self) -> Int { @wall.floor_div(minutes_per_day) }
+
+pub fn LocalTime.date(self) -> time.Date { time.Date.from_day_number(@day()) }
 
 // Writes an offset as in "-05:00".
 pub fn offset_text(offset: Offset) -> Text {

@@ -12,7 +12,7 @@ pub type Amount = Decimal(3)
 pub type Price = Amount where it > 0
 
 // `number` is the offer's place in the file, from 1. Suppliers' own ids may clash or be missing.
-pub data Label { number: Int, supplier: Text?, id: Text? }
+pub data Label is Json { number: Int, supplier: Text?, id: Text? }
 
 pub data Offer { label: Label, price: Price, currency: Text, trip: Trip }
 

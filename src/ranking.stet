@@ -1,4 +1,6 @@
 // Decides which valid offers are worth showing.
+import json { Json }
+import time
 import ./offers { Amount, Offer }
 import ./trips { Flight }
 
@@ -45,7 +47,7 @@ spec fn is_better(a: Offer, b: Offer) -> Bool {
     and x.departure().airport.city == y.departure().airport.city
     and x.arrival().airport.city == y.arrival().airport.city
     and x.departure().airport.city != x.arrival().airport.city
-    and x.departure().time.day() == y.departure().time.day()
+    and x.departure().time.date() == y.departure().time.date()
     and a.price <= b.price
     and x.minutes <= y.minutes
     and x.flights.size <= y.flights.size
@@ -99,11 +101,11 @@ fn first_appearances(keys: [OfferKey]) -> List<Size> {
 }
 
 // Trips compete only with others in their market. `from` and `to` are cities.
-pub data Market { day: Int, from: Text, to: Text, currency: Text }
+pub data Market is Json, Ordered { date: time.Date, from: Text, to: Text, currency: Text }
 
 pub fn market(offer: Offer) -> Market {
   Market {
-    day: offer.trip.departure().time.day(),
+    date: offer.trip.departure().time.date(),
     from: offer.trip.departure().airport.city,
     to: offer.trip.arrival().airport.city,
     currency: offer.currency,

@@ -1,4 +1,5 @@
 // Joins flights into a trip, if a traveler could make every connection.
+import json { Json }
 import ./airports { Airport, Minutes }
 import ./clocks { LocalTime, minutes_per_day }
 import ./written_times { Wall }
@@ -8,7 +9,7 @@ pub data Event { airport: Frozen<Airport>, time: LocalTime }
 
 pub data Flight { number: Text, departure: Event, arrival: Event }
 
-pub data Layover { minutes: Int, changes_airport: Bool, is_overnight: Bool }
+pub data Layover is Json { minutes: Int, changes_airport: Bool, is_overnight: Bool }
 
 // Why flights don't make a trip. Airports are given by their codes.
 pub type Impossible =

@@ -1,0 +1,126 @@
+// What the command prints: the results, and a reason for each removal.
+import json { Json }
+import time
+import ./airports { Airports }
+import ./clocks
+import ./offers { Label, Offer, Price, Rejection }
+import ./ranking { Market, Ranking }
+import ./reasons
+import ./trips { Event, Layover, Trip }
+
+pub data Report is Json { results: List<Result>, removed: List<Removal> }
+
+pub data Result is Json {
+  offer: Label,
+  market: Market,
+  price: Price,
+  minutes: Int,
+  stops: Int,
+  flights: List<FlightRow>,
+  layovers: List<Layover>,
+  other_offers: List<Quote>,
+}
+
+pub data FlightRow is Json { number: Text, departure: EventRow, arrival: EventRow, minutes: Int }
+
+pub data EventRow is Json {
+  airport: Text,
+  date: time.Date,
+  clock: Text,
+  offset: Text,
+  day_marker: Int,
+}
+
+pub data Quote is Json { offer: Label, price: Price }
+
+pub type RemovalKind = invalid | merged | beaten
+
+// `in_favor_of` is the number of the offer that this one was merged into or beaten by.
+pub data Removal is Json { offer: Label, kind: RemovalKind, in_favor_of: Int?, reason: Text }
+
+fn event_row(trip: Trip, event: Event) -> EventRow {
+  minute = event.time.wall.floor_mod(clocks.minutes_per_day)
+  EventRow {
+    airport: event.airport.code,
+    date: event.time.date(),
+    clock: "{(minute / 60).zero_pad(2)}:{(minute % 60).zero_pad(2)}",
+    offset: clocks.offset_text(event.time.offset),
+    day_marker: trip.day_marker(event),
+  }
+}
+
+fn result_of(offer: Offer, take other_offers: List<Quote>) -> Result {
+  // The minutes still add up as they're reported.
+  claim result.flights.sum(row => row.minutes) + result.layovers.sum(wait => wait.minutes)
+    == result.minutes
+
+  trip = offer.trip
+  flights = trip.flights.map(flight => FlightRow {
+    number: flight.number,
+    departure: event_row(trip, flight.departure),
+    arrival: event_row(trip, flight.arrival),
+    minutes: flight.minutes(),
+  })
+
+  Result {
+    offer: offer.label,
+    market: ranking.market(offer),
+    price: offer.price,
+    minutes: trip.minutes,
+    stops: trip.stops(),
+    flights,
+    layovers: trip.layovers,
+    other_offers,
+  }
+}
+
+// Returns, for each ranked offer, the ones that were merged into it.
+fn merged_quotes(ranked: Ranking) -> List<List<Quote>> {
+  var quotes = List.filled(ranked.offers.size, List<Quote>())
+  for at, offer in ranked.offers {
+    if ranked.verdicts[at] is :merged(into) {
+      quotes[into].push(Quote { offer: offer.label, price: offer.price })
+    }
+  }
+
+  quotes
+}
+
+fn invalid_removal(rejection: Rejection) -> Removal {
+  reason = reasons.invalid(rejection.problem)
+  Removal { offer: rejection.label, kind: :invalid, in_favor_of: none, reason }
+}
+
+fn lost_to(other: Offer, offer: Offer, kind: RemovalKind, reason: Str) -> Removal {
+  Removal { offer: offer.label, kind, in_favor_of: other.label.number, reason }
+}
+
+// Results are in order of market and then of price. Removals are in the file's order.
+pub fn Report.of(known: Airports, raw_offers: [json.RawJson]) -> Report {
+  claim result.results.size + result.removed.size == raw_offers.size
+
+  batch = offers.check_all(known, raw_offers)
+  var results = List<Result>()
+  var removed = batch.rejected.map(rejection => invalid_removal(rejection))
+  ranked = Ranking.of(take batch.valid)
+  quotes = merged_quotes(ranked)
+  for at, offer in ranked.offers {
+    invariant results.size + removed.size + (ranked.offers.size - at) == raw_offers.size
+
+    match ranked.verdicts[at] {
+      :listed => results.push(result_of(offer, quotes[at]))
+      :merged(into) => {
+        cheapest = ranked.offers[into]
+        removed.push(lost_to(cheapest, offer, :merged, reasons.merged(offer, cheapest)))
+      }
+      :beaten(index) => {
+        winner = ranked.offers[index]
+        removed.push(lost_to(winner, offer, :beaten, reasons.beaten(offer, winner)))
+      }
+    }
+  }
+
+  results.sort_by(listed => listed.market)
+  removed.sort_by(removal => removal.offer.number)
+  Report { results, removed }
+}
