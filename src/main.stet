@@ -1,15 +1,17 @@
-// flightfilter --airports TABLE [OFFERS]
+// flightfilter --airports TABLE [--json] [OFFERS]
 import cli
 import io
 import json
 import system
 import ./airports { Airports }
 import ./report { Report }
+import ./text_report
 
 // Checks suppliers' flight offers, and prints the worthwhile ones and a reason for each removal.
 data Options {
   offers: cli.FileOrDash?,  // a JSON list of offers, or else standard input
   airports: cli.File,       // the JSON table of airports' clocks and minimum connections
+  json: Bool,               // print JSON instead of text
 }
 
 Options is cli.Cli { offers as "OFFERS", airports as "--airports TABLE" }
@@ -33,7 +35,8 @@ fn read_offers(file: cli.FileOrDash?) -> List<json.RawJson> {
 fn run(options: Options) {
   known = read_airports(options.airports)
   outcome = Report.of(known, read_offers(options.offers))
-  io.with_stdout(printer => printer("{json.encode(outcome)}\n")) catch e {
+  output = if options.json { "{json.encode(outcome)}\n" } else { text_report.render(outcome) }
+  io.with_stdout(printer => printer(output)) catch e {
     fail Failure.write_failed("the output is incomplete: {e.text()}")
   }
 }

@@ -2,6 +2,9 @@
 import server/scenarios { CommandResult, run_command, start_command }
 import ./helpers { table_json }
 
+const sample_offers: Str = embed "../examples/offers.json"
+const sample_report: Str = embed "../examples/report.txt"
+
 const overnight = `{"supplier": "Acme", "id": "A1", "price": 412.5, "currency": "USD", "flights": [`
   + `{"number": "EI104", "from": "JFK", "departs": "2027-03-10 11:00",`
   + ` "to": "DUB", "arrives": "2027-03-10 22:00"},`
@@ -10,6 +13,29 @@ const overnight = `{"supplier": "Acme", "id": "A1", "price": 412.5, "currency": 
 
 fn with_tool(scene: fn()) {
   scenarios.run(main, autostart: false, files: [("table", table_json), ("none", "[]")], scene)
+}
+
+test "the example is printed as text" with scenarios {
+  with_tool(() => {
+    expect run_command("--airports table", input: sample_offers)
+      == CommandResult { stdout: sample_report }
+  })
+}
+
+test "no offers is no error" with scenarios {
+  with_tool(() => {
+    expect run_command("--airports table none")
+      == CommandResult { stdout: "0 offers: 0 kept, 0 invalid, 0 merged, 0 beaten\n" }
+  })
+}
+
+test "a supplier can't forge a line of the report" with scenarios {
+  input = "[{overnight.replace(each("Acme", "A1", "EI104", "DUB", "11:00"), `x\nFAKE\u001b[2J`)}]"
+  with_tool(() => {
+    ran = run_command("--airports table", input: input)
+    expect ran.stdout.contains("FAKE")
+    expect not ran.stdout.contains("\nFAKE") and not ran.stdout.contains("\x1b")
+  })
 }
 
 test "results and removals are printed as JSON" with scenarios {
@@ -33,7 +59,7 @@ test "results and removals are printed as JSON" with scenarios {
     \{"offer":\{"number":2},"kind":"invalid","reason":"the offer is malformed: must be an object"}]}
     """
   with_tool(() => {
-    expect run_command("--airports table {each("", "-")}", input: input)
+    expect run_command("--json --airports table {each("", "-")}", input: input)
       == CommandResult { stdout: "{expected.replace("\n", "")}\n" }
   })
 }

@@ -3,7 +3,13 @@
 set -eu
 examples=$(dirname "$0")/../examples
 
-echo '[{"price": 1, "currency": "USD", "flights": [{"number": "BA1",
-  "from": "JFK", "departs": "2027-03-10 18:30 XYZ", "to": "LHR", "arrives": "2027-03-11 06:30"}]}]' |
-  "$PROGRAM" --airports "$examples/airports.json" > out
-grep -qF "doesn't match the zone at JFK" out
+# The machine's own time zone makes no difference.
+for zone in UTC America/New_York Asia/Kolkata; do
+  TZ=$zone "$PROGRAM" --airports "$examples/airports.json" "$examples/offers.json" > out
+  diff "$examples/report.txt" out
+done
+
+code=0
+"$PROGRAM" --airports "$examples/airports.json" "$examples/offers.json" > /dev/full 2> err || code=$?
+test "$code" = 3
+grep -qF 'the output is incomplete' err

@@ -1,0 +1,32 @@
+[
+  {"supplier": "Acme", "id": "A1", "price": 520, "currency": "USD", "flights": [
+    {"number": "BA112", "from": "JFK", "departs": "2027-03-13T18:30:00-05:00", "to": "LHR", "arrives": "2027-03-14T06:30:00Z"}
+  ]},
+  {"supplier": "Skyway", "id": "S7", "price": 498.5, "currency": "USD", "flights": [
+    {"number": "ba 0112", "from": "JFK", "departs": "13 Mar 2027 6:30 PM EST", "to": "LHR", "arrives": "14 Mar 2027 6:30 AM"}
+  ]},
+  {"supplier": "Acme", "id": "A2", "price": 365, "currency": "USD", "flights": [
+    {"number": "EI104", "from": "JFK", "departs": "2027-03-13 11:00", "to": "DUB", "arrives": "2027-03-13 22:00"},
+    {"number": "EI152", "from": "DUB", "departs": "2027-03-14 06:30", "to": "LHR", "arrives": "2027-03-14 07:55"}
+  ]},
+  {"supplier": "Acme", "id": "A3", "price": 540, "currency": "USD", "flights": [
+    {"number": "UA14", "from": "EWR", "departs": "2027-03-13 19:00", "to": "LHR", "arrives": "2027-03-14 07:15"}
+  ]},
+  {"supplier": "Skyway", "id": "S8", "price": 299, "currency": "USD", "flights": [
+    {"number": "EI106", "from": "JFK", "departs": "2027-03-13 21:00", "to": "DUB", "arrives": "2027-03-14 08:00"},
+    {"number": "EI158", "from": "DUB", "departs": "2027-03-14 08:30", "to": "LHR", "arrives": "2027-03-14 09:55"}
+  ]},
+  {"supplier": "Cheapo", "id": "C1", "price": 310, "currency": "USD", "flights": [
+    {"number": "VS4", "from": "JFK", "departs": "2027-03-13 22:00 XYZ", "to": "LHR", "arrives": "2027-03-14 10:00"}
+  ]},
+  {"supplier": "Cheapo", "id": "C2", "price": 305, "currency": "USD", "flights": [
+    {"number": "VS10", "from": "JFK", "departs": "2027-03-14 02:30", "to": "LHR", "arrives": "2027-03-14 14:00"}
+  ]},
+  {"supplier": "Skyway", "id": "S9", "price": 610, "currency": "USD", "flights": [
+    {"number": "EI154", "from": "DUB", "departs": "2027-03-13 07:30", "to": "LHR", "arrives": "2027-03-13 09:00"},
+    {"number": "EK16", "from": "LGW", "departs": "2027-03-13 13:35", "to": "DXB", "arrives": "2027-03-14 00:40 GST"}
+  ]},
+  {"supplier": "Acme", "id": "A4", "price": 730, "currency": "USD", "flights": [
+    {"number": "JL74", "from": "HND", "departs": "2027-03-13 00:30 JST", "to": "HNL", "arrives": "2027-03-12 12:30 HST"}
+  ]}
+]
