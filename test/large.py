@@ -1,0 +1,55 @@
+#!/usr/bin/env python3
+"""Runs large files through the built program. Comparing every pair of offers would take hours."""
+import json
+import os
+import subprocess
+import sys
+from datetime import datetime, timedelta
+from pathlib import Path
+
+COUNT = int(sys.argv[1]) if len(sys.argv) > 1 else 100_000
+TABLE = Path(__file__).parent.parent / "examples" / "airports.json"
+START = datetime(2027, 3, 10)
+
+
+def flight(number, origin, departs, destination, minutes):
+    """Times are minutes after START in Dubai, whose clock is 90 minutes behind Delhi's."""
+    def local(code, at):
+        return f"{START + timedelta(minutes=at + (90 if code == 'DEL' else 0)):%d %b %Y %I:%M %p}"
+
+    return {"number": number, "from": origin, "departs": local(origin, departs),
+            "to": destination, "arrives": local(destination, departs + minutes)}
+
+
+def offer(price, flights):
+    return {"supplier": "Acme", "price": price, "currency": "USD", "flights": flights}
+
+
+def expect(offers, summary):
+    ran = subprocess.run([os.environ["PROGRAM"], "--airports", TABLE], input=json.dumps(offers),
+                         stdout=subprocess.PIPE, text=True, check=True, timeout=120)
+    last_line = ran.stdout.splitlines()[-1]
+    assert last_line.endswith(summary), last_line
+
+
+def nonstop(price, number, minutes):
+    return offer(price, [flight(f"EK{number}", "DXB", 0, "DEL", minutes)])
+
+
+# Each is dearer and quicker than the one before, so none can be dropped.
+expect([nonstop(1 + i, 1, COUNT - i) for i in range(COUNT)],
+       f"{COUNT} kept, 0 invalid, 0 merged, 0 beaten")
+
+# All tie, and each is offered twice.
+half = COUNT // 2
+expect([nonstop(100, i % half, 200) for i in range(2 * half)],
+       f"{half} kept, 0 invalid, {half} merged, 0 beaten")
+
+# The last one beats the rest.
+expect([nonstop(COUNT - i, i, 200) for i in range(COUNT)],
+       f"1 kept, 0 invalid, 0 merged, {COUNT - 1} beaten")
+
+# One trip has all the flights.
+ends = ["DXB", "DEL"]
+expect([offer(1, [flight("EK1", ends[i % 2], i * 300, ends[1 - i % 2], 200) for i in range(COUNT)])],
+       "1 kept, 0 invalid, 0 merged, 0 beaten")
