@@ -88,3 +88,29 @@ test "a reader that goes away ends the tool with 141" with scenarios {
     expect process.wait_for_exit(1m) == 141
   })
 }
+
+// Stet's own damage to inputs leaves out tests that call Go.
+test "damaged offers are refused or accounted for" (position: u16, new_byte: u8?) with scenarios {
+  var input = copy sample_offers.bytes
+  index = Int(position) % input.size
+  if new_byte is some(byte) { input[index] = byte } else { _ = input.remove(index) }
+  with_tool(() => {
+    ran = run_command("--airports table", input: input)
+    if input.utf8() is some(text) and json.try_decode<List<json.RawJson>>(text) is not none {
+      expect ran.exit_code == 0 and ran.stdout.contains("\n9 offers: ")
+    } else {
+      expect (ran.exit_code, ran.stdout) == (2, "")
+    }
+  })
+}
+
+test "the calendar's first and last minutes, at the highest price" with scenarios {
+  input = `[{"price": 9223372036854775.807, "currency": "USD", "flights": [{"number": "X",`
+    + ` "from": "HND", "departs": "0000-01-01 00:00", "to": "HNL", "arrives": "9999-12-31 23:59"}]}]`
+  with_tool(() => {
+    expect run_command("--airports table", input: input).stdout.lines()[..2] == [
+      "TYO to HNL on 0000-01-01, in USD",
+      "  9223372036854775.807 USD, 87658218h59m, nonstop  HND 00:00 -> HNL 23:59+3652424  #1",
+    ]
+  })
+}
