@@ -2,7 +2,7 @@
 import json { Json }
 import time
 import ./offers { Amount, Offer }
-import ./trips { Flight }
+import ./trips { Event, Flight }
 
 // `into` and `winner` are indexes in the same Ranking.
 pub type Verdict = listed | merged(into: Size) | beaten(winner: Size)
@@ -56,9 +56,16 @@ spec fn is_better(a: Offer, b: Offer) -> Bool {
 
 // Prices in different currencies can't be compared, so those offers stay apart.
 spec fn same_flights(a: Offer, b: Offer) -> Bool {
-  a.currency == b.currency
-    and a.trip.flights.map(flight => flight_key(flight))
-      == b.trip.flights.map(flight => flight_key(flight))
+  (xs, ys) = (a.trip.flights, b.trip.flights)
+  a.currency == b.currency and xs.size == ys.size and every at in 0..xs.size {
+    xs[at].number == ys[at].number
+      and same_event(xs[at].departure, ys[at].departure)
+      and same_event(xs[at].arrival, ys[at].arrival)
+  }
+}
+
+spec fn same_event(a: Event, b: Event) -> Bool {
+  a.airport.code == b.airport.code and a.time.wall - a.time.offset == b.time.wall - b.time.offset
 }
 
 data FlightKey { number: Text, from: Text, departs: Int, to: Text, arrives: Int }
@@ -77,6 +84,10 @@ fn flight_key(flight: Flight) -> FlightKey {
 fn offer_key(offer: Offer) -> OfferKey {
   flights = offer.trip.flights.map(flight => flight_key(flight))
   OfferKey { currency: offer.currency, flights }
+}
+
+proof fn keys_match_flights(a: Offer, b: Offer) {
+  claim (offer_key(a) == offer_key(b)) == same_flights(a, b)
 }
 
 // Returns, for each key, the index at which it first appears.
@@ -232,6 +243,12 @@ pub fn Ranking.of(take offers: List<Offer>) -> Ranking {
 
   // In this order, whatever beats an offer comes before it.
   offers.sort_by(offer => (offer.price, offer.trip.minutes, offer.trip.stops()))
+  prove every a in offers {
+    every b in offers { (offer_key(a) == offer_key(b)) == same_flights(a, b) }
+  } by {
+    keys_match_flights(a, b)
+  }
+
   firsts = first_appearances(offers.map(offer => offer_key(offer)))
   verdicts = judge(offers.map(offer => score(offer)), firsts)
   Ranking { offers, verdicts }
