@@ -159,7 +159,12 @@ fn find_winner(scores: [Score], leaders: Leaders, candidate: Score) -> Size? {
     every _, leader in leaders { not scores[leader].beats(candidate) }
   }
 
-  for stops in 0..=candidate.stops {
+  for stops in 0..candidate.stops + 1 {
+    // No leader with fewer stops beats the candidate.
+    invariant every _, leader in leaders {
+      if scores[leader].stops < stops { not scores[leader].beats(candidate) }
+    }
+
     leader = leaders.get((candidate.market, stops)) else continue
     if scores[leader].beats(candidate) { return leader }
   }
@@ -199,6 +204,7 @@ spec fn none_beaten(scores: [Score], verdicts: [Verdict]) -> Bool {
   }
 }
 
+// `firsts` has, for each offer, the index of the first one for the same flights.
 fn judge(scores: [Score], firsts: [Size]) -> List<Verdict> {
   proved require firsts.size == scores.size
   proved require every b in 0..scores.size {
