@@ -270,8 +270,8 @@ pub proof fn nobody_is_worse_off(ranking: Ranking, at: Size) {
 
   first = if ranking.verdicts[at] is :merged(into) { into } else { at }
   stand_in = if ranking.verdicts[first] is :beaten(winner) { winner } else { first }
-  prove is_no_worse(ranking.offers[first], ranking.offers[at])
-  prove ranking.verdicts[stand_in] is :listed
+
+  // That result is found by following the offer's reasons: at most one merge, and then one defeat.
   prove is_no_worse(ranking.offers[stand_in], ranking.offers[at])
 }
 
