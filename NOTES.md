@@ -2,7 +2,7 @@
 
 ## Open questions
 - **Does "beats on every count" mean better on all three?** The spec's last sentence says "no worse", so a trip is beaten by one that's no worse on price, duration and stops, and better on at least one. Different trips that tie on all three are both kept.
-- **Which trips compete?** The spec doesn't say that a file holds one search. So that a hop to Paris can't remove a flight to Tokyo, trips compete only if they join the same two cities, leave on the same local date and are priced in the same currency.
+- **Which trips compete?** The spec doesn't say that a file holds one search. So that a hop to Paris can't remove a flight to Tokyo, trips compete only if they join the same two cities, leave on the same local date and are priced in the same currency. That's a trip's *market*.
 - **Should a time whose zone disagrees with the table be mended?** `10:00Z` at New York may be a true universal time, or a local time with a careless `Z`. A wrong guess moves the flight by five hours, so the offer is removed with a reason.
 - **What is an overnight wait?** Here, one with at least four hours between 22:00 and 06:00 of one night, by the local clock. So 23:30 to 00:30 isn't one, and 00:30 to 07:00 is.
 
@@ -14,3 +14,17 @@
 5. No result is beaten by another, and the same flights are listed once, at their lowest price.
 6. A next-day marker gives the local date on which I really leave or land.
 7. Every offer is either a result or removed with a reason. One supplier's bad offer doesn't cost me the others.
+
+## Other rules
+- A time with no zone is removed if the clocks skip or repeat it. So is one outside the table's periods.
+- An abbreviation that the table doesn't give for that airport and date removes the offer, even beside a right offset. `Z`, `UT`, `UTC` and `GMT` mean +00:00.
+- A time is removed if it has seconds, a wrong weekday, a two-digit year or a date such as 03/10/2027.
+- A wrong time with no zone can't be noticed unless it makes the trip impossible, since the table has no distances.
+- A price is a number, in quotes or not, above zero and with at most three decimal places. Currencies aren't converted, so the same flights in two currencies are two results.
+- Flights are the same if their numbers, airports and instants are. Case, spaces, hyphens and leading zeros in a number don't count. Codeshares have different numbers, so they compete instead of merging.
+- Merged offers appear under the cheapest, or the first in the file if they tie, and among the removals too.
+- A trip's stops are its connections. A change of airport is one stop.
+- A trip that ends in the city where it began is checked and merged, but never beaten, since two of those may visit different places.
+- An offer with several faults is given one reason.
+- Results are in order of date, origin, destination and currency, and then of price, duration and stops. Removals are in the file's order.
+- A slip in the airport table, such as an unknown field, stops the run.
