@@ -1,6 +1,7 @@
 // The supplied table of airports. README.md describes its format.
 import json { Json }
 import ./clocks { Period }
+import ./json_errors
 import ./written_times { Offset }
 
 pub type Minutes = Int where 0 <= it
@@ -85,8 +86,7 @@ fn read_clock(code: Str, entries: [PeriodEntry]) -> List<Period> {
 
 pub fn read(source: [u8]) -> Airports {
   entries = json.decode_strict<Map<Text, AirportEntry>>(source) catch e {
-    // The error's own text would hide the airport's code.
-    fail BadTable { message: if e.path.is_empty() { "{e}" } else { "{e.path}: {e.reason}" } }
+    fail BadTable { message: json_errors.describe(e) }
   }
 
   var airports = Map<Text, Frozen<Airport>>()

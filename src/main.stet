@@ -4,6 +4,7 @@ import io
 import json
 import system
 import ./airports { Airports }
+import ./json_errors
 import ./report { Report }
 import ./text_report
 
@@ -28,7 +29,7 @@ fn read_airports(file: cli.File) -> Airports {
 fn read_offers(file: cli.FileOrDash?) -> List<json.RawJson> {
   source = io.reader_or_stdin(file?.path()).read_all() catch e { fail Failure.bad_input("{e}") }
   json.decode<List<json.RawJson>>(source) catch e {
-    fail Failure.bad_input("the offers aren't a JSON list: {e}")
+    fail Failure.bad_input("the offers aren't a JSON list: {json_errors.describe(e)}")
   }
 }
 

@@ -2,6 +2,7 @@
 import json { Json }
 import ./airports { Airports }
 import ./clocks { Doubt }
+import ./json_errors
 import ./trips { Event, Flight, Impossible, Trip }
 import ./written_times { Flaw, GoTime, Reading }
 
@@ -51,10 +52,6 @@ fn read_name(node: json.Node) -> Text? {
   node.as_int().map(number => "{number}")
 }
 
-fn malformed(error: json.Error) -> Problem {
-  :malformed(if error.path.is_empty() { "{error.reason}" } else { "{error.path}: {error.reason}" })
-}
-
 type Decoded = entry(Label, OfferEntry) | rejected(Rejection)
 
 fn decode(number: Int, raw: json.RawJson) -> Decoded {
@@ -65,7 +62,7 @@ fn decode(number: Int, raw: json.RawJson) -> Decoded {
     label.id = read_name(document.at("id"))
     :entry(label, document.root().decode<OfferEntry>())
   } catch e {
-    :rejected(Rejection { label, problem: malformed(e) })
+    :rejected(Rejection { label, problem: :malformed(json_errors.describe(e)) })
   }
 }
 

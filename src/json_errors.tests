@@ -1,0 +1,8 @@
+fn complaint(source: Str) -> Text {
+  _ = json.decode<Map<Text, List<Int>>>(source) catch e { return describe(e) }
+  "none"
+}
+
+expect complaint("null") == "is null"
+expect complaint(`{"JFK": null}`) == "JFK: is null"
+expect complaint(`{"JFK": []} x`).ends_with(", at byte 12")
