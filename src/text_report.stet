@@ -47,11 +47,12 @@ fn result_lines(listed: Result) -> List<Text> {
 
 fn summary(outcome: Report) -> Text {
   total = outcome.results.size + outcome.removed.size
+  kept = outcome.results.size.with_commas()
   removals = RemovalKind.all.map(kind => {
-    "{outcome.removed.count(removal => removal.kind == kind)} {kind.name}"
+    "{outcome.removed.count(removal => removal.kind == kind).with_commas()} {kind.name}"
   })
 
-  "{total.with_noun("offer", "offers")}: {outcome.results.size} kept, {removals.join(", ")}"
+  "{total.with_noun("offer", "offers")}: {kept} kept, {removals.join(", ")}"
 }
 
 pub fn render(outcome: Report) -> Text {

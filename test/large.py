@@ -38,16 +38,16 @@ def nonstop(price, number, minutes):
 
 # Each is dearer and quicker than the one before, so none can be dropped.
 expect([nonstop(1 + i, 1, COUNT - i) for i in range(COUNT)],
-       f"{COUNT} kept, 0 invalid, 0 merged, 0 beaten")
+       f"{COUNT:,} kept, 0 invalid, 0 merged, 0 beaten")
 
 # All tie, and each is offered twice.
 half = COUNT // 2
 expect([nonstop(100, i % half, 200) for i in range(2 * half)],
-       f"{half} kept, 0 invalid, {half} merged, 0 beaten")
+       f"{half:,} kept, 0 invalid, {half:,} merged, 0 beaten")
 
 # The last one beats the rest.
 expect([nonstop(COUNT - i, i, 200) for i in range(COUNT)],
-       f"1 kept, 0 invalid, 0 merged, {COUNT - 1} beaten")
+       f"1 kept, 0 invalid, 0 merged, {COUNT - 1:,} beaten")
 
 # One trip has all the flights.
 ends = ["DXB", "DEL"]
