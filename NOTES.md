@@ -19,6 +19,7 @@
 - A time with no zone is removed if the clocks skip or repeat it. So is one outside the table's periods.
 - An abbreviation that the table doesn't give for that airport and date removes the offer, even beside a right offset. `Z`, `UT`, `UTC` and `GMT` mean +00:00.
 - A time is removed if it has seconds, a wrong weekday, a two-digit year or a date such as 03/10/2027.
+- So is one that contradicts itself, as `0:30 PM` does, or whose offset is out of range, as `-04:60` and `+24:00` are. `0:30 AM` has one meaning, and is read.
 - A wrong time with no zone can't be noticed unless it makes the trip impossible, since the table has no distances.
 - A price is a number, in quotes or not, above zero and with at most three decimal places. Currencies aren't converted, so the same flights in two currencies are two results.
 - Flights are the same if their numbers, airports and instants are. Case, spaces, hyphens and leading zeros in a number don't count. Codeshares have different numbers, so they compete instead of merging.

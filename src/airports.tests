@@ -17,10 +17,11 @@ test "the sample table is read" {
 }
 
 test "every offset under a day reads back" (offset: Offset) {
-  expect parse_offset(clocks.offset_text(offset)) == if offset.abs() < 1440 { offset } else { none }
+  expect parse_offset(clocks.offset_text(offset)) == offset
 }
 
 expect parse_offset(each("", "5", "05:00", " 05:00", "+5:00", "+05:60", "+-5:00", "+é:00")) is none
+expect parse_offset(each("+24:00", "-24:00", "+24:59", "-25:00", "+99:00")) is none
 
 fn complaint(source: Str) -> Text {
   _ = read(source) catch e { return e.message }

@@ -27,6 +27,15 @@ var dateLayouts = []string{
 
 var clockLayouts = []string{"15:04", "15:04:05", "3:04PM", "3:04:05PM"}
 
+// time.Parse takes "0:30 PM" for 12:30, though its hour says that it's just after midnight.
+var zeroHourPM = regexp.MustCompile(`^0+:.*PM$`)
+
+// time.Parse drops the digits after the nanoseconds, so seconds are looked for in the text.
+var hasSeconds = regexp.MustCompile(`:\d\d:.*[1-9]`)
+
+// time.Parse allows 24 hours and 60 minutes, and so takes "-04:60" for "-05:00".
+var offsetInRange = regexp.MustCompile(`^[+-]([01]\d|2[0-3])(:?[0-5]\d)?$`)
+
 var offsetLayouts = []string{"-07:00", "-0700", "-07"}
 
 var universalNames = []string{"Z", "UT", "UTC", "GMT"}
@@ -48,10 +57,10 @@ func read(text string) Reading {
 
 	date, isDate := parseAny(dateLayouts, part("date"))
 	clock, isClock := parseAny(clockLayouts, strings.ReplaceAll(part("clock"), " ", ""))
-	if !isDate || !isClock {
+	if !isDate || !isClock || zeroHourPM.MatchString(part("clock")) {
 		return ReadingFlawed{FlawUnknownLayout}
 	}
-	if clock.Second() != 0 || clock.Nanosecond() != 0 {
+	if hasSeconds.MatchString(part("clock")) {
 		return ReadingFlawed{FlawHasSeconds}
 	}
 	if weekday := part("weekday"); weekday != "" && !strings.EqualFold(weekday, date.Format("Mon")) {
@@ -85,7 +94,7 @@ func parseOffset(text string) (minutes int, ok bool) {
 	}
 	parsed, ok := parseAny(offsetLayouts, text)
 	_, seconds := parsed.Zone()
-	return seconds / 60, ok
+	return seconds / 60, ok && offsetInRange.MatchString(text)
 }
 
 func parseAny(layouts []string, text string) (parsed time.Time, ok bool) {

@@ -6,8 +6,8 @@
 // A clock's reading, in minutes since it showed 1970-01-01 00:00. It's in the years 0 to 9999.
 pub type Wall = Int where -1_036_120_320 <= it < 4_223_371_680
 
-// Minutes ahead of universal time. Go reads offsets up to 24:60.
-pub type Offset = Int where -1500 <= it <= 1500
+// Minutes ahead of universal time. It's less than a day either way.
+pub type Offset = Int where -1440 < it < 1440
 
 pub data Written {
   wall: Wall,

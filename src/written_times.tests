@@ -1,5 +1,6 @@
 // These tests call the real Go code.
 import time
+import ./helpers
 
 fn read(text: Str) -> Reading { GoTime.parse([text])[0] }
 
@@ -31,7 +32,7 @@ test "an offset is reported, and doesn't move the clock" {
     (" +04", 240),
     (" GMT+3", 180),
     (" UTC-3:30", -210),
-    ("-24:60", -1500),
+    ("-23:59", -1439),
   )
   expect read("2027-03-10T19:05:00{zone}") == :time(Written { wall, offset })
 }
@@ -62,6 +63,10 @@ test "what would take a guess isn't read" {
     "2027-02-29 19:05",
     "2027-03-10 24:00",
     "2027-03-10 19:05 PM",
+    "2027-03-10 0:30 PM",
+    "2027-03-10 00:30:00 PM",
+    "2027-03-10 19:05 -04:60",
+    "2027-03-10 19:05 -24:60",
     "2027-03-10 19:05 +25:00",
     "2027-03-10 19:05 +:",
     "2027-03-10 19:05 EST-5",
@@ -71,8 +76,98 @@ test "what would take a guess isn't read" {
 
 expect read("2027-03-10 19:05:30") == :flawed(:has_seconds)
 expect read("2027-03-10 19:05:00.5") == :flawed(:has_seconds)
+expect read("2027-03-10 19:05:00.0000000001") == :flawed(:has_seconds)
 expect read("Thu, 10 Mar 2027 19:05") == :flawed(:wrong_weekday)
 expect read("2027-03-10 19:05 +0200 UTC") == :flawed(:two_offsets)
+
+// time.Parse lets some numbers run past their range, so these tests try every one.
+
+// Expects each text to be read as the time beside it, or to be refused if that's none.
+fn expect_readings(cases: [(Text, Written?)]) {
+  for at, reading in GoTime.parse(cases.map(((text, _)) => text)) {
+    (text, meant) = cases[at]
+    expected: Reading = if meant is some(time) { :time(time) } else { :flawed(:unknown_layout) }
+    expect (text, reading) == (text, expected)
+  }
+}
+
+table hour_of_day(half: Str, hour: Int) -> Int? {
+  ""    | 0..=23 => hour
+  " AM" | 0..=11 => hour
+  " AM" | 12     => 0
+  " PM" | 1..=11 => hour + 12
+  " PM" | 12     => 12
+  _     | _      => none
+}
+
+test "a clock is read only if its hour and minute are in range" {
+  (half, width, seconds) = (each("", " AM", " PM"), each(1, 2), each("", ":00"))
+  var cases = List<(Text, Written?)>()
+  for hour in 0..100 {
+    for minute in 0..100 {
+      meant = if minute < 60 { hour_of_day(half, hour) } else { none }
+      cases.push(
+        (
+          "1970-01-01 {hour.zero_pad(width)}:{minute.zero_pad(2)}{seconds}{half}",
+          meant.map(hours => Written { wall: hours * 60 + minute }),
+        )
+      )
+    }
+  }
+
+  expect_readings(cases)
+}
+
+test "an offset is read only if its hours and minutes are in range" {
+  (sign, direction) = each(("+", 1), ("-", -1), ("GMT-", -1))
+  (width, colon) = each((2, ":"), (2, ""), (1, ":"))
+  var cases = List<(Text, Written?)>()
+  for hours in 0..100 {
+    for minutes in 0..100 {
+      text = "2027-03-10 19:05 {sign}{hours.zero_pad(width)}{colon}{minutes.zero_pad(2)}"
+      offset = direction * (hours * 60 + minutes)
+      cases.push((text, if hours < 24 and minutes < 60 { Written { wall, offset } } else { none }))
+    }
+  }
+
+  expect_readings(cases)
+}
+
+test "a date is read only if it's in the calendar, in every layout" {
+  layout = each(
+    "<Y>-<M>-<D>",
+    "<Y>/<M>/<D>",
+    "<d> <m> <Y>",
+    "<d> <month> <Y>",
+    "<D>-<m>-<Y>",
+    "<D><m><Y>",
+    "<m> <d>, <Y>",
+    "<month> <d>, <Y>",
+    "<m> <D> <Y>",
+    "<month> <D> <Y>",
+  )
+  (year, february) = each((2027, 28), (2028, 29), (2100, 28))
+  names = "January February March April May June July August September October November December"
+  var cases = List<(Text, Written?)>(), midnight = helpers.minutes("{year}-01-01 00:00")
+  for at, name in names.words().list() {
+    days = [31, february, 31, 30, 31, 30, 31, 31, 30, 31, 30, 31][at]
+    for day in 0..=32 {
+      date = layout
+        .replace("<Y>", "{year}")
+        .replace("<M>", (at + 1).zero_pad(2))
+        .replace("<m>", name[..3])
+        .replace("<month>", name)
+        .replace("<D>", day.zero_pad(2))
+        .replace("<d>", "{day}")
+      meant = Written { wall: midnight + (day - 1) * 1440 }
+      cases.push(("{date} 00:00", if 1 <= day <= days { meant } else { none }))
+    }
+
+    midnight += days * 1440
+  }
+
+  expect_readings(cases)
+}
 
 test "Go reads what Stet's calendar writes" (minutes: Wall) {
   written = time.format(Moment.from_seconds(minutes * 60))
