@@ -7,5 +7,6 @@ pub fn describe(error: json.Error) -> Text {
   var reason = "{error.reason}"
   if reason.starts_with("is null (") { reason = "is null" }
   if not error.path.is_empty() { return "{error.path}: {reason}" }
-  if error.offset is some(offset) and offset > 0 { "{reason}, at byte {offset}" } else { reason }
+  offset = error.offset else 0
+  if offset == 0 or reason.contains("at byte") { reason } else { "{reason}, at byte {offset}" }
 }

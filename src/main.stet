@@ -5,6 +5,7 @@ import json
 import system
 import ./airports { Airports }
 import ./json_errors
+import ./offer_list
 import ./report { Report }
 import ./text_report
 
@@ -25,10 +26,9 @@ fn read_airports(file: cli.File) -> Airports {
   airports.read(source) catch e { fail Failure.bad_input("the airport table: {e.message}") }
 }
 
-// Each offer is left unread, so that a malformed one doesn't spoil the rest.
-fn read_offers(file: cli.FileOrDash?) -> List<json.RawJson> {
+fn read_offers(file: cli.FileOrDash?) -> List<Text> {
   source = io.reader_or_stdin(file?.path()).read_all() catch e { fail Failure.bad_input("{e}") }
-  json.decode<List<json.RawJson>>(source) catch e {
+  offer_list.split(source) catch e {
     fail Failure.bad_input("the offers aren't a JSON list: {json_errors.describe(e)}")
   }
 }

@@ -89,6 +89,49 @@ test "a reader that goes away ends the tool with 141" with scenarios {
   })
 }
 
+test "a Latin-1 byte in a supplier's name costs nobody an offer" with scenarios {
+  (before, after) = sample_offers.cut_text("Skyway")
+  input = concat([before, "Caf", [0xe9], after else panic("it's in the sample")])
+  with_tool(() => {
+    expect run_command("--airports table", input: input)
+      == CommandResult { stdout: sample_report.replace("Skyway S7", "Caf\u{fffd} S7") }
+  })
+}
+
+test "a value that isn't JSON costs only its own offer" with scenarios {
+  (before, after) = each(("310", "NaN"), ("C1", "C\t1"), ("C1", `C\1`))
+  with_tool(() => {
+    ran = run_command("--airports table", input: sample_offers.replace(before, after))
+    expect ran.exit_code == 0 and ran.stdout.contains("\n  #6: the offer is malformed: ")
+    expect ran.stdout.lines().filter(line => not line.starts_with("  #6"))
+      == sample_report.lines().filter(line => not line.starts_with("  #6"))
+  })
+}
+
+// Whether it would be a JSON list if each string and word in it were a good one.
+fn has_sound_punctuation(input: [u8]) -> Bool {
+  var tokens = List<Text>(), at = 0
+  while at < input.size {
+    start = at
+    at += 1
+    if input[start] == '"' {
+      while input.get(at) is some(byte) and byte != '"' {
+        at += if byte == '\\' { 2 } else { 1 }
+      }
+
+      tokens.push(if at < input.size { `"s"` } else { "unclosed" })
+      at += 1
+    } else if "[]\{},: \t\r\n".bytes.has(input[start]) {
+      tokens.push(input[start..at].utf8_lossy())
+    } else {
+      while input.get(at) is some(byte) and not "[]\{},: \t\r\n\"".bytes.has(byte) { at += 1 }
+      tokens.push("true")
+    }
+  }
+
+  json.try_decode<List<json.RawJson>>(tokens.join("")) is not none
+}
+
 // Stet's own damage to inputs leaves out tests that call Go.
 test "damaged offers are refused or accounted for" (position: u16, new_byte: u8?) with scenarios {
   var input = copy sample_offers.bytes
@@ -96,7 +139,7 @@ test "damaged offers are refused or accounted for" (position: u16, new_byte: u8?
   if new_byte is some(byte) { input[index] = byte } else { _ = input.remove(index) }
   with_tool(() => {
     ran = run_command("--airports table", input: input)
-    if input.utf8() is some(text) and json.try_decode<List<json.RawJson>>(text) is not none {
+    if has_sound_punctuation(input) {
       expect ran.exit_code == 0 and ran.stdout.contains("\n9 offers: ")
     } else {
       expect (ran.exit_code, ran.stdout) == (2, "")

@@ -30,9 +30,14 @@ pub data Rejection { label: Label, problem: Problem }
 pub data Batch { valid: List<Offer>, rejected: List<Rejection> }
 
 type Currency = Text where is_currency(it), "must be three letters"
-type FlightNumber = Text where not it.is_blank(), "can't be blank"
+type FlightNumber = Text where is_flight_number(it), "can't be blank or have a damaged character"
 
 fn is_currency(text: Str) -> Bool { text.size == 3 and text.bytes.all(byte => byte.is_letter()) }
+
+// Bytes that aren't UTF-8 have become U+FFFD, and the flight that they named is anyone's guess.
+fn is_flight_number(text: Str) -> Bool {
+  not text.replace("-", "").is_blank() and not text.contains("\u{fffd}")
+}
 
 data OfferEntry is Json { price: Price, currency: Currency, flights: List<FlightEntry> }
 
@@ -54,10 +59,10 @@ fn read_name(node: json.Node) -> Text? {
 
 type Decoded = entry(Label, OfferEntry) | rejected(Rejection)
 
-fn decode(number: Int, raw: json.RawJson) -> Decoded {
+fn decode(number: Int, text: Str) -> Decoded {
   var label = Label { number, supplier: none, id: none }
   {
-    document = json.parse(raw.text())
+    document = json.parse(text)
     label.supplier = read_name(document.at("supplier"))
     label.id = read_name(document.at("id"))
     :entry(label, document.root().decode<OfferEntry>())
@@ -123,7 +128,7 @@ fn check_trip(airports: Airports, readings: Readings, entries: [FlightEntry]) ->
   Trip.of(flights) catch why { fail Problem.impossible(why) }
 }
 
-pub fn check_all(airports: Airports, offers: [json.RawJson]) -> Batch {
+pub fn check_all(airports: Airports, offers: [Text]) -> Batch {
   claim result.valid.size + result.rejected.size == offers.size
 
   decoded = List.filled_by(offers.size, at => decode(at + 1, offers[at]))

@@ -4,10 +4,7 @@ const good = `{"supplier": "Acme", "id": 7, "price": 412.5, "currency": "usd", "
   + `{"number": "ba 0112", "from": "jfk", "departs": "10 Mar 2027 6:30 PM EST", "seat": "1A",`
   + ` "to": "LHR", "arrives": "2027-03-11T06:30:00Z"}]}`
 
-fn checked(offers: [Text]) -> Batch {
-  raw = json.decode<List<json.RawJson>>("[{offers.join(",")}]") catch _ { panic("bad JSON") }
-  check_all(sample_airports(), raw)
-}
+fn checked(offers: [Text]) -> Batch { check_all(sample_airports(), offers) }
 
 test "a careless offer is read" {
   [offer] = checked([good]).valid else panic("it's valid")
@@ -34,7 +31,11 @@ test "a malformed offer is rejected alone" {
     ("412.5", "412.5001"),
     ("412.5", `1, "price": 2`),
     ("usd", "dollars"),
+    ("412.5", "NaN"),
+    ("Acme", "Ac\tme"),
     ("ba 0112", " "),
+    ("ba 0112", " - "),
+    ("ba 0112", "ba 01\u{fffd}2"),
     (`"to"`, `"too"`),
     (good, "null"),
     (good, "[]"),

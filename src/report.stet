@@ -96,7 +96,7 @@ fn lost_to(other: Offer, offer: Offer, kind: RemovalKind, reason: Str) -> Remova
 }
 
 // Results are in order of market and then of price. Removals are in the file's order.
-pub fn Report.of(known: Airports, raw_offers: [json.RawJson]) -> Report {
+pub fn Report.of(known: Airports, raw_offers: [Text]) -> Report {
   claim result.results.size + result.removed.size == raw_offers.size
 
   batch = offers.check_all(known, raw_offers)

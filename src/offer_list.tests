@@ -1,0 +1,50 @@
+const sample_offers: Str = embed "../examples/offers.json"
+
+fn split_both_ways(source: Str) -> List<Text> {
+  expect split_by_outline(source) == split(source)
+  split(source)
+}
+
+expect split_both_ways(each("[]", " [ \n] ")).is_empty()
+expect split_both_ways("\u{feff}[1]") == ["1"]
+
+expect split_both_ways(`[ "a,]\"" , "\\", [1, {"b": [2, 3]}],null]`)
+  == [`"a,]\""`, `"\\"`, `[1, {"b": [2, 3]}]`, "null"]
+
+test "any list of JSON values is cut into those values" (samples: List<json.Sample>) {
+  items = samples.map(sample => json.encode(sample.tree()))
+  expect split_both_ways("[{items.join(each(",", " ,\r\n\t"))}]") == items
+}
+
+test "a value that isn't JSON stays in its own item" {
+  value = each("NaN", "-Infinity", "02", "None", "\"a\tb\"", "\"a\nb\"", `"a\x"`, `"\u12"`)
+  item = "\{\"price\": {value}}"
+  expect split("[1, {item}, {value}, 4]") == ["1", item, value, "4"]
+}
+
+test "bytes that aren't UTF-8 are replaced, and don't take the closing quote with them" {
+  byte: u8 = each(0x80, 0xc3, 0xe9, 0xf0, 0xff)
+  expect split(concat([`["Caf`, [byte], `", 2]`])) == ["\"Caf\u{fffd}\"", "2"]
+}
+
+test "a list whose punctuation is broken is refused" {
+  source =
+    each("", "7", "\{}", "[", "[1,", "[1,]", "[,1]", "[1 2]", "[1}", "[1] 2", "[1][2]", `["a]`)
+  expect split(source) fails json.Error { .. }
+}
+
+test "two stray quotes don't swallow the offer between them" {
+  expect split(`[{"id": "1"a"}, {"id": "2"}, {"id": "3"c"}]`) fails json.Error { .. }
+}
+
+test "one damaged byte never silently changes or loses another offer" {
+  new_byte: u8 = each('"', '\\', ',', '[', ']', '{', '}', ' ', '\n', 'x', 0xe9)
+  intact = split(sample_offers)
+  for at in 0..sample_offers.size {
+    var source = copy sample_offers.bytes
+    source[at] = new_byte
+    items = split(source) catch _ { continue }
+    expect items.size == 9
+    expect List.filled_by(9, index => items[index] != intact[index]).count(differs => differs) <= 1
+  }
+}
