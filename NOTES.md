@@ -4,7 +4,7 @@
 - **Does "beats on every count" mean better on all three?** The spec's last sentence says "no worse", so a trip is beaten by one that's no worse on price, duration and stops, and better on at least one. Different trips that tie on all three are both kept.
 - **Which trips compete?** The spec doesn't say that a file holds one search. So that a hop to Paris can't remove a flight to Tokyo, trips compete only if they join the same two cities, leave on the same local date and are priced in the same currency. That's a trip's *market*.
 - **Should a time whose zone disagrees with the table be mended?** `10:00Z` at New York may be a true universal time, or a local time with a careless `Z`. A wrong guess moves the flight by five hours, so the offer is removed with a reason.
-- **What is an overnight wait?** Here, one with at least four hours between 22:00 and 06:00 of one night, by the local clock. So 23:30 to 00:30 isn't one, and 00:30 to 07:00 is.
+- **What is an overnight wait?** Here, one with at least four hours between 22:00 and 06:00 of one night, by the local clock. So 23:30 to 00:30 isn't one, and 00:30 to 07:00 is. Hours that the clocks skip count, and those they repeat count once, so on the night of a change a wait of 3h00m can be overnight, and one of 4h59m not.
 - **Is an offer with a stray quote, bracket or comma just one bad offer?** Nothing then says where it ends, and a guess could swallow its neighbors with no reason given. So that counts as a broken list, and stops the run with 2.
 
 ## Rules that must always hold

@@ -31,7 +31,7 @@ pub type Trip {
   claim @flights.sum(flight => flight.minutes()) + @layovers.sum(wait => wait.minutes) == @minutes
   claim every flight in @flights { can_fly(flight) }
   claim every at, layover in @layovers {
-    layover.minutes == elapsed(@flights[at].arrival, @flights[at + 1].departure)
+    is_wait_between(layover, @flights[at].arrival, @flights[at + 1].departure)
       and can_connect(@flights[at].arrival, @flights[at + 1].departure)
   }
 
@@ -53,6 +53,21 @@ spec fn can_connect(arrival: Event, departure: Event) -> Bool {
       or (arrival.airport.transfers.get(departure.airport.code) is some(needed) and wait >= needed))
 }
 
+spec fn is_wait_between(layover: Layover, arrival: Event, departure: Event) -> Bool {
+  layover.minutes == elapsed(arrival, departure)
+    and layover.changes_airport == (arrival.airport.code != departure.airport.code)
+    and layover.is_overnight == takes_in_a_night(arrival.time.wall, departure.time.wall)
+}
+
+// Whether there are four hours from `start` to `end` that lie between 22:00 and 06:00 of one night.
+spec fn takes_in_a_night(start: Int, end: Int) -> Bool {
+  any day: Int { night_minutes(start, end, day) >= 4 * 60 }
+}
+
+spec fn night_minutes(start: Int, end: Int, day: Int) -> Int {
+  min(end, (day + 1) * 1440 + 6 * 60) - max(start, day * 1440 + 22 * 60)
+}
+
 pub fn Flight.minutes(self) -> Int {
   claim result == elapsed(@departure, @arrival)
 
@@ -71,15 +86,29 @@ const overnight_minimum = 4 * 60
 
 // Whether a wait has at least four hours between 22:00 and 06:00 of one night.
 fn is_overnight(start: Wall, end: Wall) -> Bool {
+  claim result == takes_in_a_night(start, end)
+
+  // I'm warned of any wait that lasts all night or a whole day, and of none that's all in daytime.
+  claim if end - start >= 1440 { result }
+  claim every day: Int {
+    if start <= day * 1440 and end >= day * 1440 + 6 * 60 { result }
+  }
+
+  claim every day: Int {
+    if start >= day * 1440 + 6 * 60 and end <= day * 1440 + 22 * 60 { not result }
+  }
+
   // Find the first night that still has four hours left at the start.
   last_chance = night_start + night_length - overnight_minimum
   day = (start - last_chance).ceil_div(minutes_per_day)
-  end - max(start, day * minutes_per_day + night_start) >= overnight_minimum
+  first_night = end - max(start, day * minutes_per_day + night_start)
+  prove (first_night >= overnight_minimum) == (night_minutes(start, end, day) >= 240)
+  first_night >= overnight_minimum
 }
 
 fn connect(arrival: Event, departure: Event) -> Layover {
   claim succeeds == can_connect(arrival, departure)
-  claim if succeeds { result.minutes == elapsed(arrival, departure) }
+  claim if succeeds { is_wait_between(result, arrival, departure) }
 
   from = arrival.airport
   to = departure.airport

@@ -87,3 +87,12 @@ test "overnight agrees with a count of the minutes" (start: i16, length: u16) {
 
   expect is_overnight(start, end) == (longest_run >= 240)
 }
+
+test "a night's hours are counted on the local clock, even as it changes" {
+  (lands, leaves, real_minutes, expected) =
+    each(("03-14 01:00", "03-14 05:00", 180, true), ("11-06 23:00", "11-07 02:59", 299, false))
+  trip =
+    Trip.of([flight("HNL 03-01 11:00", "JFK {lands}"), flight("JFK {leaves}", "LHR 12-01 14:00")])
+  expect trip.layovers
+    == [Layover { minutes: real_minutes, changes_airport: false, is_overnight: expected }]
+}
