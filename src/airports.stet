@@ -14,7 +14,10 @@ pub data Airport {
   transfers: Map<Text, Minutes> = Map(),  // The time to allow for a change to each other airport.
 }
 
-pub type Airports = Map<Text, Frozen<Airport>>
+pub type Airports { pub readonly by_code: Map<Text, Frozen<Airport>> }
+  claim every code, airport in @by_code {
+    airport.code == code and clocks.has_no_overlap(airport.clock)
+  }
 
 pub data BadTable { message: Text }
 
@@ -52,7 +55,13 @@ fn whole_minutes(code: Str, end: Moment?) -> Int? {
   moment.micros() / 60_000_000
 }
 
+spec fn is_forward(period: Period) -> Bool {
+  if period.from is some(start) and period.until is some(end) { start < end } else { true }
+}
+
 fn read_period(code: Str, entry: PeriodEntry) -> Period {
+  claim if succeeds { is_forward(result) }
+
   offset = parse_offset(entry.offset)
     else fail BadTable { message: "{code}: {json.quote(entry.offset)} isn't an offset like -05:00" }
   from = whole_minutes(code, entry.from)
@@ -69,13 +78,20 @@ fn ends_before(first: Period, second: Period) -> Bool {
 }
 
 fn read_clock(code: Str, entries: [PeriodEntry]) -> List<Period> {
+  claim if succeeds {
+    result.size == entries.size and clocks.has_no_overlap(result)
+  }
+
   if entries.is_empty() {
     fail BadTable { message: "{code}: its clock has no periods" }
   }
 
   var clock = entries.map(entry => read_period(code, entry))
   clock.sort_by(period => period.from else Int.min_value())
+  prove every period in clock { is_forward(period) }
   for at in 1..clock.size {
+    invariant clocks.has_no_overlap(clock[..at])
+
     if not ends_before(clock[at - 1], clock[at]) {
       fail BadTable { message: "{code}: two periods of its clock overlap" }
     }
@@ -84,9 +100,22 @@ fn read_clock(code: Str, entries: [PeriodEntry]) -> List<Period> {
   clock
 }
 
-pub fn read(source: [u8]) -> Airports {
-  entries = json.decode_strict<Map<Text, AirportEntry>>(source) catch e {
-    fail BadTable { message: json_errors.describe(e) }
+spec fn has_limits_of(airport: Airport, code: Text, entry: AirportEntry) -> Bool {
+  airport.min_connection == entry.min_connection
+    and identical(airport.transfers, entry.transfers)
+    and airport.city == (entry.city else code)
+}
+
+fn check_entries(entries: Map<Text, AirportEntry>) -> Airports {
+  // The table has just the airports that were supplied, each with its own minimums and city.
+  claim if succeeds {
+    every code, _ in result.by_code { entries.has(code) }
+  }
+
+  claim if succeeds {
+    every code, entry in entries {
+      result.by_code.get(code) is some(airport) and has_limits_of(airport, code, entry)
+    }
   }
 
   var airports = Map<Text, Frozen<Airport>>()
@@ -110,5 +139,13 @@ pub fn read(source: [u8]) -> Airports {
     })
   }
 
-  airports
+  Airports { by_code: airports }
+}
+
+pub fn read(source: [u8]) -> Airports {
+  entries = json.decode_strict<Map<Text, AirportEntry>>(source) catch e {
+    fail BadTable { message: json_errors.describe(e) }
+  }
+
+  check_entries(entries)
 }

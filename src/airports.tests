@@ -2,7 +2,7 @@ import ./helpers { minutes, table_json }
 
 test "the sample table is read" {
   airports = read(table_json)
-  heathrow = airports.get("LHR") else panic("it's in the table")
+  heathrow = airports.by_code.get("LHR") else panic("it's in the table")
   expect (heathrow.code, heathrow.city, heathrow.min_connection) == ("LHR", "LON", 75)
   expect heathrow.transfers == Map.of_pairs([("LGW", 180)])
   expect heathrow.clock[1] == Period {
@@ -12,7 +12,7 @@ test "the sample table is read" {
     until: minutes("2027-10-31 01:00"),
   }
 
-  delhi = airports.get("DEL") else panic("it's in the table")
+  delhi = airports.by_code.get("DEL") else panic("it's in the table")
   expect (delhi.city, delhi.clock) == ("DEL", [Period { offset: 330, abbreviation: "IST" }])
 }
 

@@ -11,6 +11,15 @@ pub data Period {
   until: Int? = none,
 }
 
+// Whether each period ends before any later one begins, so that an instant has only one offset.
+pub spec fn has_no_overlap(clock: [Period]) -> Bool {
+  every later in 0..clock.size {
+    every earlier in 0..later {
+      clock[earlier].until is some(end) and clock[later].from is some(start) and end <= start
+    }
+  }
+}
+
 // A reading of an airport's clock, with the offset that was in force.
 pub data LocalTime { wall: Wall, offset: Offset }
 

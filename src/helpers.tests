@@ -20,7 +20,7 @@ pub fn minutes(text: Str) -> Int {
 // Reads an event such as "LHR 03-10 19:05", in 2027.
 fn event(text: Str) -> Event {
   known = sample_airports()
-  airport = known.get(text[..3]) else panic("a test has an unknown airport")
+  airport = known.by_code.get(text[..3]) else panic("a test has an unknown airport")
   written = Written { wall: minutes("2027-{text[4..]}") }
   local = clocks.resolve(airport.clock, written) catch _ { panic("a test has a doubtful time") }
   Event { airport, time: local }

@@ -105,7 +105,7 @@ fn normal_flight_number(written: Str) -> Text {
 
 fn check_event(airports: Airports, readings: Readings, written_code: Str, text: Str) -> Event {
   code = written_code.trim().upper_ascii()
-  airport = airports.get(code) else fail Problem.unknown_airport(written_code)
+  airport = airports.by_code.get(code) else fail Problem.unknown_airport(written_code)
   written = match (readings.get(text) else panic("every time was sent to Go")) {
     :time(written) => written
     :flawed(flaw) => fail Problem.unreadable_time(text, flaw)
