@@ -6,6 +6,7 @@ import system
 import ./airports { Airports }
 import ./json_errors
 import ./offer_list
+import ./offers { Inbox }
 import ./report { Report }
 import ./text_report
 
@@ -35,7 +36,7 @@ fn read_offers(file: cli.FileOrDash?) -> List<Text> {
 
 fn run(options: Options) {
   known = read_airports(options.airports)
-  outcome = Report.of(known, read_offers(options.offers))
+  outcome = Report.of(known, Inbox.read(read_offers(options.offers)))
   output = if options.json { "{json.encode(outcome)}\n" } else { text_report.render(outcome) }
   io.with_stdout(printer => printer(output)) catch e {
     fail Failure.write_failed("the output is incomplete: {e.text()}")

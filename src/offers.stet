@@ -29,8 +29,10 @@ pub data Rejection { label: Label, problem: Problem }
 
 pub data Batch { valid: List<Offer>, rejected: List<Rejection> }
 
-type Currency = Text where is_currency(it), "must be three letters"
-type FlightNumber = Text where is_flight_number(it), "can't be blank or have a damaged character"
+pub type Currency = Text where is_currency(it), "must be three letters"
+
+pub type FlightNumber = Text
+  where is_flight_number(it), "can't be blank or have a damaged character"
 
 fn is_currency(text: Str) -> Bool { text.size == 3 and text.bytes.all(byte => byte.is_letter()) }
 
@@ -39,9 +41,9 @@ fn is_flight_number(text: Str) -> Bool {
   not text.replace("-", "").is_blank() and not text.contains("\u{fffd}")
 }
 
-data OfferEntry is Json { price: Price, currency: Currency, flights: List<FlightEntry> }
+pub data OfferEntry is Json { price: Price, currency: Currency, flights: List<FlightEntry> }
 
-data FlightEntry is Json {
+pub data FlightEntry is Json {
   number: FlightNumber,
   from: Text,
   departs: Text,
@@ -49,7 +51,7 @@ data FlightEntry is Json {
   arrives: Text,
 }
 
-type Readings = Map<Text, Reading>
+pub type Readings = Map<Text, Reading>
 
 // A name only labels an offer, so one that's missing or of another type isn't a reason to lose it.
 fn read_name(node: json.Node) -> Text? {
@@ -57,9 +59,23 @@ fn read_name(node: json.Node) -> Text? {
   node.as_int().map(number => "{number}")
 }
 
-type Decoded = entry(Label, OfferEntry) | rejected(Rejection)
+pub type Decoded = entry(Label, OfferEntry) | rejected(Rejection)
+
+pub spec fn label_of(offer: Decoded) -> Label {
+  match offer {
+    :entry(label, _) => label
+    :rejected(rejection) => rejection.label
+  }
+}
+
+// The offers in the file's order, and what Go read in each of their times. Nothing after this uses
+// a port, so the claims from here to the report are about plain values.
+pub type Inbox { pub readonly offers: List<Decoded>, pub readonly readings: Readings }
+  claim every at, offer in @offers { label_of(offer).number == at + 1 }
 
 fn decode(number: Int, text: Str) -> Decoded {
+  claim label_of(result).number == number
+
   var label = Label { number, supplier: none, id: none }
   {
     document = json.parse(text)
@@ -73,6 +89,13 @@ fn decode(number: Int, text: Str) -> Decoded {
 
 // Go runs in another process, so it gets each different text once, and all in one call.
 fn read_times(offers: [Decoded]) -> Readings {
+  // Each text is stored with Go's answer for that text, and no other's.
+  claim any GoTime.parse(asked) returned answers {
+    every text, reading in result {
+      any at in 0..asked.size { asked[at] == text and answers.get(at) == reading }
+    }
+  }
+
   var distinct = Set<Text>()
   for offer in offers {
     :entry(_, entry) = offer else continue
@@ -86,6 +109,19 @@ fn read_times(offers: [Decoded]) -> Readings {
   var readings = Map<Text, Reading>()
   for at, reading in GoTime.parse(texts) { readings[texts[at]] = reading }
   readings
+}
+
+pub fn Inbox.read(texts: [Text]) -> Inbox {
+  // Each offer is read from its own text alone.
+  claim result.offers.size == texts.size
+  claim every at, text in texts { identical(result.offers[at], decode(at + 1, text)) }
+  claim any read_times(offers) returned readings {
+    identical(result.offers, offers) and identical(result.readings, readings)
+  }
+
+  offers = List.filled_by(texts.size, at => decode(at + 1, texts[at]))
+  readings = read_times(offers)
+  Inbox { offers, readings }
 }
 
 // Gives "ba 0117" and "BA-117" the one spelling "BA117", so that their offers can be merged.
@@ -128,17 +164,15 @@ fn check_trip(airports: Airports, readings: Readings, entries: [FlightEntry]) ->
   Trip.of(flights) catch why { fail Problem.impossible(why) }
 }
 
-pub fn check_all(airports: Airports, offers: [Text]) -> Batch {
-  claim result.valid.size + result.rejected.size == offers.size
+pub fn check_all(airports: Airports, inbox: Inbox) -> Batch {
+  claim result.valid.size + result.rejected.size == inbox.offers.size
 
-  decoded = List.filled_by(offers.size, at => decode(at + 1, offers[at]))
-  readings = read_times(decoded)
   var batch = Batch { valid: [], rejected: [] }
-  for offer in decoded {
+  for offer in inbox.offers {
     match offer {
       :rejected(rejection) => batch.rejected.push(rejection)
       :entry(label, entry) => {
-        trip = check_trip(airports, readings, entry.flights) catch problem {
+        trip = check_trip(airports, inbox.readings, entry.flights) catch problem {
           batch.rejected.push(Rejection { label, problem })
           continue
         }

@@ -4,7 +4,7 @@ const good = `{"supplier": "Acme", "id": 7, "price": 412.5, "currency": "usd", "
   + `{"number": "ba 0112", "from": "jfk", "departs": "10 Mar 2027 6:30 PM EST", "seat": "1A",`
   + ` "to": "LHR", "arrives": "2027-03-11T06:30:00Z"}]}`
 
-fn checked(offers: [Text]) -> Batch { check_all(sample_airports(), offers) }
+fn checked(offers: [Text]) -> Batch { check_all(sample_airports(), Inbox.read(offers)) }
 
 test "a careless offer is read" {
   [offer] = checked([good]).valid else panic("it's valid")

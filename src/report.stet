@@ -3,7 +3,7 @@ import json { Json }
 import time
 import ./airports { Airports }
 import ./clocks
-import ./offers { Label, Offer, Price, Rejection }
+import ./offers { Inbox, Label, Offer, Price, Rejection }
 import ./ranking { Market, Ranking }
 import ./reasons
 import ./trips { Event, Layover, Trip }
@@ -96,16 +96,16 @@ fn lost_to(other: Offer, offer: Offer, kind: RemovalKind, reason: Str) -> Remova
 }
 
 // Results are in order of market and then of price. Removals are in the file's order.
-pub fn Report.of(known: Airports, raw_offers: [Text]) -> Report {
-  claim result.results.size + result.removed.size == raw_offers.size
+pub fn Report.of(known: Airports, inbox: Inbox) -> Report {
+  claim result.results.size + result.removed.size == inbox.offers.size
 
-  batch = offers.check_all(known, raw_offers)
+  batch = offers.check_all(known, inbox)
   var results = List<Result>()
   var removed = batch.rejected.map(rejection => invalid_removal(rejection))
   ranked = Ranking.of(take batch.valid)
   quotes = merged_quotes(ranked)
   for at, offer in ranked.offers {
-    invariant results.size + removed.size + (ranked.offers.size - at) == raw_offers.size
+    invariant results.size + removed.size + (ranked.offers.size - at) == inbox.offers.size
 
     match ranked.verdicts[at] {
       :listed => results.push(result_of(offer, quotes[at]))

@@ -112,7 +112,7 @@ fn expected_removal(drafts: [Draft], at: Int) -> RemovalKind? {
 }
 
 test "the report agrees with the model" (drafts: List<Draft>) {
-  outcome = Report.of(sample_airports(), drafts.map(draft => draft.json()))
+  outcome = Report.of(sample_airports(), Inbox.read(drafts.map(draft => draft.json())))
   kept = outcome.results.map(listed => listed.offer.number)
   expect (kept + outcome.removed.map(removal => removal.offer.number)).sorted()
     == List.filled_by(drafts.size, at => at + 1)
