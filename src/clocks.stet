@@ -71,6 +71,22 @@ pub spec fn could_mean(written: Written, period: Period) -> Bool {
     and (written.abbreviation is none or written.abbreviation == period.abbreviation)
 }
 
+// The time that was meant, or none if there's no such time or more than one.
+pub spec fn meaning(clock: [Period], written: Written) -> LocalTime? {
+  if clock.count(period => could_mean(written, period)) != 1 { return none }
+  meant = try clock.first_where(period => could_mean(written, period))
+  LocalTime { wall: written.wall, offset: meant.offset }
+}
+
+// Whether the clock really shows this time, with this offset.
+pub spec fn keeps(clock: [Period], local: LocalTime) -> Bool {
+  instant = local.wall - local.offset
+  any period in clock {
+    period.offset == local.offset
+      and (period.from else instant) <= instant < (period.until else (instant + 1))
+  }
+}
+
 // Finds the one instant that a written time can mean on this clock.
 pub fn resolve(clock: [Period], written: Written) -> LocalTime {
   claim succeeds == (clock.count(period => could_mean(written, period)) == 1)
@@ -80,6 +96,9 @@ pub fn resolve(clock: [Period], written: Written) -> LocalTime {
       if could_mean(written, period) { result.offset == period.offset }
     }
   }
+
+  claim succeeds == (meaning(clock, written) is not none)
+  claim if succeeds { meaning(clock, written) == result and keeps(clock, result) }
 
   // No time is taken for universal time at an airport that never keeps it.
   claim if succeeds and result.offset == 0 { clock.any(period => period.offset == 0) }

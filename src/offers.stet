@@ -139,8 +139,57 @@ fn normal_flight_number(written: Str) -> Text {
   "{compact[..code_size]}{compact[start..]}"
 }
 
+fn normal_code(written: Str) -> Text { written.trim().upper_ascii() }
+
+// What a supplier means by an airport and a time there, or none if that's in doubt.
+pub spec fn meant_event(known: Airports, readings: Readings, code: Str, text: Str) -> Event? {
+  airport = try known.by_code.get(normal_code(code))
+  :time(written) = try readings.get(text) else return none
+  Event { airport, time: try clocks.meaning(airport.clock, written) }
+}
+
+pub spec fn meant_flight(known: Airports, readings: Readings, entry: FlightEntry) -> Flight? {
+  Flight {
+    number: normal_flight_number(entry.number),
+    departure: try meant_event(known, readings, entry.from, entry.departs),
+    arrival: try meant_event(known, readings, entry.to, entry.arrives),
+  }
+}
+
+// Whether no time is in doubt, and a traveler could take each flight and make each connection.
+pub spec fn can_be_flown(known: Airports, readings: Readings, entries: [FlightEntry]) -> Bool {
+  entries.size > 0
+    and (every entry in entries {
+      meant_flight(known, readings, entry) is some(flight) and trips.can_fly(flight)
+    })
+    and every at in 1..entries.size {
+      meant_flight(known, readings, entries[at - 1]) is some(inbound)
+        and meant_flight(known, readings, entries[at]) is some(onward)
+        and trips.can_connect(inbound.arrival, onward.departure)
+    }
+}
+
+// Whether the trip has just the supplier's flights, with each time on its own airport's clock.
+pub spec fn is_meant(
+  known: Airports,
+  readings: Readings,
+  entries: [FlightEntry],
+  trip: Trip,
+) -> Bool {
+  trip.flights.size == entries.size and every at, entry in entries {
+    meant_flight(known, readings, entry) is some(flight) and identical(trip.flights[at], flight)
+  }
+}
+
 fn check_event(airports: Airports, readings: Readings, written_code: Str, text: Str) -> Event {
-  code = written_code.trim().upper_ascii()
+  claim succeeds == (meant_event(airports, readings, written_code, text) is not none)
+  claim if succeeds {
+    identical(meant_event(airports, readings, written_code, text), some(result))
+  }
+
+  claim if succeeds { trips.is_in_table(airports, result) }
+
+  code = normal_code(written_code)
   airport = airports.by_code.get(code) else fail Problem.unknown_airport(written_code)
   written = match (readings.get(text) else panic("every time was sent to Go")) {
     :time(written) => written
@@ -154,13 +203,29 @@ fn check_event(airports: Airports, readings: Readings, written_code: Str, text: 
   Event { airport, time }
 }
 
-fn check_trip(airports: Airports, readings: Readings, entries: [FlightEntry]) -> Trip {
-  flights = entries.map(entry => Flight {
+fn check_flight(airports: Airports, readings: Readings, entry: FlightEntry) -> Flight {
+  claim succeeds == (meant_flight(airports, readings, entry) is not none)
+  claim if succeeds {
+    identical(meant_flight(airports, readings, entry), some(result))
+  }
+
+  claim if succeeds {
+    trips.is_in_table(airports, result.departure) and trips.is_in_table(airports, result.arrival)
+  }
+
+  Flight {
     number: normal_flight_number(entry.number),
     departure: check_event(airports, readings, entry.from, entry.departs),
     arrival: check_event(airports, readings, entry.to, entry.arrives),
-  })
+  }
+}
 
+fn check_trip(airports: Airports, readings: Readings, entries: [FlightEntry]) -> Trip {
+  claim succeeds == can_be_flown(airports, readings, entries)
+  claim if succeeds { is_meant(airports, readings, entries, result) }
+  claim if succeeds { trips.follows_table(airports, result) }
+
+  flights = entries.map(entry => check_flight(airports, readings, entry))
   Trip.of(flights) catch why { fail Problem.impossible(why) }
 }
 

@@ -1,6 +1,6 @@
 // Joins flights into a trip, if a traveler could make every connection.
 import json { Json }
-import ./airports { Airport, Minutes }
+import ./airports { Airport, Airports, Minutes }
 import ./clocks { LocalTime, minutes_per_day }
 import ./written_times { Wall }
 
@@ -36,16 +36,16 @@ pub type Trip {
   }
 
 // The minutes that really pass between two events, whatever their clocks show.
-spec fn elapsed(first: Event, second: Event) -> Int {
+pub spec fn elapsed(first: Event, second: Event) -> Int {
   (second.time.wall - first.time.wall) - (second.time.offset - first.time.offset)
 }
 
-spec fn can_fly(flight: Flight) -> Bool {
+pub spec fn can_fly(flight: Flight) -> Bool {
   flight.departure.airport.code != flight.arrival.airport.code
     and elapsed(flight.departure, flight.arrival) > 0
 }
 
-spec fn can_connect(arrival: Event, departure: Event) -> Bool {
+pub spec fn can_connect(arrival: Event, departure: Event) -> Bool {
   wait = elapsed(arrival, departure)
   wait >= arrival.airport.min_connection
     and wait >= departure.airport.min_connection
@@ -53,7 +53,20 @@ spec fn can_connect(arrival: Event, departure: Event) -> Bool {
       or (arrival.airport.transfers.get(departure.airport.code) is some(needed) and wait >= needed))
 }
 
-spec fn is_wait_between(layover: Layover, arrival: Event, departure: Event) -> Bool {
+// Whether the event is at one of the table's airports, at a time that its clock really shows.
+pub spec fn is_in_table(known: Airports, event: Event) -> Bool {
+  known.by_code.get(event.airport.code) is some(airport)
+    and identical(airport, event.airport)
+    and clocks.keeps(airport.clock, event.time)
+}
+
+pub spec fn follows_table(known: Airports, trip: Trip) -> Bool {
+  every flight in trip.flights {
+    is_in_table(known, flight.departure) and is_in_table(known, flight.arrival)
+  }
+}
+
+pub spec fn is_wait_between(layover: Layover, arrival: Event, departure: Event) -> Bool {
   layover.minutes == elapsed(arrival, departure)
     and layover.changes_airport == (arrival.airport.code != departure.airport.code)
     and layover.is_overnight == takes_in_a_night(arrival.time.wall, departure.time.wall)
