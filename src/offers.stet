@@ -229,11 +229,52 @@ fn check_trip(airports: Airports, readings: Readings, entries: [FlightEntry]) ->
   Trip.of(flights) catch why { fail Problem.impossible(why) }
 }
 
+// Whether the offer with this number is well formed and can be flown.
+pub spec fn is_valid(known: Airports, inbox: Inbox, number: Int) -> Bool {
+  inbox.offers.get(number - 1) is some(:entry(_, entry))
+    and can_be_flown(known, inbox.readings, entry.flights)
+}
+
+// Whether the offer is a valid one from the inbox, with its supplier's own price and flights.
+pub spec fn is_as_supplied(known: Airports, inbox: Inbox, offer: Offer) -> Bool {
+  is_valid(known, inbox, offer.label.number)
+    and inbox.offers[offer.label.number - 1] is :entry(label, entry)
+    and offer.label == label
+    and offer.price == entry.price
+    and offer.currency == entry.currency.upper_ascii()
+    and is_meant(known, inbox.readings, entry.flights, offer.trip)
+}
+
+// Whether the label is that of an offer in the inbox that isn't valid.
+pub spec fn is_invalid(known: Airports, inbox: Inbox, label: Label) -> Bool {
+  inbox.offers.get(label.number - 1) is some(offer)
+    and label_of(offer) == label
+    and not is_valid(known, inbox, label.number)
+}
+
+pub spec fn Batch.count_numbered(self, number: Int) -> Int {
+  @valid.count(offer => offer.label.number == number)
+    + @rejected.count(rejection => rejection.label.number == number)
+}
+
 pub fn check_all(airports: Airports, inbox: Inbox) -> Batch {
+  // Each offer is valid or rejected, once.
   claim result.valid.size + result.rejected.size == inbox.offers.size
+  claim every number in 1..=inbox.offers.size { result.count_numbered(number) == 1 }
+
+  claim every offer in result.valid {
+    is_as_supplied(airports, inbox, offer) and trips.follows_table(airports, offer.trip)
+  }
+
+  // An offer that can be flown is never rejected, whatever is wrong with the others.
+  claim every rejection in result.rejected { is_invalid(airports, inbox, rejection.label) }
 
   var batch = Batch { valid: [], rejected: [] }
-  for offer in inbox.offers {
+  for at, offer in inbox.offers {
+    invariant every number in 1..=inbox.offers.size {
+      batch.count_numbered(number) == if number <= at { 1 } else { 0 }
+    }
+
     match offer {
       :rejected(rejection) => batch.rejected.push(rejection)
       :entry(label, entry) => {
