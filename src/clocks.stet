@@ -31,7 +31,11 @@ pub fn LocalTime.instant(self) -> Int { @wall - @offset }
 // Returns the local date, as days since 1970.
 pub fn LocalTime.day(self) -> Int { @wall.floor_div(minutes_per_day) }
 
-pub fn LocalTime.date(self) -> time.Date { time.Date.from_day_number(@day()) }
+pub fn LocalTime.date(self) -> time.Date {
+  claim result.day_number() * 1440 <= @wall < (result.day_number() + 1) * 1440
+
+  time.Date.from_day_number(@day())
+}
 
 // Writes an offset as in "-05:00".
 pub fn offset_text(offset: Offset) -> Text {

@@ -1,8 +1,9 @@
 // Decides which valid offers are worth showing.
 import json { Json }
 import time
+import ./airports { Airports }
 import ./offers { Amount, Offer }
-import ./trips { Event, Flight }
+import ./trips { Event, Flight, Trip }
 
 // `into` and `winner` are indexes in the same Ranking.
 pub type Verdict = listed | merged(into: Size) | beaten(winner: Size)
@@ -41,13 +42,26 @@ spec fn is_unbeaten(offers: [Offer], verdicts: [Verdict]) -> Bool {
   }
 }
 
-spec fn is_better(a: Offer, b: Offer) -> Bool {
-  (x, y) = (a.trip, b.trip)
+// These don't call the methods that `market` does, so that a slip in one of those is caught.
+pub spec fn origin(trip: Trip) -> Text { trip.flights[0].departure.airport.city }
+
+pub spec fn destination(trip: Trip) -> Text {
+  trip.flights[trip.flights.size - 1].arrival.airport.city
+}
+
+pub spec fn first_day(trip: Trip) -> Int { trip.flights[0].departure.time.wall.floor_div(1440) }
+
+pub spec fn share_market(a: Offer, b: Offer) -> Bool {
   a.currency == b.currency
-    and x.departure().airport.city == y.departure().airport.city
-    and x.arrival().airport.city == y.arrival().airport.city
-    and x.departure().airport.city != x.arrival().airport.city
-    and x.departure().time.date() == y.departure().time.date()
+    and origin(a.trip) == origin(b.trip)
+    and destination(a.trip) == destination(b.trip)
+    and first_day(a.trip) == first_day(b.trip)
+}
+
+pub spec fn is_better(a: Offer, b: Offer) -> Bool {
+  (x, y) = (a.trip, b.trip)
+  share_market(a, b)
+    and origin(x) != destination(x)
     and a.price <= b.price
     and x.minutes <= y.minutes
     and x.flights.size <= y.flights.size
@@ -55,7 +69,7 @@ spec fn is_better(a: Offer, b: Offer) -> Bool {
 }
 
 // Prices in different currencies can't be compared, so those offers stay apart.
-spec fn same_flights(a: Offer, b: Offer) -> Bool {
+pub spec fn same_flights(a: Offer, b: Offer) -> Bool {
   (xs, ys) = (a.trip.flights, b.trip.flights)
   a.currency == b.currency and xs.size == ys.size and every at in 0..xs.size {
     xs[at].number == ys[at].number
@@ -261,23 +275,35 @@ pub fn Ranking.of(take offers: List<Offer>) -> Ranking {
 }
 
 // The harm that removals must never do: whichever offer a traveler would have taken, there's a
-// result that costs no more, takes no longer and stops no more often.
-pub proof fn nobody_is_worse_off(ranking: Ranking, at: Size) {
+// result between the same cities on the same day that costs no more, takes no longer and stops no
+// more often.
+pub proof fn nobody_is_worse_off(known: Airports, ranking: Ranking, at: Size) {
   require at < ranking.offers.size
+  require every offer in ranking.offers { trips.follows_table(known, offer.trip) }
   claim any kept in 0..ranking.offers.size {
-    ranking.verdicts[kept] is :listed and is_no_worse(ranking.offers[kept], ranking.offers[at])
+    ranking.verdicts[kept] is :listed and can_replace(ranking.offers[kept], ranking.offers[at])
   }
 
   first = if ranking.verdicts[at] is :merged(into) { into } else { at }
   stand_in = if ranking.verdicts[first] is :beaten(winner) { winner } else { first }
 
   // That result is found by following the offer's reasons: at most one merge, and then one defeat.
-  prove is_no_worse(ranking.offers[stand_in], ranking.offers[at])
+  same_flights_share_market(known, ranking.offers[first], ranking.offers[at])
+  prove can_replace(ranking.offers[stand_in], ranking.offers[at])
 }
 
-spec fn is_no_worse(a: Offer, b: Offer) -> Bool {
-  a.currency == b.currency
+// A trip that ends where it began is taken for the places on its way, so only its flights will do.
+pub spec fn can_replace(a: Offer, b: Offer) -> Bool {
+  share_market(a, b)
     and a.price <= b.price
     and a.trip.minutes <= b.trip.minutes
     and a.trip.flights.size <= b.trip.flights.size
+    and (origin(b.trip) != destination(b.trip) or same_flights(a, b))
+}
+
+// Merging looks only at codes and instants. It's the table that gives a code one city, and an
+// instant one local date.
+proof fn same_flights_share_market(known: Airports, a: Offer, b: Offer) {
+  require trips.follows_table(known, a.trip), trips.follows_table(known, b.trip), same_flights(a, b)
+  claim share_market(a, b)
 }
