@@ -37,10 +37,34 @@ pub fn LocalTime.date(self) -> time.Date {
   time.Date.from_day_number(@day())
 }
 
+// Whether someone who reads the text as "HH:MM" gets this many minutes.
+pub spec fn spells_minutes(text: [u8], minutes: Int) -> Bool {
+  text is [a, b, ':', c, d]
+    and a.is_digit()
+    and b.is_digit()
+    and c is '0'..='5'
+    and d.is_digit()
+    and (Int(a) - 48) * 600 + (Int(b) - 48) * 60 + (Int(c) - 48) * 10 + (Int(d) - 48) == minutes
+}
+
+pub spec fn spells_offset(text: [u8], offset: Int) -> Bool {
+  text.first() == (if offset < 0 { '-' } else { '+' }) and spells_minutes(text[1..], offset.abs())
+}
+
+// Writes minutes as in "19:05".
+pub fn clock_text(minutes: Int) -> Text {
+  require 0 <= minutes < minutes_per_day
+  claim spells_minutes(result, minutes)
+
+  "{(minutes / 60).zero_pad(2)}:{(minutes % 60).zero_pad(2)}"
+}
+
 // Writes an offset as in "-05:00".
 pub fn offset_text(offset: Offset) -> Text {
+  claim spells_offset(result, offset)
+
   sign = if offset < 0 { "-" } else { "+" }
-  "{sign}{(offset.abs() / 60).zero_pad(2)}:{(offset.abs() % 60).zero_pad(2)}"
+  "{sign}{clock_text(offset.abs())}"
 }
 
 // Why a written time isn't one instant at its airport.

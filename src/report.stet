@@ -6,6 +6,7 @@ import ./clocks
 import ./offers { Inbox, Label, Offer, Price, Rejection }
 import ./ranking { Market, Ranking }
 import ./reasons
+import ./report_rules as rules
 import ./trips { Event, Layover, Trip }
 
 pub data Report is Json { results: List<Result>, removed: List<Removal> }
@@ -39,20 +40,25 @@ pub type RemovalKind = invalid | merged | beaten
 pub data Removal is Json { offer: Label, kind: RemovalKind, in_favor_of: Int?, reason: Text }
 
 fn event_row(trip: Trip, event: Event) -> EventRow {
-  minute = event.time.wall.floor_mod(clocks.minutes_per_day)
+  claim rules.shows_event(result, trip, event)
+
   EventRow {
     airport: event.airport.code,
     date: event.time.date(),
-    clock: "{(minute / 60).zero_pad(2)}:{(minute % 60).zero_pad(2)}",
+    clock: clocks.clock_text(event.time.wall.floor_mod(clocks.minutes_per_day)),
     offset: clocks.offset_text(event.time.offset),
     day_marker: trip.day_marker(event),
   }
 }
 
 fn result_of(offer: Offer, take other_offers: List<Quote>) -> Result {
-  // The minutes still add up as they're reported.
-  claim result.flights.sum(row => row.minutes) + result.layovers.sum(wait => wait.minutes)
-    == result.minutes
+  claim rules.shows_offer(result, offer) and result.other_offers == old other_offers
+
+  // The minutes still add up, and the connections are still long enough, as they're reported.
+  claim rules.adds_up(result)
+  claim every known: Airports {
+    if trips.follows_table(known, offer.trip) { rules.meets_minimums(known, result) }
+  }
 
   trip = offer.trip
   flights = trip.flights.map(flight => FlightRow {
