@@ -82,6 +82,9 @@ fn result_of(offer: Offer, take other_offers: List<Quote>) -> Result {
 
 // Returns, for each ranked offer, the ones that were merged into it.
 fn merged_quotes(ranked: Ranking) -> List<List<Quote>> {
+  claim result.size == ranked.offers.size
+  claim every into, quotes in result { rules.are_merged_into(quotes, ranked, into) }
+
   var quotes = List.filled(ranked.offers.size, List<Quote>())
   for at, offer in ranked.offers {
     if ranked.verdicts[at] is :merged(into) {
@@ -102,16 +105,57 @@ fn lost_to(other: Offer, offer: Offer, kind: RemovalKind, reason: Str) -> Remova
 }
 
 // Results are in order of market and then of price. Removals are in the file's order.
-pub fn Report.of(known: Airports, inbox: Inbox) -> Report {
-  claim result.results.size + result.removed.size == inbox.offers.size
+fn assemble(ranked: Ranking, rejected: [Rejection]) -> Report {
+  // The results are exactly the listed offers.
+  claim every listed in result.results {
+    any at in 0..ranked.offers.size { rules.is_result_for(listed, ranked, at) }
+  }
 
-  batch = offers.check_all(known, inbox)
+  claim every at, verdict in ranked.verdicts {
+    if verdict is :listed {
+      any listed in result.results { rules.is_result_for(listed, ranked, at) }
+    }
+  }
+
+  // Each removal is of a rejected offer, or names the offer that this one really lost to.
+  claim every removal in result.removed {
+    (any rejection in rejected { rules.is_removal_of(removal, rejection) })
+      or any at in 0..ranked.offers.size { rules.is_removal_for(removal, ranked, at) }
+  }
+
+  // No offer is lost or repeated.
+  claim result.results.size + result.removed.size == ranked.offers.size + rejected.size
+  claim every number: Int {
+    rules.count_numbered(result.results, result.removed, number)
+      == ranked.offers.count(offer => offer.label.number == number)
+        + rejected.count(rejection => rejection.label.number == number)
+  }
+
   var results = List<Result>()
-  var removed = batch.rejected.map(rejection => invalid_removal(rejection))
-  ranked = Ranking.of(take batch.valid)
+  var removed = rejected.map(rejection => invalid_removal(rejection))
   quotes = merged_quotes(ranked)
   for at, offer in ranked.offers {
-    invariant results.size + removed.size + (ranked.offers.size - at) == inbox.offers.size
+    invariant results.size + removed.size == at + rejected.size
+    invariant every listed in results {
+      any done in 0..at { rules.is_result_for(listed, ranked, done) }
+    }
+
+    invariant every done in 0..at {
+      if ranked.verdicts[done] is :listed {
+        any listed in results { rules.is_result_for(listed, ranked, done) }
+      }
+    }
+
+    invariant every removal in removed {
+      (any rejection in rejected { rules.is_removal_of(removal, rejection) })
+        or any done in 0..at { rules.is_removal_for(removal, ranked, done) }
+    }
+
+    invariant every number: Int {
+      rules.count_numbered(results, removed, number)
+        == ranked.offers[..at].count(done => done.label.number == number)
+          + rejected.count(rejection => rejection.label.number == number)
+    }
 
     match ranked.verdicts[at] {
       :listed => results.push(result_of(offer, quotes[at]))
@@ -129,4 +173,16 @@ pub fn Report.of(known: Airports, inbox: Inbox) -> Report {
   results.sort_by(listed => listed.market)
   removed.sort_by(removal => removal.offer.number)
   Report { results, removed }
+}
+
+pub fn Report.of(known: Airports, inbox: Inbox) -> Report {
+  // Each offer in the file appears once, as a result or as a removal.
+  claim result.results.size + result.removed.size == inbox.offers.size
+  claim every number in 1..=inbox.offers.size {
+    rules.count_numbered(result.results, result.removed, number) == 1
+  }
+
+  batch = offers.check_all(known, inbox)
+  ranked = Ranking.of(take batch.valid)
+  assemble(ranked, batch.rejected)
 }

@@ -1,9 +1,9 @@
 // The terms in which report.stet claims that the report is true. None of this runs.
 import ./airports { Airports }
 import ./clocks
-import ./offers { Offer }
-import ./ranking
-import ./report { EventRow, FlightRow, Result }
+import ./offers { Offer, Rejection }
+import ./ranking { Ranking }
+import ./report { EventRow, FlightRow, Quote, Removal, Result }
 import ./trips { Event, Flight, Trip }
 
 // Whether the row has the event's own airport, date, clock and offset, and its marker counts the
@@ -59,4 +59,49 @@ pub spec fn meets_minimums(known: Airports, listed: Result) -> Bool {
       and (lands == leaves
         or (from.transfers.get(leaves) is some(needed) and wait.minutes >= needed))
   }
+}
+
+pub spec fn is_quote_for(quote: Quote, offer: Offer) -> Bool {
+  quote.offer == offer.label and quote.price == offer.price
+}
+
+// Whether the quotes are those of the offers that were merged into the one at `into`.
+pub spec fn are_merged_into(quotes: [Quote], ranked: Ranking, into: Int) -> Bool {
+  (every quote in quotes {
+    any at, offer in ranked.offers {
+      ranked.verdicts[at] is :merged(target) and target == into and is_quote_for(quote, offer)
+    }
+  })
+    and quotes.size
+      == ranked.verdicts.count(verdict => verdict is :merged(target) and target == into)
+}
+
+// Whether the offer at `at` is listed, and this is its result.
+pub spec fn is_result_for(listed: Result, ranked: Ranking, at: Int) -> Bool {
+  0 <= at < ranked.offers.size
+    and ranked.verdicts[at] is :listed
+    and shows_offer(listed, ranked.offers[at])
+    and are_merged_into(listed.other_offers, ranked, at)
+}
+
+// Whether the offer at `at` lost, and the removal says how and to which other.
+pub spec fn is_removal_for(removal: Removal, ranked: Ranking, at: Int) -> Bool {
+  0 <= at < ranked.offers.size
+    and removal.offer == ranked.offers[at].label
+    and match ranked.verdicts[at] {
+      :listed => false
+      :merged(into) =>
+        removal.kind == :merged and removal.in_favor_of == ranked.offers[into].label.number
+      :beaten(winner) =>
+        removal.kind == :beaten and removal.in_favor_of == ranked.offers[winner].label.number
+    }
+}
+
+pub spec fn is_removal_of(removal: Removal, rejection: Rejection) -> Bool {
+  removal.offer == rejection.label and removal.kind == :invalid and removal.in_favor_of is none
+}
+
+pub spec fn count_numbered(results: [Result], removed: [Removal], number: Int) -> Int {
+  results.count(listed => listed.offer.number == number)
+    + removed.count(removal => removal.offer.number == number)
 }
