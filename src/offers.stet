@@ -257,10 +257,17 @@ pub spec fn Batch.count_numbered(self, number: Int) -> Int {
     + @rejected.count(rejection => rejection.label.number == number)
 }
 
+pub spec fn have_distinct_numbers(offers: [Offer]) -> Bool {
+  every a in 0..offers.size {
+    every b in 0..offers.size { a == b or offers[a].label.number != offers[b].label.number }
+  }
+}
+
 pub fn check_all(airports: Airports, inbox: Inbox) -> Batch {
   // Each offer is valid or rejected, once.
   claim result.valid.size + result.rejected.size == inbox.offers.size
   claim every number in 1..=inbox.offers.size { result.count_numbered(number) == 1 }
+  claim have_distinct_numbers(result.valid)
 
   claim every offer in result.valid {
     is_as_supplied(airports, inbox, offer) and trips.follows_table(airports, offer.trip)
@@ -271,6 +278,7 @@ pub fn check_all(airports: Airports, inbox: Inbox) -> Batch {
 
   var batch = Batch { valid: [], rejected: [] }
   for at, offer in inbox.offers {
+    invariant every done in batch.valid { done.label.number <= at }
     invariant every number in 1..=inbox.offers.size {
       batch.count_numbered(number) == if number <= at { 1 } else { 0 }
     }

@@ -274,6 +274,14 @@ pub fn Ranking.of(take offers: List<Offer>) -> Ranking {
   Ranking { offers, verdicts }
 }
 
+// Every other offer for a result's flights costs no less, and is merged into that result.
+pub proof fn same_flights_are_merged_into_result(ranking: Ranking, at: Size, other: Size) {
+  require at < ranking.offers.size, other < ranking.offers.size, ranking.verdicts[at] is :listed
+  require same_flights(ranking.offers[at], ranking.offers[other])
+  claim other == at or (ranking.verdicts[other] is :merged(into) and into == at)
+  claim ranking.offers[at].price <= ranking.offers[other].price
+}
+
 // The harm that removals must never do: whichever offer a traveler would have taken, there's a
 // result between the same cities on the same day that costs no more, takes no longer and stops no
 // more often.

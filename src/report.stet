@@ -1,9 +1,11 @@
 // What the command prints: the results, and a reason for each removal.
+part proofs/report
+
 import json { Json }
 import time
 import ./airports { Airports }
 import ./clocks
-import ./offers { Inbox, Label, Offer, Price, Rejection }
+import ./offers { Batch, Inbox, Label, Offer, Price, Rejection }
 import ./ranking { Market, Ranking }
 import ./reasons
 import ./report_rules as rules
@@ -107,21 +109,10 @@ fn lost_to(other: Offer, offer: Offer, kind: RemovalKind, reason: Str) -> Remova
 // Results are in order of market and then of price. Removals are in the file's order.
 fn assemble(ranked: Ranking, rejected: [Rejection]) -> Report {
   // The results are exactly the listed offers.
-  claim every listed in result.results {
-    any at in 0..ranked.offers.size { rules.is_result_for(listed, ranked, at) }
-  }
-
-  claim every at, verdict in ranked.verdicts {
-    if verdict is :listed {
-      any listed in result.results { rules.is_result_for(listed, ranked, at) }
-    }
-  }
+  claim rules.are_listed(result.results, ranked) and rules.shows_all_listed(result.results, ranked)
 
   // Each removal is of a rejected offer, or names the offer that this one really lost to.
-  claim every removal in result.removed {
-    (any rejection in rejected { rules.is_removal_of(removal, rejection) })
-      or any at in 0..ranked.offers.size { rules.is_removal_for(removal, ranked, at) }
-  }
+  claim rules.are_rejected_or_lost(result.removed, ranked, rejected)
 
   // No offer is lost or repeated.
   claim result.results.size + result.removed.size == ranked.offers.size + rejected.size
@@ -182,7 +173,55 @@ pub fn Report.of(known: Airports, inbox: Inbox) -> Report {
     rules.count_numbered(result.results, result.removed, number) == 1
   }
 
-  batch = offers.check_all(known, inbox)
-  ranked = Ranking.of(take batch.valid)
-  assemble(ranked, batch.rejected)
+  // Each result is an offer that can be flown, as its supplier gave it. Its flights are listed
+  // once, at their lowest price.
+  claim every listed in result.results {
+    any offer: Offer {
+      offers.is_as_supplied(known, inbox, offer)
+        and rules.shows_offer(listed, offer)
+        and rules.is_sole_and_cheapest(known, inbox, offer, result.results)
+    }
+  }
+
+  claim every listed in result.results {
+    rules.adds_up(listed) and rules.meets_minimums(known, listed)
+  }
+
+  // An offer is called invalid exactly when it is.
+  claim every removal in result.removed {
+    (removal.kind == :invalid) == not offers.is_valid(known, inbox, removal.offer.number)
+  }
+
+  // Any other removal names an offer with the same flights and no dearer, or a result that beats
+  // it.
+  claim every removal in result.removed {
+    removal.kind == :invalid or rules.names_true_winner(known, inbox, removal, result.results)
+  }
+
+  // Whichever valid offer I'd have taken, some result is no worse.
+  claim every number in 1..=inbox.offers.size {
+    if offers.is_valid(known, inbox, number) {
+      any offer: Offer {
+        offer.label.number == number
+          and offers.is_as_supplied(known, inbox, offer)
+          and any listed in result.results { rules.stands_in_for(listed, offer) }
+      }
+    }
+  }
+
+  // No result beats another.
+  claim every a in result.results {
+    every b in result.results { not rules.beats(a, b) }
+  }
+
+  Batch { valid, rejected } = offers.check_all(known, inbox)
+  ranked = Ranking.of(valid)
+  prove ranks_inbox(known, inbox, ranked) and offers.have_distinct_numbers(ranked.offers)
+  prove every offer in ranked.offers { trips.follows_table(known, offer.trip) }
+  outcome = assemble(ranked, rejected)
+  proof results_are_true(known, inbox, ranked, outcome.results)
+  proof removals_are_true(known, inbox, ranked, rejected, outcome)
+  proof every_offer_has_stand_in(known, ranked, outcome.results)
+  proof no_result_is_beaten(ranked, outcome.results)
+  outcome
 }

@@ -1,7 +1,7 @@
 // The terms in which report.stet claims that the report is true. None of this runs.
 import ./airports { Airports }
 import ./clocks
-import ./offers { Offer, Rejection }
+import ./offers { Inbox, Offer, Rejection }
 import ./ranking { Ranking }
 import ./report { EventRow, FlightRow, Quote, Removal, Result }
 import ./trips { Event, Flight, Trip }
@@ -84,6 +84,20 @@ pub spec fn is_result_for(listed: Result, ranked: Ranking, at: Int) -> Bool {
     and are_merged_into(listed.other_offers, ranked, at)
 }
 
+pub spec fn are_listed(results: [Result], ranked: Ranking) -> Bool {
+  every listed in results {
+    any at in 0..ranked.offers.size { is_result_for(listed, ranked, at) }
+  }
+}
+
+pub spec fn shows_all_listed(results: [Result], ranked: Ranking) -> Bool {
+  every at, verdict in ranked.verdicts {
+    if verdict is :listed {
+      any listed in results { is_result_for(listed, ranked, at) }
+    }
+  }
+}
+
 // Whether the offer at `at` lost, and the removal says how and to which other.
 pub spec fn is_removal_for(removal: Removal, ranked: Ranking, at: Int) -> Bool {
   0 <= at < ranked.offers.size
@@ -101,7 +115,80 @@ pub spec fn is_removal_of(removal: Removal, rejection: Rejection) -> Bool {
   removal.offer == rejection.label and removal.kind == :invalid and removal.in_favor_of is none
 }
 
+pub spec fn are_rejected_or_lost(
+  removed: [Removal],
+  ranked: Ranking,
+  rejected: [Rejection],
+) -> Bool {
+  every removal in removed {
+    (any rejection in rejected { is_removal_of(removal, rejection) })
+      or any at in 0..ranked.offers.size { is_removal_for(removal, ranked, at) }
+  }
+}
+
 pub spec fn count_numbered(results: [Result], removed: [Removal], number: Int) -> Int {
   results.count(listed => listed.offer.number == number)
     + removed.count(removal => removal.offer.number == number)
+}
+
+// Whether a traveler who wanted the offer would be no worse off with the result.
+pub spec fn stands_in_for(listed: Result, offer: Offer) -> Bool {
+  is_in_market_of(listed, offer)
+    and listed.price <= offer.price
+    and listed.minutes <= offer.trip.minutes
+    and listed.stops <= offer.trip.flights.size - 1
+}
+
+// Whether a reader of the report would see that one result beats the other.
+pub spec fn beats(a: Result, b: Result) -> Bool {
+  a.market == b.market
+    and a.market.from != a.market.to
+    and a.price <= b.price
+    and a.minutes <= b.minutes
+    and a.stops <= b.stops
+    and (a.price < b.price or a.minutes < b.minutes or a.stops < b.stops)
+}
+
+// Whether the removal is of `loser`, and `winner` really does what it says.
+pub spec fn is_true_of(removal: Removal, loser: Offer, winner: Offer, results: [Result]) -> Bool {
+  removal.offer == loser.label
+    and removal.in_favor_of == winner.label.number
+    and match removal.kind {
+      :invalid => false
+      :merged => ranking.same_flights(winner, loser)
+        and winner.price <= loser.price
+        and winner.label != loser.label
+      :beaten => ranking.is_better(winner, loser)
+        and any listed in results { shows_offer(listed, winner) }
+    }
+}
+
+pub spec fn names_true_winner(
+  known: Airports,
+  inbox: Inbox,
+  removal: Removal,
+  results: [Result],
+) -> Bool {
+  any loser: Offer {
+    any winner: Offer {
+      offers.is_as_supplied(known, inbox, loser)
+        and offers.is_as_supplied(known, inbox, winner)
+        and is_true_of(removal, loser, winner, results)
+    }
+  }
+}
+
+// Whether any other valid offer for the same flights costs no less, and isn't a result too.
+pub spec fn is_sole_and_cheapest(
+  known: Airports,
+  inbox: Inbox,
+  offer: Offer,
+  results: [Result],
+) -> Bool {
+  every other: Offer {
+    if offers.is_as_supplied(known, inbox, other) and ranking.same_flights(offer, other) {
+      offer.price <= other.price
+        and (other.label == offer.label or every listed in results { listed.offer != other.label })
+    }
+  }
 }
