@@ -166,10 +166,12 @@ fn assemble(ranked: Ranking, rejected: [Rejection]) -> Report {
   Report { results, removed }
 }
 
-pub fn Report.of(known: Airports, inbox: Inbox) -> Report {
+pub fn Report.of(known: Airports, take inbox: Inbox) -> Report {
+  spec supplied = old inbox
+
   // Each offer in the file appears once, as a result or as a removal.
-  claim result.results.size + result.removed.size == inbox.offers.size
-  claim every number in 1..=inbox.offers.size {
+  claim result.results.size + result.removed.size == supplied.offers.size
+  claim every number in 1..=supplied.offers.size {
     rules.count_numbered(result.results, result.removed, number) == 1
   }
 
@@ -177,9 +179,9 @@ pub fn Report.of(known: Airports, inbox: Inbox) -> Report {
   // once, at their lowest price.
   claim every listed in result.results {
     any offer: Offer {
-      offers.is_as_supplied(known, inbox, offer)
+      offers.is_as_supplied(known, supplied, offer)
         and rules.shows_offer(listed, offer)
-        and rules.is_sole_and_cheapest(known, inbox, offer, result.results)
+        and rules.is_sole_and_cheapest(known, supplied, offer, result.results)
     }
   }
 
@@ -189,21 +191,20 @@ pub fn Report.of(known: Airports, inbox: Inbox) -> Report {
 
   // An offer is called invalid exactly when it is.
   claim every removal in result.removed {
-    (removal.kind == :invalid) == not offers.is_valid(known, inbox, removal.offer.number)
+    (removal.kind == :invalid) == not offers.is_valid(known, supplied, removal.offer.number)
   }
 
-  // Any other removal names an offer with the same flights and no dearer, or a result that beats
-  // it.
+  // Any other removal names the same flights at no higher price, or a result that beats it.
   claim every removal in result.removed {
-    removal.kind == :invalid or rules.names_true_winner(known, inbox, removal, result.results)
+    removal.kind == :invalid or rules.names_true_winner(known, supplied, removal, result.results)
   }
 
   // Whichever valid offer I'd have taken, some result is no worse.
-  claim every number in 1..=inbox.offers.size {
-    if offers.is_valid(known, inbox, number) {
+  claim every number in 1..=supplied.offers.size {
+    if offers.is_valid(known, supplied, number) {
       any offer: Offer {
         offer.label.number == number
-          and offers.is_as_supplied(known, inbox, offer)
+          and offers.is_as_supplied(known, supplied, offer)
           and any listed in result.results { rules.stands_in_for(listed, offer) }
       }
     }
@@ -215,12 +216,13 @@ pub fn Report.of(known: Airports, inbox: Inbox) -> Report {
   }
 
   Batch { valid, rejected } = offers.check_all(known, inbox)
+  drop(inbox)  // Keeping it would add half again to the peak memory.
   ranked = Ranking.of(valid)
-  prove ranks_inbox(known, inbox, ranked) and offers.have_distinct_numbers(ranked.offers)
+  prove ranks_inbox(known, supplied, ranked) and offers.have_distinct_numbers(ranked.offers)
   prove every offer in ranked.offers { trips.follows_table(known, offer.trip) }
   outcome = assemble(ranked, rejected)
-  proof results_are_true(known, inbox, ranked, outcome.results)
-  proof removals_are_true(known, inbox, ranked, rejected, outcome)
+  proof results_are_true(known, supplied, ranked, outcome.results)
+  proof removals_are_true(known, supplied, ranked, rejected, outcome)
   proof every_offer_has_stand_in(known, ranked, outcome.results)
   proof no_result_is_beaten(ranked, outcome.results)
   outcome
