@@ -1,6 +1,7 @@
 // Compares the whole report with a slow model. The model begins from the true instants, writes them
 // as a supplier might, and shares no code with the program.
 import ./helpers { minutes, sample_airports }
+import ./text_report
 
 table Route   | codes: Str {
   nonstop     | "JFK LHR"
@@ -14,15 +15,17 @@ table Route   | codes: Str {
 
 type Style = bare | offset | abbreviation | unknown_zone
 type Choice = Int where 0 <= it <= 2
+type Wait = Int where 0 <= it <= 3
 
 // There are few choices, so that offers often tie or share their flights.
-data Draft { route: Route, start: Choice, pace: Choice, wait: Choice, price: Choice, style: Style }
+data Draft { route: Route, start: Choice, pace: Choice, wait: Wait, price: Choice, style: Style }
 
 fn Draft.codes(self) -> List<Str> { @route.codes.words().list() }
 
 fn Draft.stops(self) -> Int { @codes().size / 2 - 1 }
 
-fn Draft.wait_minutes(self) -> Int { [44, 75, 180][@wait] }
+// The longest can end at 01:59, a minute short of being overnight.
+fn Draft.wait_minutes(self) -> Int { [44, 75, 180, 690][@wait] }
 
 // Returns the instants of the departures and arrivals. New York's clocks change at 07:00.
 fn Draft.instants(self) -> List<Int> {
@@ -111,11 +114,90 @@ fn expected_removal(drafts: [Draft], at: Int) -> RemovalKind? {
   if drafts.any(other => other.is_valid() and other.beats(draft)) { :beaten } else { none }
 }
 
-test "the report agrees with the model" (drafts: List<Draft>) {
+// Whether the wait that begins with the event at `at` is overnight. Every wait is on GMT.
+fn Draft.is_overnight(self, at: Int) -> Bool {
+  instants = @instants()
+  night_minutes = List
+    .filled_by(instants[at + 1] - instants[at], waited => instants[at] + waited)
+    .count(minute => minute % 1440 / 60 is not 6..=21)
+  night_minutes >= 240
+}
+
+fn Draft.changes_airport(self, at: Int) -> Bool { @codes()[at] != @codes()[at + 1] }
+
+fn Draft.heading(self) -> Text {
+  city = if @route.codes.ends_with("DUB") { "DUB" } else { "LON" }
+  "NYC to {city} on {@local(0)[..10]}, in USD"
+}
+
+fn Draft.printed_event(self, at: Int) -> Text {
+  days = @day_of_month(at) - @day_of_month(0)
+  "{@codes()[at]} {@local(at)[11..]}{["", "+1", "+2", "+3"][days]}"
+}
+
+fn hours(length: Int) -> Text { "{length / 60}h{length % 60 / 10}{length % 10}m" }
+
+fn Draft.printed_legs(self) -> Text {
+  var text = ""
+  for at in 0..@codes().size - 1 {
+    text.add("    {hours(@instants()[at + 1] - @instants()[at])} ")
+    if at % 2 == 0 {
+      text.add("XX{at} {@printed_event(at)} -> {@printed_event(at + 1)}\n")
+      continue
+    }
+
+    (from, to) = (@codes()[at], @codes()[at + 1])
+    text.add(if @is_overnight(at) { "overnight wait" } else { "wait" })
+    text.add(
+      if @changes_airport(at) {
+        ", with an airport change from {from} to {to}\n"
+      } else {
+        " at {from}\n"
+      }
+    )
+  }
+
+  text
+}
+
+// Returns the text report as far as its removals.
+fn expected_results(drafts: [Draft]) -> Text {
+  var order = List.filled_by(drafts.size, at => at)
+  order.sort_by(at => (drafts[at].price, drafts[at].length(), drafts[at].stops()))
+  var kept = order.filter(at => expected_removal(drafts, at) is none)
+  kept.sort_by(at => (drafts[at].day_of_month(0), drafts[at].heading()))
+
+  var text = ""
+  for at in kept {
+    draft = drafts[at]
+    if not text.contains(draft.heading()) { text.add("{draft.heading()}\n") }
+    stops = ["nonstop", "1 stop", "2 stops"][draft.stops()]
+    text.add(
+      "  {draft.price + 1}.00 USD, {hours(draft.length())}, {stops}  {draft.printed_event(0)}"
+    )
+    text.add(" -> {draft.printed_event(draft.codes().size - 1)}  #{at + 1}\n{draft.printed_legs()}")
+    for other in order {
+      if other != at and drafts[other].is_valid() and drafts[other].has_flights_of(draft) {
+        text.add("    also {drafts[other].price + 1}.00 from #{other + 1}\n")
+      }
+    }
+
+    text.add("\n")
+  }
+
+  text
+}
+
+fn expect_as_modeled(drafts: [Draft]) {
   outcome = Report.of(sample_airports(), Inbox.read(drafts.map(draft => draft.json())))
   kept = outcome.results.map(listed => listed.offer.number)
   expect (kept + outcome.removed.map(removal => removal.offer.number)).sorted()
     == List.filled_by(drafts.size, at => at + 1)
+
+  expect outcome.removed.map(removal => removal.offer.number).is_sorted()
+  printed = text_report.render(outcome)
+  removals_start = printed.find_bytes("Removed\n") else printed.find_bytes("{drafts.size} offer")
+  expect printed[..removals_start else panic("it has a summary")] == expected_results(drafts)
 
   for removal in outcome.removed {
     draft = drafts[removal.offer.number - 1]
@@ -131,7 +213,12 @@ test "the report agrees with the model" (drafts: List<Draft>) {
     expect expected_removal(drafts, listed.offer.number - 1) is none
     expect (listed.price.units, listed.minutes, listed.stops)
       == ((draft.price + 1) * 1000, draft.length(), draft.stops())
-    expect listed.layovers.all(layover => layover.minutes == draft.wait_minutes())
+    expect listed.layovers == List.filled_by(draft.stops(), stop => Layover {
+      minutes: draft.wait_minutes(),
+      changes_airport: draft.changes_airport(2 * stop + 1),
+      is_overnight: draft.is_overnight(2 * stop + 1),
+    })
+
     expect listed.other_offers.size + 1
       == drafts.count(other => other.is_valid() and other.has_flights_of(draft))
     for at, event in listed.flights.flat_map(flight => [flight.departure, flight.arrival]) {
@@ -139,4 +226,12 @@ test "the report agrees with the model" (drafts: List<Draft>) {
       expect event.day_marker == draft.day_of_month(at) - draft.day_of_month(0)
     }
   }
+}
+
+test "the report agrees with the model" (drafts: List<Draft>) { expect_as_modeled(drafts) }
+
+// Among others, a trip with a long wait is nearly always beaten, and its wait isn't shown.
+test "each kind of trip, by itself, agrees with the model" {
+  (route, start, pace, wait) = (each(Route.all), each(0..3), each(0..3), each(0..4))
+  expect_as_modeled([Draft { route, start, pace, wait, price: 0, style: :bare }])
 }

@@ -4,11 +4,17 @@ import ./reasons { counts_text, duration_text, label_text, price_text }
 import ./report { EventRow, FlightRow, RemovalKind, Report, Result }
 import ./trips { Layover }
 
+fn marker_text(days: Int) -> Text {
+  // Only the first day goes unmarked. Any other marker has a sign, and reads back as its days.
+  claim result.is_empty() == (days == 0)
+  claim if days != 0 { result[0] is '+' | '-' and parsed_int(result) == days }
+
+  if days == 0 { "" } else if days > 0 { "+{days}" } else { "{days}" }
+}
+
 // Writes an event as in "LHR 06:30+1".
 fn event_text(event: EventRow) -> Text {
-  days = event.day_marker
-  marker = if days == 0 { "" } else if days > 0 { "+{days}" } else { "{days}" }
-  "{event.airport} {event.clock}{marker}"
+  "{event.airport} {event.clock}{marker_text(event.day_marker)}"
 }
 
 fn span_text(first: FlightRow, last: FlightRow) -> Text {
