@@ -51,6 +51,7 @@ test "one abbreviation means different offsets at different airports" {
 
 test "a time outside the table is refused" {
   expect offset_at(each("2026-10-01 12:00", "9999-12-31 23:59")) fails :not_in_table
+  expect resolve([Period { offset: 0, from: 1 }], Written { wall: 0 }) fails :not_in_table
   expect resolve([], Written { wall: 0 }) fails :not_in_table
 }
 

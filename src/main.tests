@@ -157,3 +157,34 @@ test "the calendar's first and last minutes, at the highest price" with scenario
     ]
   })
 }
+
+test "each fault in an offer is given its own reason" with scenarios {
+  (before, after, reason) = each(
+    ("11:00", "0:30 PM", "isn't a real date and time in a known layout"),
+    ("11:00", "11:00 -04:60", "isn't a real date and time in a known layout"),
+    ("11:00", "11:00:30", `"2027-03-10 11:00:30" isn't on a whole minute`),
+    ("2027-03-10 11", "Thu 2027-03-10 11", "names the wrong day of the week"),
+    ("11:00", "11:00 -05:00 UTC", "gives both universal time and another offset"),
+    (
+      "03-10 11:00",
+      "11-07 01:30",
+      "happens twice at JFK, whose clocks go back, and doesn't say which it means",
+    ),
+    ("JFK", "XXX", `the airport "XXX" isn't in the table`),
+    ("JFK", "DUB", "EI104 lands at the airport that it leaves from"),
+    ("07:55", "06:30", "EI152 doesn't land after it leaves"),
+    (
+      `"from": "DUB"`,
+      `"from": "LGW"`,
+      "it lands at DUB and goes on from LGW, with no transfer in the table",
+    ),
+    (`"flights"`, `"flights": [], "legs"`, "the offer has no flights"),
+  )
+  with_tool(() => {
+    lines = run_command("--airports table", input: "[{overnight.replace(before, after)}]").stdout
+      .lines()
+      .map(line => "{line}")
+    expect lines[1].starts_with("  #1 Acme A1: ") and lines[1].ends_with(reason)
+    expect lines[3] == "1 offer: 0 kept, 1 invalid, 0 merged, 0 beaten"
+  })
+}

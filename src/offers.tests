@@ -70,3 +70,32 @@ test "a normal flight number stays as it is" (written: Text) {
   normal = normal_flight_number(written)
   expect normal_flight_number(normal) == normal
 }
+
+// The claims use the code's own spellings, so they wouldn't notice two flights being given one.
+test "different flight numbers keep different spellings" {
+  var spellings = Set<Text>()
+  for airline in ["BA", "BAW", "U2", "G0", "9W"] {
+    for number in 0..1200 {
+      for suffix in ["", "A"] {
+        spelling = normal_flight_number("{airline} {number.zero_pad(4)}{suffix}")
+        expect spelling == "{airline}{number}{suffix}" and not spellings.has(spelling)
+        spellings.add(spelling)
+      }
+    }
+  }
+}
+
+expect normal_code(each("JFK", "jfk", " Jfk\t")) == "JFK"
+
+test "a name that isn't text or a whole number doesn't cost the offer" {
+  [offer] =
+    checked([good.replace(`"Acme"`, each("null", "1.5", "[]"))]).valid else panic("it's valid")
+  expect offer.label == Label { number: 1, supplier: none, id: "7" }
+}
+
+test "a time that several offers share is read on each airport's own clock" {
+  from_delhi = good.replace("jfk", "DEL").replace(" EST", "")
+  batch = checked([good.replace(" EST", ""), from_delhi, good.replace("jfk", "DEL")])
+  expect batch.valid.map(offer => offer.trip.departure().time.offset) == [-300, 330]
+  expect batch.rejected.map(rejection => rejection.label.number) == [3]
+}

@@ -26,9 +26,10 @@ def offer(price, flights):
 
 
 def expect(offers, summary):
-    ran = subprocess.run([os.environ["PROGRAM"], "--airports", TABLE], input=json.dumps(offers),
-                         stdout=subprocess.PIPE, text=True, check=True, timeout=120)
-    last_line = ran.stdout.splitlines()[-1]
+    source = json.dumps(offers, ensure_ascii=False).encode("latin-1")
+    ran = subprocess.run([os.environ["PROGRAM"], "--airports", TABLE], input=source,
+                         stdout=subprocess.PIPE, check=True, timeout=120)
+    last_line = ran.stdout.decode().splitlines()[-1]
     assert last_line.endswith(summary), last_line
 
 
@@ -48,6 +49,11 @@ expect([nonstop(100, i % half, 200) for i in range(2 * half)],
 # The last one beats the rest.
 expect([nonstop(COUNT - i, i, 200) for i in range(COUNT)],
        f"1 kept, 0 invalid, 0 merged, {COUNT - 1:,} beaten")
+
+# Every supplier's name is in Latin-1, and every other price is NaN.
+expect([{**nonstop(float("nan") if i % 2 else 100, i, 200), "supplier": "Café"}
+        for i in range(2 * half)],
+       f"{half:,} kept, {half:,} invalid, 0 merged, 0 beaten")
 
 # One trip has all the flights.
 ends = ["DXB", "DEL"]
