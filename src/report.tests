@@ -3,14 +3,15 @@
 import ./helpers { minutes, sample_airports }
 import ./text_report
 
-table Route   | codes: Str {
-  nonstop     | "JFK LHR"
-  from_newark | "EWR LHR"
-  via_dublin  | "JFK DUB DUB LHR"
-  two_stops   | "JFK DUB DUB LHR LHR LGW"
-  via_london  | "JFK LHR LGW DUB"
-  to_dublin   | "JFK DUB"
-  no_transfer | "JFK DUB LGW LHR"
+table Route    | codes: Str {
+  nonstop      | "JFK LHR"
+  from_newark  | "EWR LHR"
+  via_dublin   | "JFK DUB DUB LHR"
+  two_stops    | "JFK DUB DUB LHR LHR LGW"
+  via_london   | "JFK LHR LGW DUB"
+  doubles_back | "JFK LHR LGW DUB DUB LHR"
+  to_dublin    | "JFK DUB"
+  no_transfer  | "JFK DUB LGW LHR"
 }
 
 type Style = bare | offset | abbreviation | unknown_zone
@@ -85,7 +86,7 @@ fn Draft.is_valid(self) -> Bool {
     :nonstop | :from_newark | :to_dublin => true
     :via_dublin => @wait_minutes() >= 45
     :two_stops => @wait_minutes() >= 75
-    :via_london => @wait_minutes() >= 180
+    :via_london | :doubles_back => @wait_minutes() >= 180
     :no_transfer => false
   }
 }
