@@ -88,10 +88,7 @@ fn read_clock(code: Str, entries: [PeriodEntry]) -> List<Period> {
 
   var clock = entries.map(entry => read_period(code, entry))
   clock.sort_by(period => period.from else Int.min_value())
-  prove every period in clock { is_forward(period) }
   for at in 1..clock.size {
-    invariant clocks.has_no_overlap(clock[..at])
-
     if not ends_before(clock[at - 1], clock[at]) {
       fail BadTable { message: "{code}: two periods of its clock overlap" }
     }

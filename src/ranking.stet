@@ -294,9 +294,9 @@ pub proof fn nobody_is_worse_off(known: Airports, ranking: Ranking, at: Size) {
 
   first = if ranking.verdicts[at] is :merged(into) { into } else { at }
   stand_in = if ranking.verdicts[first] is :beaten(winner) { winner } else { first }
+  same_flights_share_market(known, ranking.offers[first], ranking.offers[at])
 
   // That result is found by following the offer's reasons: at most one merge, and then one defeat.
-  same_flights_share_market(known, ranking.offers[first], ranking.offers[at])
   prove can_replace(ranking.offers[stand_in], ranking.offers[at])
 }
 

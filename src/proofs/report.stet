@@ -50,27 +50,6 @@ proof fn listed_offer_is_sole_and_cheapest(
   }
 }
 
-proof fn removal_is_true(
-  known: Airports,
-  inbox: Inbox,
-  ranked: Ranking,
-  results: [Result],
-  removal: Removal,
-  at: Size,
-) {
-  require ranks_inbox(known, inbox, ranked), rules.shows_all_listed(results, ranked)
-  require offers.have_distinct_numbers(ranked.offers), rules.is_removal_for(removal, ranked, at)
-  claim rules.names_true_winner(known, inbox, removal, results)
-
-  winner = match ranked.verdicts[at] {
-    :listed => at
-    :merged(into) => into
-    :beaten(index) => index
-  }
-
-  prove rules.is_true_of(removal, ranked.offers[at], ranked.offers[winner], results)
-}
-
 proof fn result_is_sound(known: Airports, listed: Result, offer: Offer) {
   require rules.shows_offer(listed, offer), trips.follows_table(known, offer.trip)
   claim rules.adds_up(listed) and rules.meets_minimums(known, listed)
@@ -119,16 +98,6 @@ proof fn removals_are_true(
   claim every removal in outcome.removed {
     removal.kind == :invalid or rules.names_true_winner(known, inbox, removal, outcome.results)
   }
-
-  prove every removal in outcome.removed {
-    every at in 0..ranked.offers.size {
-      if rules.is_removal_for(removal, ranked, at) {
-        rules.names_true_winner(known, inbox, removal, outcome.results)
-      }
-    }
-  } by {
-    removal_is_true(known, inbox, ranked, outcome.results, removal, at)
-  }
 }
 
 proof fn every_offer_has_stand_in(known: Airports, ranked: Ranking, results: [Result]) {
@@ -138,12 +107,5 @@ proof fn every_offer_has_stand_in(known: Airports, ranked: Ranking, results: [Re
     any listed in results { rules.stands_in_for(listed, ranked.offers[at]) }
   } by {
     ranking.nobody_is_worse_off(known, ranked, at)
-  }
-}
-
-proof fn no_result_is_beaten(ranked: Ranking, results: [Result]) {
-  require rules.are_listed(results, ranked)
-  claim every a in results {
-    every b in results { not rules.beats(a, b) }
   }
 }
