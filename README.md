@@ -22,7 +22,7 @@ The first prints [examples/report.txt](examples/report.txt), which includes:
 
 `#3` is the offer's place in the file. `+1` counts local days from the day that the trip leaves, and can be `-1` across the date line. `--json` prints the same as one object, with `results` and `removed`.
 
-It exits with 0 however many offers it removes, with 2 if the command line, the table or the list of offers can't be read, and with 3 if output was lost.
+It exits with 0 however many offers it removes, with 2 if the command line, the table or the list of offers can't be read, and with 3 if output was lost. A bad byte or value in an offer costs at most that offer, but a list with a quote, bracket or comma out of place can't be read.
 
 ## The offers
 A JSON list, as in [examples/offers.json](examples/offers.json). Each offer is one direction of travel, and has a `price`, a `currency`, its `flights` in order, and optionally a `supplier` and an `id`. Each flight has a `number`, the airports `from` and `to`, and the local times `departs` and `arrives`. Other fields are ignored.
@@ -49,20 +49,30 @@ A JSON object with an entry for each airport's code, as in [examples/airports.js
 | `city`, optionally | A code that it shares with airports whose trips should compete with its own. |
 
 ## What's proved
-For every input, once its texts have been read:
-- A time is accepted exactly when one period of its airport's clock fits it and all that was written about its zone. It gets that period's offset.
-- Flight and layover minutes add up exactly to the trip's length, in the report's numbers too.
-- No trip has a connection shorter than either airport's minimum, or than the transfer between them. Flights that each take time and go somewhere, and that meet those minimums, are always accepted as a trip.
-- A valid trip is dropped only by merging it into an offer for the same flights that costs no more, or because a retained trip in its market is no worse on price, duration and stops, and better on one. Either way, some result is no worse than it on all three.
-- No retained trip beats another in its market, and the same flights are retained at most once in each currency.
-- The day marker that's worked out for a time is the number of local midnights from the trip's first day to that time's.
-- The results and the removals add up to the number of offers.
+The proofs start once the JSON has been decoded and Go has read the times. They end at the report's values, before those are laid out as text or JSON. They cover every run that gets that far, and don't rule out a crash. Most are stated on `Report.of`, in [src/report.stet](src/report.stet).
+
+- Each offer in the file appears exactly once, as a result or as a removal.
+- A time is accepted exactly when one period of its own airport's clock fits it and all that was written about its zone. It gets that period's offset.
+- An offer is called invalid exactly when it's malformed, an airport or a time is unknown or in doubt, or it can't be flown. It can be flown if it has flights, each takes time and goes somewhere, and each connection meets its minimums. So no offer makes another invalid.
+- A result has its own offer's label, price, flights, airports, dates, clocks and offsets. Each day marker is the number of days from the trip's first local date to that time's.
+- Flight and layover minutes are the real minutes between those times, and add up exactly to the trip's length.
+- No result has a connection shorter than either airport's minimum in the supplied table, or than the transfer between them.
+- A wait is marked overnight exactly when four of its hours, by the local clock, lie between 22:00 and 06:00 of one night. It's marked as a change of airport exactly when the two airports differ.
+- A valid offer is dropped only by merging it into another for the same flights that costs no more, or because a result in its market is no worse on price, duration and stops, and better on one. The removal names that other offer.
+- For every valid offer, some result between the same cities, on the same date and in the same currency is no worse on all three.
+- No result beats another in its market. The same flights are a result at most once in each currency, at their lowest price.
+- No table is accepted in which two periods of an airport's clock overlap.
+
+## What's checked at run time
+Go gives one answer for each time, with a year from 0 to 9999 and an offset of less than a day. If it didn't, the run would stop.
 
 ## What's only tested
-- The Go code that reads times. Its answers' ranges and their number are checked at run time.
-- Reading the table and the offers, looking up each airport, and giving flight numbers one spelling.
-- Which waits are overnight, and which change airports.
-- Copying the verdicts, times and markers into the report, the reasons' wording, and both layouts. The report is compared with a slow model on generated offers, which also checks that each offer appears once.
+- The Go code that reads times. It's tried on every two-digit hour and minute of a clock and of an offset, and on three years of dates in each layout.
+- Cutting the list into offers, decoding each one and so finding it malformed, and decoding the table and its periods.
+- Giving flight numbers and airport codes one spelling. The proofs use the same spellings as the code.
+- Which reason an invalid offer gets, and the wording of every reason.
+- The order of the results and the removals, which of two equally cheap offers is kept, and that a result lists each offer merged into it.
+- Both layouts, and the exit codes. The results' text is compared with a slow model on generated offers. Only the marker's text, such as `+1`, is proved to read back as its number.
 - Speed. A file of 100,000 offers takes a second or two.
 
 NOTES.md has the choices made where the spec is silent.
