@@ -188,3 +188,12 @@ test "each fault in an offer is given its own reason" with scenarios {
     expect lines[3] == "1 offer: 0 kept, 1 invalid, 0 merged, 0 beaten"
   })
 }
+
+test "a flight number with no airline code keeps its digits" with scenarios {
+  input = "[{overnight.replace("EI104", "1007")}, {overnight.replace("EI104", "107")}]"
+  with_tool(() => {
+    printed = run_command("--airports table", input: input).stdout
+    expect printed.contains("6h00m 1007 JFK") and printed.contains("6h00m 107 JFK")
+    expect printed.ends_with("2 offers: 2 kept, 0 invalid, 0 merged, 0 beaten\n")
+  })
+}
