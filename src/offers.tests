@@ -72,12 +72,13 @@ test "a normal flight number stays as it is" (written: Text) {
 }
 
 // The claims use the code's own spellings, so they wouldn't notice two flights being given one.
-test "different flight numbers keep different spellings" {
+test "a flight number loses only its leading zeros, so different ones keep different spellings" {
+  width = each(1, 4)
   var spellings = Set<Text>()
-  for airline in ["BA", "BAW", "U2", "G0", "9W"] {
-    for number in 0..1200 {
+  for airline in ["", "BA", "BAW", "U2", "G0", "9W", "0B"] {
+    for number in 0..10_000 {
       for suffix in ["", "A"] {
-        spelling = normal_flight_number("{airline} {number.zero_pad(4)}{suffix}")
+        spelling = normal_flight_number("{airline} {number.zero_pad(width)}{suffix}")
         expect spelling == "{airline}{number}{suffix}" and not spellings.has(spelling)
         spellings.add(spelling)
       }
