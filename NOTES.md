@@ -23,7 +23,7 @@
 - So is one that contradicts itself, as `0:30 PM` does, or whose offset is out of range, as `-04:60` and `+24:00` are. `0:30 AM` has one meaning, and is read.
 - A wrong time with no zone can't be noticed unless it makes the trip impossible, since the table has no distances.
 - A price is a number, in quotes or not, above zero and with at most three decimal places. Currencies aren't converted, so the same flights in two currencies are two results.
-- Flights are the same if their numbers, airports and instants are. Case, spaces, hyphens and leading zeros in a number don't count. Codeshares have different numbers, so they compete instead of merging.
+- Flights are the same if their numbers, airports and instants are. Case, spaces, hyphens and leading zeros in a number don't count. A number needn't have an airline's code, but `117` isn't `BA117`. Codeshares have different numbers, so they compete instead of merging.
 - Merged offers appear under the cheapest, or the first in the file if they tie, and among the removals too.
 - A trip's stops are its connections. A change of airport is one stop.
 - A trip that ends in the city where it began is checked and merged, but never beaten, since two of those may visit different places.

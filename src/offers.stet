@@ -124,12 +124,19 @@ pub fn Inbox.read(texts: [Text]) -> Inbox {
   Inbox { offers, readings }
 }
 
+// An airline's code is three letters, or two characters of which one is a letter. A number may come
+// with no code, as "1007" and "12A" do. Returns none if it's unclear where the number begins.
+fn airline_code_size(compact: [u8]) -> Size? {
+  if compact.size < 2 { return none }
+  if compact.first_items(3).count(byte => byte.is_letter()) == 3 { return 3 }
+  if compact[..2].any(byte => byte.is_letter()) { return 2 }
+  if compact[..compact.size - 1].all(byte => byte.is_digit()) { 0 } else { none }
+}
+
 // Gives "ba 0117" and "BA-117" the one spelling "BA117", so that their offers can be merged.
 fn normal_flight_number(written: Str) -> Text {
   compact = written.words().list().join("").replace("-", "").upper_ascii()
-
-  // An airline's code is two letters or digits, or else three letters.
-  code_size = if compact.get(2) is some(third) and third.is_letter() { 3 } else { 2 }
+  code_size = airline_code_size(compact) else return compact
   if not compact.is_ascii() or compact.size <= code_size { return compact }
   var start = code_size
   while compact[start] == '0' and compact.get(start + 1) is some(next) and next.is_digit() {

@@ -61,6 +61,8 @@ test "a flight number has one spelling" {
     ("BAW012A", "BAW12A"),
     ("BA000", "BA0"),
     ("BA", "BA"),
+    ("07", "7"),
+    ("1007AB", "1007AB"),
     ("aé01", "Aé01"),
   )
   expect normal_flight_number(written) == normal
