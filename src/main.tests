@@ -99,7 +99,16 @@ test "a Latin-1 byte in a supplier's name costs nobody an offer" with scenarios 
 }
 
 test "a value that isn't JSON costs only its own offer" with scenarios {
-  (before, after) = each(("310", "NaN"), ("C1", "C\t1"), ("C1", `C\1`))
+  (before, after) = each(
+    ("310", "NaN"),
+    ("C1", "C\t1"),
+    ("C1", `C\1`),
+    ("310", "310 USD"),
+    ("310", ""),
+    ("310", "1,310.50"),
+    (": 310", "; 310"),
+    ("310, ", "310,\u{a0}"),
+  )
   with_tool(() => {
     ran = run_command("--airports table", input: sample_offers.replace(before, after))
     expect ran.exit_code == 0 and ran.stdout.contains("\n  #6: the offer is malformed: ")
