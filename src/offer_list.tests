@@ -48,3 +48,22 @@ test "one damaged byte never silently changes or loses another offer" {
     expect List.filled_by(9, index => items[index] != intact[index]).count(differs => differs) <= 1
   }
 }
+
+// A backslash can hide a quote.
+const punctuation = ascii_set(`"\,[]{}`)
+
+test "bytes that aren't punctuation, anywhere in an offer, cost only that offer" (
+  noise: List<u8>,
+  replaces: Bool,
+) {
+  junk = noise.filter(byte => not punctuation.has(byte))
+  intact = split(sample_offers)
+  (before, offer, after) = (intact[0], intact[1], intact[2])
+  for at in 1..offer.size {
+    var end = at
+    while replaces and not punctuation.has(offer[end]) { end += 1 }
+    damaged = concat([offer.bytes[..at], junk, offer.bytes[end..]])
+    expect split(concat(["[{before}, ", damaged, ", {after}]"]))
+      == [before, damaged.utf8_lossy(), after]
+  }
+}
