@@ -5,7 +5,7 @@
 - **Which trips compete?** The spec doesn't say that a file holds one search. So that a hop to Paris can't remove a flight to Tokyo, trips compete only if they join the same two cities, leave on the same local date and are priced in the same currency. That's a trip's *market*.
 - **Should a time whose zone disagrees with the table be mended?** `10:00Z` at New York may be a true universal time, or a local time with a careless `Z`. A wrong guess moves the flight by five hours, so the offer is removed with a reason.
 - **What is an overnight wait?** Here, one with at least four hours between 22:00 and 06:00 of one night, by the local clock. So 23:30 to 00:30 isn't one, and 00:30 to 07:00 is. Hours that the clocks skip count, and those they repeat count once, so on the night of a change a wait of 3h00m can be overnight, and one of 4h59m not.
-- **Is an offer with a stray quote, bracket or comma just one bad offer?** Nothing then says where it ends, and a guess could swallow its neighbors with no reason given. So that counts as a broken list, and stops the run with 2.
+- **Is an offer with a stray quote, bracket or comma just one bad offer?** It is if its brackets still pair up, and between two commas it has at most one name and one string, list or object, as with `"price": 1,310.50`. Otherwise nothing says where it ends, and a guess could swallow its neighbors with no reason given. So that counts as a broken list, and stops the run with 2. Two neighbors that are both damaged can look like one such offer, and then share one removal.
 
 ## Rules that must always hold
 1. A time is read on its airport's own clock. A zone that the table doesn't confirm never passes as universal time, and a doubtful time is never guessed.
@@ -28,7 +28,7 @@
 - A trip's stops are its connections. A change of airport is one stop.
 - A trip that ends in the city where it began is checked and merged, but never beaten, since two of those may visit different places.
 - Bytes that aren't UTF-8 are read as U+FFFD. In a supplier's name or an id that costs nothing, and a flight number with one removes its offer.
-- A value that isn't JSON, such as `NaN` or a string with a raw tab, removes only its offer, whose reason counts bytes from the offer's start.
+- A value that isn't JSON, such as `NaN`, `310 USD` or a string with a raw tab, removes only its offer, whose reason counts bytes from the offer's start.
 - An offer with several faults is given one reason.
 - Results are in order of date, origin, destination and currency, and then of price, duration and stops. Removals are in the file's order.
 - A slip in the airport table, such as an unknown field, stops the run.

@@ -22,7 +22,7 @@ The first prints [examples/report.txt](examples/report.txt), which includes:
 
 `#3` is the offer's place in the file. `+1` counts local days from the day that the trip leaves, and can be `-1` across the date line. `--json` prints the same as one object, with `results` and `removed`.
 
-It exits with 0 however many offers it removes, with 2 if the command line, the table or the list of offers can't be read, and with 3 if output was lost. A bad byte or value in an offer costs at most that offer, but a list with a quote, bracket or comma out of place can't be read.
+It exits with 0 however many offers it removes, with 2 if the command line, the table or the list of offers can't be read, and with 3 if output was lost. A bad byte or value in an offer costs at most that offer. But a quote, bracket or comma that's missing or out of place can leave it unclear where the offer ends, and then the list can't be read.
 
 ## The offers
 A JSON list, as in [examples/offers.json](examples/offers.json). Each offer is one direction of travel, and has a `price`, a `currency`, its `flights` in order, and optionally a `supplier` and an `id`. Each flight has a `number`, the airports `from` and `to`, and the local times `departs` and `arrives`. Other fields are ignored.

@@ -117,7 +117,21 @@ test "a value that isn't JSON costs only its own offer" with scenarios {
   })
 }
 
-// Whether it would be a JSON list if each string and word in it were a good one.
+// Whether an offer's quotes, brackets and commas make one value. Its strings are written as s.
+fn is_one_value(marks: Str) -> Bool {
+  end = marks.find_in(ascii_set("]}")) else return marks == "v"
+  start = marks.bytes[..end].find_last_where(byte => byte is '[' | '{') else return false
+  allowed: List<Text> = match (marks[start], marks[end]) {
+    ('[', ']') => ["", "s", "v"]
+    ('{', '}') => ["", "s", "ss", "sv"]
+    else => return false
+  }
+
+  marks[start + 1..end].split(',').all(part => allowed.has(part))
+    and is_one_value("{marks[..start]}v{marks[end + 1..]}")
+}
+
+// Whether it would be a JSON list if each string, word and offer in it were a good one.
 fn has_sound_punctuation(input: [u8]) -> Bool {
   var tokens = List<Text>(), at = 0
   while at < input.size {
@@ -138,7 +152,23 @@ fn has_sound_punctuation(input: [u8]) -> Bool {
     }
   }
 
-  json.try_decode<List<json.RawJson>>(tokens.join("")) is not none
+  var list = "", offer = "", depth = 0
+  for token in tokens {
+    if token is "[" | "\{" { depth += 1 }
+    if depth < 2 {
+      list.add(token)
+    } else if token is `"s"` | "[" | "]" | "\{" | "}" | "," {
+      offer.add(token.replace(`"`, ""))
+    }
+
+    if token is "]" | "}" { depth -= 1 }
+    if depth == 1 and not offer.is_empty() {
+      if not is_one_value(replace(edit offer, "")) { return false }
+      list.add("null")
+    }
+  }
+
+  json.try_decode<List<json.RawJson>>(list) is not none
 }
 
 // Stet's own damage to inputs leaves out tests that call Go.

@@ -37,6 +37,40 @@ test "two stray quotes don't swallow the offer between them" {
   expect split(`[{"id": "1"a"}, {"id": "2"}, {"id": "3"c"}]`) fails json.Error { .. }
 }
 
+test "two stray brackets don't swallow the offer between them" {
+  first = each(`{"id": 1`, `{"id": [1}`, `{"id": {"a": 1}`, `{{"id": 1}`)
+  last = each(`{"id": 3}}`, `{"id": 3]}`, `{"id": 3}]}`)
+  expect split("[{first}, \{\"id\": 2}, {last}]") fails json.Error { .. }
+}
+
+test "no damaged byte on each side of a good offer silently swallows it" {
+  offer = `{"id": "A", "flights": [{"at": "Wed, 1"}], "price": 5}`
+  (first, second) = (each(`"\,[]{} `.bytes), each(`"\,[]{} `.bytes))
+  for left in 0..offer.size {
+    for right in 0..offer.size {
+      var before = copy offer.bytes, after = copy offer.bytes
+      before[left] = first
+      after[right] = second
+      items = split(concat(["[", before, ", {offer}, ", after, "]"])) catch _ { continue }
+      expect items.size == 3 and items[1] == offer
+    }
+  }
+}
+
+test "a stray comma in an offer stays in it" {
+  item = each(`{"price": 1,310.50}`, `{"id": "1",}`, `{,"flights": [{},,{}]}`)
+  expect split("[1, {item}, 3]") == ["1", item, "3"]
+}
+
+test "an error gives the line of the quote that's out of place" {
+  _ = split("[\{\"a\":\n1},\n\{\"a\": \"1\" \"b\": 2}]") catch e {
+    expect "{e.reason}".ends_with("at line 3, column 11")
+    return
+  }
+
+  panic("it has a comma missing")
+}
+
 test "one damaged byte never silently changes or loses another offer" {
   new_byte: u8 = each('"', '\\', ',', '[', ']', '{', '}', ' ', '\n', 'x', 0xe9)
   intact = split(sample_offers)
