@@ -17,6 +17,16 @@ test "a price may be in quotes" {
   expect checked([good.replace("412.5", `"412.50"`)]).valid.map(offer => offer.price) == [412.5]
 }
 
+test "a repeat in a field that's ignored doesn't cost the offer" {
+  (before, after) = each(
+    (`"price"`, `"meta": {"a": 1, "a": 1}, "price"`),
+    (`"price"`, `"note": "", "note": "", "price"`),
+    (`"seat"`, `"seat": "1B", "seat"`),
+    (`"id"`, `"id": 7, "id"`),
+  )
+  expect checked([good.replace(before, after)]).valid == checked([good]).valid
+}
+
 fn problem_after(before: Str, after: Str) -> Problem {
   batch = checked([good, good.replace(before, after), good])
   if batch.valid.map(offer => offer.label.number) != [1, 3] { panic("a good offer was lost") }
@@ -30,6 +40,7 @@ test "a malformed offer is rejected alone" {
     ("412.5", "1e40"),
     ("412.5", "412.5001"),
     ("412.5", `1, "price": 2`),
+    (`"to"`, `"to": "LGW", "to"`),
     ("usd", "dollars"),
     ("412.5", "NaN"),
     ("Acme", "Ac\tme"),
