@@ -73,12 +73,15 @@ pub spec fn label_of(offer: Decoded) -> Label {
 pub type Inbox { pub readonly offers: List<Decoded>, pub readonly readings: Readings }
   claim every at, offer in @offers { label_of(offer).number == at + 1 }
 
+// Fields that aren't read may repeat a name, or nest deeply. One that's read still can't repeat.
+const ignoring_other_fields = json.Options { allow_duplicates: true, keep_deeper_raw: true }
+
 fn decode(number: Int, text: Str) -> Decoded {
   claim label_of(result).number == number
 
   var label = Label { number, supplier: none, id: none }
   {
-    document = json.parse(text)
+    document = json.parse_with(text, ignoring_other_fields)
     label.supplier = read_name(document.at("supplier"))
     label.id = read_name(document.at("id"))
     :entry(label, document.root().decode<OfferEntry>())

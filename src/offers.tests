@@ -27,6 +27,11 @@ test "a repeat in a field that's ignored doesn't cost the offer" {
   expect checked([good.replace(before, after)]).valid == checked([good]).valid
 }
 
+test "a field that's ignored may nest deeply" {
+  nested = "\"meta\": {"[".repeat(200)}{"]".repeat(200)}, \"price\""
+  expect checked([good.replace(`"price"`, nested)]).valid == checked([good]).valid
+}
+
 fn problem_after(before: Str, after: Str) -> Problem {
   batch = checked([good, good.replace(before, after), good])
   if batch.valid.map(offer => offer.label.number) != [1, 3] { panic("a good offer was lost") }
