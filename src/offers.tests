@@ -68,6 +68,12 @@ test "an offer that the table doesn't confirm is rejected alone" {
   expect problem_after("03-11T06", "03-10T06") == :impossible(:lands_too_soon("BA112"))
 }
 
+test "a no-break space or a non-breaking hyphen is read as a plain one is" {
+  (before, after) =
+    each(("ba 0112", "ba\u{a0}0112"), ("ba 0112", "BA\u{2011}112"), ("jfk", "JFK\u{a0}"))
+  expect checked([good.replace(before, after)]).valid == checked([good]).valid
+}
+
 test "a flight number has one spelling" {
   (written, normal) = each(
     ("ba 0117", "BA117"),
