@@ -1,3 +1,4 @@
+import unicode
 import ./helpers { flight, sample_airports }
 
 const good = `{"supplier": "Acme", "id": 7, "price": 412.5, "currency": "usd", "flights": [`
@@ -107,6 +108,31 @@ test "a flight number loses only its leading zeros, so different ones keep diffe
         spellings.add(spelling)
       }
     }
+  }
+}
+
+fn chars_with(property: Str) -> List<Char> {
+  ranges = unicode.property_ranges(property) else panic("Unicode has that property")
+  var chars = List<Char>()
+  for range in ranges.chunks(2) {
+    for code in range[0]..=range[1] {
+      chars.push(Char.of(u32(code)) else panic("it's a character"))
+    }
+  }
+
+  chars
+}
+
+test "no space, dash or invisible character in Unicode counts in a flight number" {
+  for gap in chars_with(each("White_Space", "Pd", "Default_Ignorable_Code_Point")) {
+    expect normal_flight_number("{gap}ba{gap}0112{gap}") == "BA112"
+    expect not is_flight_number("{gap}")
+  }
+}
+
+test "no space or invisible character in Unicode counts around an airport's code" {
+  for gap in chars_with(each("White_Space", "Default_Ignorable_Code_Point")) {
+    expect normal_code("{gap}jfk{gap}") == "JFK"
   }
 }
 
