@@ -1,5 +1,6 @@
 // Reads suppliers' offers, and checks each one against the table of airports.
 import json { Json }
+import unicode
 import ./airports { Airports }
 import ./clocks { Doubt }
 import ./json_errors
@@ -36,9 +37,16 @@ pub type FlightNumber = Text
 
 fn is_currency(text: Str) -> Bool { text.size == 3 and text.bytes.all(byte => byte.is_letter()) }
 
+fn is_unseen(char: Char) -> Bool { char.is_space() or unicode.is_default_ignorable(char) }
+
+// Whether it's only there for the layout of a flight number, as any kind of space or hyphen is.
+fn is_separator(char: Char) -> Bool {
+  is_unseen(char) or unicode.category(char) == :dash_punctuation
+}
+
 // Bytes that aren't UTF-8 have become U+FFFD, and the flight that they named is anyone's guess.
 fn is_flight_number(text: Str) -> Bool {
-  not text.replace("-", "").is_blank() and not text.contains("\u{fffd}")
+  not unicode.trim_where(text, is_separator).is_empty() and not text.contains("\u{fffd}")
 }
 
 pub data OfferEntry is Json { price: Price, currency: Currency, flights: List<FlightEntry> }
@@ -138,7 +146,7 @@ fn airline_code_size(compact: [u8]) -> Size? {
 
 // Gives "ba 0117" and "BA-117" the one spelling "BA117", so that their offers can be merged.
 fn normal_flight_number(written: Str) -> Text {
-  compact = written.words().list().join("").replace("-", "").upper_ascii()
+  compact = unicode.split_where(written, is_separator).join("").upper_ascii()
   code_size = airline_code_size(compact) else return compact
   if not compact.is_ascii() or compact.size <= code_size { return compact }
   var start = code_size
@@ -149,7 +157,7 @@ fn normal_flight_number(written: Str) -> Text {
   "{compact[..code_size]}{compact[start..]}"
 }
 
-fn normal_code(written: Str) -> Text { written.trim().upper_ascii() }
+fn normal_code(written: Str) -> Text { unicode.trim_where(written, is_unseen).upper_ascii() }
 
 // What a supplier means by an airport and a time there, or none if that's in doubt.
 pub spec fn meant_event(known: Airports, readings: Readings, code: Str, text: Str) -> Event? {
