@@ -63,8 +63,10 @@ pub type Readings = Map<Text, Reading>
 
 // A name only labels an offer, so one that's missing or of another type isn't a reason to lose it.
 fn read_name(node: json.Node) -> Text? {
-  if node.as_text() is some(text) { return text }
-  node.as_int().map(number => "{number}")
+  match node.value() {
+    :text(written) | :number(written) => written
+    else => none
+  }
 }
 
 pub type Decoded = entry(Label, OfferEntry) | rejected(Rejection)

@@ -139,13 +139,13 @@ test "no space or invisible character in Unicode counts around an airport's code
 expect normal_code(each("JFK", "jfk", " Jfk\t")) == "JFK"
 
 test "an id that's a number is kept as it's written" {
-  id = each("12345678901234567890", "-9223372036854775809", "1.0", "12.10", "1e3")
+  id = each("12345678901234567890", "-9223372036854775809", "1.0", "1.5", "12.10", "1e3")
   expect checked([good.replace(": 7,", ": {id},")]).valid.map(offer => offer.label.id) == [id]
 }
 
-test "a name that isn't text or a whole number doesn't cost the offer" {
+test "a name that isn't text or a number doesn't cost the offer" {
   [offer] =
-    checked([good.replace(`"Acme"`, each("null", "1.5", "[]"))]).valid else panic("it's valid")
+    checked([good.replace(`"Acme"`, each("null", "true", "[]"))]).valid else panic("it's valid")
   expect offer.label == Label { number: 1, supplier: none, id: "7" }
 }
 
