@@ -6,3 +6,4 @@ fn complaint(source: Str) -> Text {
 expect complaint("null") == "is null"
 expect complaint(`{"JFK": null}`) == "JFK: is null"
 expect complaint(`{"JFK": []} x`) == "must be JSON, but has a syntax error at byte 12"
+expect complaint("\{\"JFK\": []}\n x") == "must be JSON, but has a syntax error at line 2, column 2"
