@@ -28,7 +28,7 @@
 - A trip's stops are its connections. A change of airport is one stop.
 - A trip that ends in the city where it began is checked and merged, but never beaten, since two of those may visit different places.
 - Bytes that aren't UTF-8 are read as U+FFFD. In a supplier's name or an id that costs nothing, and a flight number with one removes its offer.
-- A value that isn't JSON, such as `NaN`, `310 USD` or a string with a raw tab, removes only its offer, whose reason counts bytes from the offer's start.
+- A value that isn't JSON, such as `NaN`, `310 USD` or a string with a raw tab, removes only its offer, whose reason counts bytes or lines from the offer's start.
 - A `supplier` or an `id` may be text or a number, and is shown as it's written. One of another type is left out.
 - An offer that repeats its price, its currency, its flights or a field of a flight that's read is removed. Of a repeated `supplier` or `id`, the last is shown.
 - An offer with several faults is given one reason.

@@ -4,11 +4,13 @@
 I read the code and its claims, and ran the built program on about 100 odd times, prices, flight numbers, ids and broken values. I compared 30,000 trips near clock changes in eight real zones with Python's zoneinfo, and every length, day marker and rejection agreed. A million offers took 9 seconds. Links, pipes, a byte-order mark, UTF-16, a file cut short, deep nesting, a closed output and the program's own output as input all gave the right answer or a clear error.
 
 ### Bugs, worst first
+All of these are now fixed.
 1. **A flight number with no airline code loses digits.** Input: `"number": "1007"`. It should be printed as 1007, since only leading zeros don't count. The program printed flight 107, and merged the offer with one for flight 107 at the same times. `1000` became 100, while `0117` and `117` weren't merged.
 2. **One offer's bad value stops the whole run.** Input: `"price": 500 USD`, `"price": ,`, `"price"; 500` or a no-break space before a field's name, in one offer. README.md says that this costs at most that offer, as no quote, bracket or comma is out of place. The program printed no results, and exited with 2. So it did for `"price": 1,234.50`, where it's as plain where the offer ends.
 3. **A repeat in a field that's ignored removes a valid offer.** Input: `"meta": {"a": 1, "a": 1}` in a good offer. It should be a result, since README.md says that other fields are ignored. The program removed it as malformed.
 4. **The same flights are listed twice if a space or a hyphen isn't ASCII.** Input: `BA 112`, and the same with a no-break space or a non-breaking hyphen (U+2011). NOTES.md says that spaces and hyphens don't count, so they should merge. The program kept them apart. It also called `JFK` with a no-break space after it an unknown airport, though it allows a plain one.
 5. **A long numeric id is silently dropped.** Input: `"id": 12345678901234567890`, as a 64-bit hash may be, or `"id": 1.0`. The result should carry it, since it's how the site finds the offer again. The program printed the result with no id.
+6. **A syntax error past the first line gives its position twice,** as in `at line 19, column 51, at byte 1317`. Once is enough.
 
 ### For the owner to decide
 I tried each gap that README.md and NOTES.md name. These could hurt a user, and the spec doesn't settle them.

@@ -8,5 +8,6 @@ pub fn describe(error: json.Error) -> Text {
   if reason.starts_with("is null (") { reason = "is null" }
   if not error.path.is_empty() { return "{error.path}: {reason}" }
   offset = error.offset else 0
-  if offset == 0 or reason.contains("at byte") { reason } else { "{reason}, at byte {offset}" }
+  has_position = reason.contains("at byte") or reason.contains("at line")
+  if offset == 0 or has_position { reason } else { "{reason}, at byte {offset}" }
 }
