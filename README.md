@@ -51,16 +51,18 @@ A JSON object with an entry for each airport's code, as in [examples/airports.js
 ## What's proved
 The proofs start once the JSON has been decoded and Go has read the times. They end at the report's values, before those are laid out as text or JSON. They cover every run that gets that far, and don't rule out a crash. Most are stated on `Report.of`, in [src/report.stet](src/report.stet).
 
-- Each offer in the file appears exactly once, as a result or as a removal.
+Trips compete only in their own *market*: between the same two cities, leaving on the same local date, and priced in the same currency. One *beats* another there if it's no worse on price, duration and stops, and better on one. A trip that ends in the city where it began is never beaten.
+
+- Each offer that's read from the file appears exactly once, as a result or as a removal.
 - A time is accepted exactly when one period of its own airport's clock fits it and all that was written about its zone. It gets that period's offset.
-- An offer is called invalid exactly when it's malformed, an airport or a time is unknown or in doubt, or it can't be flown. It can be flown if it has flights, each takes time and goes somewhere, and each connection meets its minimums. So no offer makes another invalid.
+- An offer is called invalid exactly when it's malformed, an airport or a time is unknown or in doubt, or it can't be flown. So no offer makes another invalid. It can be flown if it has flights, each lands at another airport after it leaves, and each connection meets its minimums. Even a one-minute flight across an ocean passes.
 - A result has its own offer's label, price, flights, airports, dates, clocks and offsets. Each day marker is the number of days from the trip's first local date to that time's.
 - Flight and layover minutes are the real minutes between those times, and add up exactly to the trip's length.
 - No result has a connection shorter than either airport's minimum in the supplied table, or than the transfer between them.
 - A wait is marked overnight exactly when four of its hours, by the local clock, lie between 22:00 and 06:00 of one night. It's marked as a change of airport exactly when the two airports differ.
-- A valid offer is dropped only by merging it into another for the same flights that costs no more, or because a result in its market is no worse on price, duration and stops, and better on one. The removal names that other offer.
-- For every valid offer, some result between the same cities, on the same date and in the same currency is no worse on all three.
-- No result beats another in its market. The same flights are a result at most once in each currency, at their lowest price.
+- A valid offer is dropped only by merging it into another for the same flights that costs no more, or because a result beats it. The removal names that other offer.
+- For every valid offer, some result in its market is no worse on price, duration and stops.
+- No result beats another. The same flights are a result at most once in each currency, at their lowest price.
 - No table is accepted in which two periods of an airport's clock overlap.
 
 ## What's checked at run time
@@ -68,11 +70,11 @@ Go gives one answer for each time, with a year from 0 to 9999 and an offset of l
 
 ## What's only tested
 - The Go code that reads times. It's tried on every two-digit hour and minute of a clock and of an offset, and on three years of dates in each layout.
-- Cutting the list into offers, decoding each one and so finding it malformed, and decoding the table and its periods.
-- Giving flight numbers and airport codes one spelling. The proofs use the same spellings as the code.
+- Cutting the list into offers, decoding each one's label, price and flights or finding it malformed, and decoding the table and its periods.
+- Giving flight numbers and airport codes one spelling. The proofs take those spellings on trust, so they don't show that a printed number is the supplier's, or that two ways of writing it are merged.
 - Which reason an invalid offer gets, and the wording of every reason.
 - The order of the results and the removals, which of two equally cheap offers is kept, and that a result lists each offer merged into it.
 - Both layouts, and the exit codes. The results' text is compared with a slow model on generated offers. Only the marker's text, such as `+1`, is proved to read back as its number.
 - Speed. A file of 100,000 offers takes a second or two.
 
-NOTES.md has the choices made where the spec is silent.
+NOTES.md has the choices made where the spec is silent, and REVIEWS.md has those that the owner should look at.
