@@ -21,3 +21,4 @@ I tried each gap that README.md and NOTES.md name. These could hurt a user, and 
 - **Round trips are never beaten.** Two offers for JFK to LHR and back at the same times, for 500 and 900 USD on different flights, are both listed, each with its week in London as an overnight wait. They could be refused, or compete if they visit the same cities.
 - **Offers in different currencies or on different dates never compete.** So a flight at 23:55 is kept beside a cheaper and quicker one at 00:05, and the same flights are listed once in each currency.
 - **A table that begins at a clock change hides the repeated hour.** With examples/airports.json, `2026-11-01 01:30` at JFK is read as EST, since the table doesn't have the summer before. Beginning each clock a day before the first flight avoids it.
+- **A number with a one-letter code is misread.** `G 1007`, as a train might have, is taken for airline G1's flight 7, and printed as `G17`. No airline has such a code. Printing the supplier's own spelling would avoid it, but would leave `ba 0112` untidy.
