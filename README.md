@@ -47,6 +47,7 @@ A JSON object with an entry for each airport's code, as in [examples/airports.js
 | `min_connection` | The fewest minutes in which to change flights there. |
 | `transfers`, optionally | The fewest minutes from landing here to leaving from each other airport. A change of airport needs an entry, and both airports' own minimums still apply. |
 | `city`, optionally | A code that it shares with airports whose trips should compete with its own. |
+| `position`, optionally | Where it is, in degrees, as in `{"latitude": 40.64, "longitude": -73.78}`. Both numbers are needed. Latitude is from -90 to 90 and longitude from -180 to 180, ends included. |
 
 ## What's proved
 The proofs start once the JSON has been decoded and Go has read the times. They end at the report's values, before those are laid out as text or JSON. They cover every run that gets that far, and don't rule out a crash. Most are stated on `Report.of`, in [src/report.stet](src/report.stet).

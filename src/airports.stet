@@ -2,6 +2,7 @@
 import json { Json }
 import ./clocks { Period }
 import ./json_errors
+import ./positions { Position }
 import ./written_times { Offset }
 
 pub type Minutes = Int where 0 <= it
@@ -12,6 +13,7 @@ pub data Airport {
   clock: List<Period>,
   min_connection: Minutes,
   transfers: Map<Text, Minutes> = Map(),  // The time to allow for a change to each other airport.
+  position: Position? = none,
 }
 
 pub type Airports { pub readonly by_code: Map<Text, Frozen<Airport>> }
@@ -32,6 +34,7 @@ data AirportEntry is Json {
   clock: List<PeriodEntry>,
   min_connection: Minutes,
   transfers: Map<Text, Minutes> = Map(),
+  position: Position??,  // This tells a null, which is a slip, from a missing field.
 }
 
 data PeriodEntry is Json { offset: Text, abbreviation: Text?, from: Moment?, until: Moment? }
@@ -97,14 +100,21 @@ fn read_clock(code: Str, entries: [PeriodEntry]) -> List<Period> {
   clock
 }
 
+fn read_position(code: Str, entry: AirportEntry) -> Position? {
+  supplied = try entry.position
+  supplied else fail BadTable { message: "{code}.position: is null" }
+}
+
 spec fn has_limits_of(airport: Airport, code: Text, entry: AirportEntry) -> Bool {
   airport.min_connection == entry.min_connection
     and identical(airport.transfers, entry.transfers)
     and airport.city == (entry.city else code)
+    and identical(airport.position, entry.position else none)
 }
 
 fn check_entries(entries: Map<Text, AirportEntry>) -> Airports {
-  // The table has just the airports that were supplied, each with its own minimums and city.
+  // The table has just the airports that were supplied, each with its own minimums, city and
+  // position.
   claim if succeeds {
     every code, _ in result.by_code { entries.has(code) }
   }
@@ -133,15 +143,27 @@ fn check_entries(entries: Map<Text, AirportEntry>) -> Airports {
       clock: read_clock(code, entry.clock),
       min_connection: entry.min_connection,
       transfers: entry.transfers,
+      position: read_position(code, entry),
     })
   }
 
   Airports { by_code: airports }
 }
 
+// A bare NaN or Infinity is a syntax error, which names no airport. In quotes, it's out of range.
+fn describe_slip(source: [u8], error: json.Error) -> Text {
+  if error.cause == :not_json {
+    _ = json.decode_strict<Map<Text, AirportEntry>>(json.make_strict(source, :text)) catch e {
+      if e.path.contains(".position") { return json_errors.describe(e) }
+    }
+  }
+
+  json_errors.describe(error)
+}
+
 pub fn read(source: [u8]) -> Airports {
   entries = json.decode_strict<Map<Text, AirportEntry>>(source) catch e {
-    fail BadTable { message: json_errors.describe(e) }
+    fail BadTable { message: describe_slip(source, e) }
   }
 
   check_entries(entries)

@@ -5,6 +5,7 @@ test "the sample table is read" {
   heathrow = airports.by_code.get("LHR") else panic("it's in the table")
   expect (heathrow.code, heathrow.city, heathrow.min_connection) == ("LHR", "LON", 75)
   expect heathrow.transfers == Map.of_pairs([("LGW", 180)])
+  expect heathrow.position == Position { latitude: 51.47, longitude: -0.45 }
   expect heathrow.clock[1] == Period {
     offset: 60,
     abbreviation: "BST",
@@ -63,4 +64,51 @@ test "a slip in the table is refused, since it could hide a minimum" {
     (`{"EWR": 200}`, `{"JFK": 200}`, `JFK: "JFK" isn't another airport in the table`),
   )
   expect complaint(table_json.replace(before, after)).contains(expected)
+}
+
+test "each of the sample's airports has a position" {
+  expect read(table_json).by_code.all((_, airport) => airport.position is not none)
+}
+
+fn table_with(position: Str) -> Text {
+  `{"AAA": {"min_connection": 0, "clock": [{"offset": "+00:00"}], "position": ` + position + "}}"
+}
+
+fn degrees(latitude: Str, longitude: Str) -> Text {
+  "\{\"latitude\": {latitude}, \"longitude\": {longitude}}"
+}
+
+test "a position may be at either end of its ranges" {
+  (latitude, longitude) = (each(-90, 0, 90), each(-180, 0, 180))
+  airports = read(table_with(degrees("{latitude}", "{longitude}")))
+  expect airports.by_code.get("AAA")?.position
+    == Position { latitude: F64(latitude), longitude: F64(longitude) }
+}
+
+test "a position past its ranges is refused" {
+  expect complaint(table_with(degrees(each("90.000001", "-90.000001"), "0")))
+    == "AAA.position.latitude: must be from -90 to 90"
+  expect complaint(table_with(degrees("0", each("180.000001", "-180.000001"))))
+    == "AAA.position.longitude: must be from -180 to 180"
+}
+
+test "a position that isn't two numbers is refused, by its airport's name" {
+  bad = each(`"40"`, `"NaN"`, "NaN", "Infinity", "-Infinity", "1e999", "null", "true", "[40]")
+  expect complaint(table_with(degrees(bad, "0"))).starts_with("AAA.position.latitude: ")
+  expect complaint(table_with(degrees("0", bad))).starts_with("AAA.position.longitude: ")
+  expect complaint(table_with(bad)).starts_with("AAA.position: ")
+}
+
+test "a position needs both of its fields, once, and has no others" {
+  (position, expected) = each(
+    (`{"latitude": 1}`, "AAA.position.longitude: is needed"),
+    (`{"longitude": 1}`, "AAA.position.latitude: is needed"),
+    (`{"latitude": 1, "latitude": 2, "longitude": 1}`, "AAA.position.latitude: appears twice"),
+    (`{"latitude": 1, "longitude": 1, "height": 1}`, "AAA.position.height: "),
+  )
+  expect complaint(table_with(position)).starts_with(expected)
+}
+
+test "a table that isn't JSON is refused, even if its positions are good" {
+  expect complaint(table_with(degrees("0", each("0,", "0 /* east */")))).starts_with("must be JSON")
 }
