@@ -236,3 +236,49 @@ test "a flight number with no airline code keeps its digits" with scenarios {
     expect printed.ends_with("2 offers: 2 kept, 0 invalid, 0 merged, 0 beaten\n")
   })
 }
+
+// Takes a flight such as "BA112, JFK, 03-10 18:30, LHR, 03-11 06:30", in 2027.
+fn flight_json(flight: Str) -> Text {
+  [number, from, departs, to, arrives] = flight.split_text(", ").list() else panic("it has five")
+  json.object()
+    .put("number", number)
+    .put("from", from)
+    .put("departs", "2027-{departs}")
+    .put("to", to)
+    .put("arrives", "2027-{arrives}")
+    .finish()
+}
+
+fn offer_json(price: Int, flights: [Str]) -> Text {
+  flights_json = flights.map(flight => flight_json(flight)).join(", ")
+  `{"currency": "USD", "price": ` + "{price}, \"flights\": [{flights_json}]}"
+}
+
+fn expect_report(offers: [Text], expected: Str) {
+  with_tool(() => {
+    expect run_command("--airports table", input: "[{offers.join(", ")}]")
+      == CommandResult { stdout: "{expected}\n" }
+  })
+}
+
+test "a one-minute flight to London goes, and the real ones stay" with scenarios {
+  offers = [
+    offer_json(498, ["BA112, JFK, 03-10 18:30, LHR, 03-11 06:30"]),
+    offer_json(480, ["VS4, JFK, 03-10 18:30, LHR, 03-10 23:31"]),
+    offer_json(650, ["AA100, JFK, 03-10 18:30, LHR, 03-11 06:15"]),
+  ]
+  expected = """
+    NYC to LON on 2027-03-10, in USD
+      498.00 USD, 7h00m, nonstop  JFK 18:30 -> LHR 06:30+1  #1
+        7h00m BA112 JFK 18:30 -> LHR 06:30+1
+
+      650.00 USD, 6h45m, nonstop  JFK 18:30 -> LHR 06:15+1  #3
+        6h45m AA100 JFK 18:30 -> LHR 06:15+1
+
+    Removed
+      #2: VS4 takes 0h01m from JFK to LHR, and needs at least 4h38m
+
+    3 offers: 2 kept, 1 invalid, 0 merged, 0 beaten
+    """
+  expect_report(offers, expected)
+}
