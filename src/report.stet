@@ -188,6 +188,9 @@ pub fn Report.of(known: Airports, take inbox: Inbox) -> Report {
     rules.adds_up(listed) and rules.meets_minimums(known, listed)
   }
 
+  // No result has a flight that's quicker than its least time.
+  claim every listed in result.results { rules.meets_least_times(known, listed) }
+
   // An offer is called invalid exactly when it is.
   claim every removal in result.removed {
     (removal.kind == :invalid) == not offers.is_valid(known, supplied, removal.offer.number)

@@ -1,6 +1,6 @@
 // Compares the whole report with a slow model. The model begins from the true instants, writes them
 // as a supplier might, and shares no code with the program.
-import ./helpers { minutes, sample_airports }
+import ./helpers { minutes, table_json }
 import ./text_report
 
 table Route    | codes: Str {
@@ -16,14 +16,18 @@ table Route    | codes: Str {
 
 type Style = bare | offset | abbreviation | unknown_zone
 type Choice = Int where 0 <= it <= 2
+type Pace = Int where 0 <= it <= 4
 type Wait = Int where 0 <= it <= 3
 
 // There are few choices, so that offers often tie or share their flights.
-data Draft { route: Route, start: Choice, pace: Choice, wait: Wait, price: Choice, style: Style }
+data Draft { route: Route, start: Choice, pace: Pace, wait: Wait, price: Choice, style: Style }
 
 fn Draft.codes(self) -> List<Str> { @route.codes.words().list() }
 
 fn Draft.stops(self) -> Int { @codes().size / 2 - 1 }
+
+// From JFK to LHR, half of 556 is just enough, and 277 is a minute short.
+fn Draft.flight_minutes(self) -> Int { [1140, 1141, 600, 556, 277][@pace] / (@stops() + 1) }
 
 // The longest can end at 01:59, a minute short of being overnight.
 fn Draft.wait_minutes(self) -> Int { [44, 75, 180, 690][@wait] }
@@ -32,8 +36,7 @@ fn Draft.wait_minutes(self) -> Int { [44, 75, 180, 690][@wait] }
 fn Draft.instants(self) -> List<Int> {
   var instants: List<Int> = [minutes("2027-03-14 04:59") + [0, 120, 121][@start]]
   for at in 1..@codes().size {
-    flight_minutes = [1140, 1141, 600][@pace] / (@stops() + 1)
-    instants.push(instants[at - 1] + if at % 2 == 1 { flight_minutes } else { @wait_minutes() })
+    instants.push(instants[at - 1] + if at % 2 == 1 { @flight_minutes() } else { @wait_minutes() })
   }
 
   instants
@@ -81,7 +84,25 @@ fn Draft.json(self) -> Text {
   `{"currency": "USD", "price": ` + "{@price + 1}, \"flights\": [{flights.join(",")}]}"
 }
 
-fn Draft.is_valid(self) -> Bool {
+// The great circles between the sample's positions, rounded up.
+fn kilometers(from: Str, to: Str) -> Int {
+  match "{from} {to}" {
+    "JFK LHR" => 5541
+    "EWR LHR" => 5563
+    "JFK DUB" => 5104
+    "DUB LHR" => 450
+    "LGW DUB" => 485
+    "LHR LGW" | "LGW LHR" => 40
+    else => panic("no route has that flight")
+  }
+}
+
+fn Draft.is_too_quick(self) -> Bool {
+  @codes().chunks(2).any(ends => kilometers(ends[0], ends[1]) > 20 * @flight_minutes())
+}
+
+fn Draft.is_valid(self, has_positions: Bool) -> Bool {
+  if has_positions and @is_too_quick() { return false }
   @style != :unknown_zone and match @route {
     :nonstop | :from_newark | :to_dublin => true
     :via_dublin => @wait_minutes() >= 45
@@ -104,15 +125,21 @@ fn Draft.has_flights_of(self, other: Draft) -> Bool {
 }
 
 // Returns none for a result.
-fn expected_removal(drafts: [Draft], at: Int) -> RemovalKind? {
+fn expected_removal(drafts: [Draft], at: Int, has_positions: Bool) -> RemovalKind? {
   draft = drafts[at]
-  if not draft.is_valid() { return :invalid }
+  if not draft.is_valid(has_positions) { return :invalid }
   for other_at, other in drafts {
     is_earlier = (other.price, other_at) < (draft.price, at)
-    if other.is_valid() and other.has_flights_of(draft) and is_earlier { return :merged }
+    if other.is_valid(has_positions) and other.has_flights_of(draft) and is_earlier {
+      return :merged
+    }
   }
 
-  if drafts.any(other => other.is_valid() and other.beats(draft)) { :beaten } else { none }
+  if drafts.any(other => other.is_valid(has_positions) and other.beats(draft)) {
+    :beaten
+  } else {
+    none
+  }
 }
 
 // Whether the wait that begins with the event at `at` is overnight. Every wait is on GMT.
@@ -162,10 +189,10 @@ fn Draft.printed_legs(self) -> Text {
 }
 
 // Returns the text report as far as its removals.
-fn expected_results(drafts: [Draft]) -> Text {
+fn expected_results(drafts: [Draft], has_positions: Bool) -> Text {
   var order = List.filled_by(drafts.size, at => at)
   order.sort_by(at => (drafts[at].price, drafts[at].length(), drafts[at].stops()))
-  var kept = order.filter(at => expected_removal(drafts, at) is none)
+  var kept = order.filter(at => expected_removal(drafts, at, has_positions) is none)
   kept.sort_by(at => (drafts[at].day_of_month(0), drafts[at].heading()))
 
   var text = ""
@@ -178,7 +205,9 @@ fn expected_results(drafts: [Draft]) -> Text {
     )
     text.add(" -> {draft.printed_event(draft.codes().size - 1)}  #{at + 1}\n{draft.printed_legs()}")
     for other in order {
-      if other != at and drafts[other].is_valid() and drafts[other].has_flights_of(draft) {
+      if other != at
+          and drafts[other].is_valid(has_positions)
+          and drafts[other].has_flights_of(draft) {
         text.add("    also {drafts[other].price + 1}.00 from #{other + 1}\n")
       }
     }
@@ -189,8 +218,10 @@ fn expected_results(drafts: [Draft]) -> Text {
   text
 }
 
-fn expect_as_modeled(drafts: [Draft]) {
-  outcome = Report.of(sample_airports(), Inbox.read(drafts.map(draft => draft.json())))
+fn expect_as_modeled(drafts: [Draft], has_positions: Bool) {
+  lines = table_json.lines().filter(line => has_positions or not line.contains("position"))
+  known = airports.read(lines.join("\n"))
+  outcome = Report.of(known, Inbox.read(drafts.map(draft => draft.json())))
   kept = outcome.results.map(listed => listed.offer.number)
   expect (kept + outcome.removed.map(removal => removal.offer.number)).sorted()
     == List.filled_by(drafts.size, at => at + 1)
@@ -198,11 +229,12 @@ fn expect_as_modeled(drafts: [Draft]) {
   expect outcome.removed.map(removal => removal.offer.number).is_sorted()
   printed = text_report.render(outcome)
   removals_start = printed.find_bytes("Removed\n") else printed.find_bytes("{drafts.size} offer")
-  expect printed[..removals_start else panic("it has a summary")] == expected_results(drafts)
+  expect printed[..removals_start else panic("it has a summary")]
+    == expected_results(drafts, has_positions)
 
   for removal in outcome.removed {
     draft = drafts[removal.offer.number - 1]
-    expect expected_removal(drafts, removal.offer.number - 1) == removal.kind
+    expect expected_removal(drafts, removal.offer.number - 1, has_positions) == removal.kind
     expect (removal.in_favor_of is none) == (removal.kind == :invalid)
     other = removal.in_favor_of else continue
     if removal.kind == :merged { expect drafts[other - 1].has_flights_of(draft) }
@@ -211,7 +243,7 @@ fn expect_as_modeled(drafts: [Draft]) {
 
   for listed in outcome.results {
     draft = drafts[listed.offer.number - 1]
-    expect expected_removal(drafts, listed.offer.number - 1) is none
+    expect expected_removal(drafts, listed.offer.number - 1, has_positions) is none
     expect (listed.price.units, listed.minutes, listed.stops)
       == ((draft.price + 1) * 1000, draft.length(), draft.stops())
     expect listed.layovers == List.filled_by(draft.stops(), stop => Layover {
@@ -221,7 +253,7 @@ fn expect_as_modeled(drafts: [Draft]) {
     })
 
     expect listed.other_offers.size + 1
-      == drafts.count(other => other.is_valid() and other.has_flights_of(draft))
+      == drafts.count(other => other.is_valid(has_positions) and other.has_flights_of(draft))
     for at, event in listed.flights.flat_map(flight => [flight.departure, flight.arrival]) {
       expect "{event.airport} {event.date}T{event.clock}" == "{draft.codes()[at]} {draft.local(at)}"
       expect event.day_marker == draft.day_of_month(at) - draft.day_of_month(0)
@@ -229,10 +261,13 @@ fn expect_as_modeled(drafts: [Draft]) {
   }
 }
 
-test "the report agrees with the model" (drafts: List<Draft>) { expect_as_modeled(drafts) }
+test "the report agrees with the model" (drafts: List<Draft>) {
+  expect_as_modeled(drafts, has_positions: true)
+  expect_as_modeled(drafts, has_positions: false)
+}
 
 // Among others, a trip with a long wait is nearly always beaten, and its wait isn't shown.
 test "each kind of trip, by itself, agrees with the model" {
-  (route, start, pace, wait) = (each(Route.all), each(0..3), each(0..3), each(0..4))
-  expect_as_modeled([Draft { route, start, pace, wait, price: 0, style: :bare }])
+  (route, start, pace, wait) = (each(Route.all), each(0..3), each(0..5), each(0..4))
+  expect_as_modeled([Draft { route, start, pace, wait, price: 0, style: :bare }], each(true, false))
 }

@@ -61,6 +61,16 @@ pub spec fn meets_minimums(known: Airports, listed: Result) -> Bool {
   }
 }
 
+// Whether each flight, as it's reported, takes at least the least time between the table's
+// airports.
+pub spec fn meets_least_times(known: Airports, listed: Result) -> Bool {
+  every row in listed.flights {
+    known.by_code.get(row.departure.airport) is some(from)
+      and known.by_code.get(row.arrival.airport) is some(to)
+      and not trips.is_too_quick(from, to, row.minutes)
+  }
+}
+
 pub spec fn is_quote_for(quote: Quote, offer: Offer) -> Bool {
   quote.offer == offer.label and quote.price == offer.price
 }

@@ -2,6 +2,7 @@
 import json { Json }
 import ./airports { Airport, Airports, Minutes }
 import ./clocks { LocalTime, minutes_per_day }
+import ./positions
 import ./written_times { Wall }
 
 // A departure or an arrival.
@@ -40,9 +41,18 @@ pub spec fn elapsed(first: Event, second: Event) -> Int {
   (second.time.wall - first.time.wall) - (second.time.offset - first.time.offset)
 }
 
+// Whether a flight of these minutes is under its least time. It has none without both positions.
+pub spec fn is_too_quick(from: Airport, to: Airport, minutes: Int) -> Bool {
+  from.position is some(start)
+    and to.position is some(end)
+    and minutes < positions.least_minutes(start, end)
+}
+
 pub spec fn can_fly(flight: Flight) -> Bool {
+  minutes = elapsed(flight.departure, flight.arrival)
   flight.departure.airport.code != flight.arrival.airport.code
-    and elapsed(flight.departure, flight.arrival) > 0
+    and minutes > 0
+    and not is_too_quick(flight.departure.airport, flight.arrival.airport, minutes)
 }
 
 pub spec fn can_connect(arrival: Event, departure: Event) -> Bool {
