@@ -93,5 +93,9 @@ fn impossible_text(why: Impossible) -> Text {
         "the connection {place} has {duration_text(minutes)}, and needs {duration_text(minimum)}"
       }
     }
+    :too_quick(flight, from, to, minutes, least) => {
+      takes = "{flight} takes {duration_text(minutes)} from {from} to {to}"
+      "{takes}, and needs at least {duration_text(least)}"
+    }
   }
 }

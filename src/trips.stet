@@ -19,6 +19,7 @@ pub type Impossible =
   | lands_too_soon(flight: Text)
   | no_transfer(from: Text, to: Text)
   | short_connection(from: Text, to: Text, minutes: Int, minimum: Minutes)
+  | too_quick(flight: Text, from: Text, to: Text, minutes: Int, least: Int)
 
 // Each layover follows the flight that has the same index.
 pub type Trip {
@@ -97,6 +98,19 @@ pub fn Flight.minutes(self) -> Int {
   @arrival.time.instant() - @departure.time.instant()
 }
 
+fn Flight.check_least_time(self) {
+  claim succeeds
+    == not is_too_quick(@departure.airport, @arrival.airport, elapsed(@departure, @arrival))
+
+  (from, to) = (@departure.airport, @arrival.airport)
+  start = from.position else return
+  end = to.position else return
+  least = positions.least_minutes(start, end)
+  if @minutes() < least {
+    fail Impossible.too_quick(@number, from.code, to.code, @minutes(), least)
+  }
+}
+
 // Returns none if the table has no way from one airport to the other.
 fn minimum_connection(from: Airport, to: Airport) -> Minutes? {
   transfer = if from.code == to.code { 0 } else { try from.transfers.get(to.code) }
@@ -170,8 +184,15 @@ pub fn Trip.of(flights: [Flight]) -> Trip {
 
   var layovers = List<Layover>()
   for at in 1..flights.size {
+    invariant layovers.size == at - 1
+    invariant flights[..at].sum(flight => flight.minutes()) + layovers.sum(wait => wait.minutes)
+      == elapsed(flights[0].departure, flights[at - 1].arrival)
+
     layovers.push(connect(flights[at - 1].arrival, flights[at].departure))
   }
+
+  // This comes last, so that positions don't change the reason of a trip that has another fault.
+  for flight in flights { flight.check_least_time() }
 
   minutes = flights[flights.size - 1].arrival.time.instant() - flights[0].departure.time.instant()
   Trip { flights: copy flights, layovers, minutes }

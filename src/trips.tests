@@ -50,6 +50,44 @@ test "a flight has to take time and go somewhere" {
   expect Trip.of([flight("LHR 03-10 09:00", "DXB 03-10 13:00")]) fails :lands_too_soon("XX1")
 }
 
+test "a flight needs its least time, and no more" {
+  expect Trip.of([flight("DUB 03-10 06:30", "LHR 03-10 06:53")]).minutes == 23
+  expect Trip.of([flight("DUB 03-10 06:30", "LHR 03-10 06:52")]) fails :too_quick(
+    "XX1",
+    "DUB",
+    "LHR",
+    22,
+    23,
+  )
+}
+
+test "a flight has no least time if either airport has no position" {
+  var hop = flight("JFK 03-10 18:30", "LHR 03-10 23:31")
+  (from_lacks, to_lacks) = each((true, false), (false, true), (true, true))
+  if from_lacks {
+    hop.departure.airport.edit_value(airport => airport.position = none)
+  }
+
+  if to_lacks {
+    hop.arrival.airport.edit_value(airport => airport.position = none)
+  }
+
+  expect Trip.of([hop]).minutes == 1
+}
+
+test "a trip with another fault keeps that reason" {
+  hop = flight("DUB 03-10 08:59", "LHR 03-10 09:00")
+  expect Trip.of([hop, flight("LHR 03-10 12:00", "DUB 03-10 12:00", "XX2")]) fails :lands_too_soon(
+    "XX2"
+  )
+  expect Trip.of([hop, flight("LHR 03-10 10:00", "DUB 03-10 12:00")]) fails :short_connection(
+    "LHR",
+    "LHR",
+    60,
+    75,
+  )
+}
+
 test "day markers follow the local calendars" {
   (departure, arrival, marker) = each(
     ("LHR 03-10 18:00", "JFK 03-10 23:59", 0),  // It's already March 11 in universal time.

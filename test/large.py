@@ -10,6 +10,7 @@ from pathlib import Path
 COUNT = int(sys.argv[1]) if len(sys.argv) > 1 else 100_000
 TABLE = Path(__file__).parent.parent / "examples" / "airports.json"
 START = datetime(2027, 3, 10)
+LEAST = 110  # The least minutes from Dubai to Delhi, which are 2,184 km apart.
 
 
 def flight(number, origin, departs, destination, minutes):
@@ -38,7 +39,7 @@ def nonstop(price, number, minutes):
 
 
 # Each is dearer and quicker than the one before, so none can be dropped.
-expect([nonstop(1 + i, 1, COUNT - i) for i in range(COUNT)],
+expect([nonstop(1 + i, 1, LEAST + COUNT - 1 - i) for i in range(COUNT)],
        f"{COUNT:,} kept, 0 invalid, 0 merged, 0 beaten")
 
 # All tie, and each is offered twice.
@@ -49,6 +50,10 @@ expect([nonstop(100, i % half, 200) for i in range(2 * half)],
 # The last one beats the rest.
 expect([nonstop(COUNT - i, i, 200) for i in range(COUNT)],
        f"1 kept, 0 invalid, 0 merged, {COUNT - 1:,} beaten")
+
+# All but the last are cheaper than it, and a minute too quick.
+expect([nonstop(100, i, LEAST - 1) for i in range(COUNT - 1)] + [nonstop(200, 1, LEAST)],
+       f"1 kept, {COUNT - 1:,} invalid, 0 merged, 0 beaten")
 
 # Every supplier's name is in Latin-1, and every other price is NaN.
 expect([{**nonstop(float("nan") if i % 2 else 100, i, 200), "supplier": "Café"}

@@ -53,6 +53,7 @@ proof fn listed_offer_is_sole_and_cheapest(
 proof fn result_is_sound(known: Airports, listed: Result, offer: Offer) {
   require rules.shows_offer(listed, offer), trips.follows_table(known, offer.trip)
   claim rules.adds_up(listed) and rules.meets_minimums(known, listed)
+  claim rules.meets_least_times(known, listed)
 }
 
 proof fn results_are_true(known: Airports, inbox: Inbox, ranked: Ranking, results: [Result]) {
@@ -70,12 +71,15 @@ proof fn results_are_true(known: Airports, inbox: Inbox, ranked: Ranking, result
     rules.adds_up(listed) and rules.meets_minimums(known, listed)
   }
 
+  claim every listed in results { rules.meets_least_times(known, listed) }
+
   prove every listed in results {
     every at in 0..ranked.offers.size {
       if rules.is_result_for(listed, ranked, at) {
         rules.is_sole_and_cheapest(known, inbox, ranked.offers[at], results)
           and rules.adds_up(listed)
           and rules.meets_minimums(known, listed)
+          and rules.meets_least_times(known, listed)
       }
     }
   } by {
