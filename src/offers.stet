@@ -78,16 +78,21 @@ pub spec fn label_of(offer: Decoded) -> Label {
   }
 }
 
+spec fn is_entry_or_malformed(offer: Decoded) -> Bool {
+  if offer is :rejected(rejection) { rejection.problem is :malformed(_) } else { true }
+}
+
 // The offers in the file's order, and what Go read in each of their times. Nothing after this uses
 // a port, so the claims from here to the report are about plain values.
 pub type Inbox { pub readonly offers: List<Decoded>, pub readonly readings: Readings }
   claim every at, offer in @offers { label_of(offer).number == at + 1 }
+  claim every offer in @offers { is_entry_or_malformed(offer) }
 
 // Fields that aren't read may repeat a name, or nest deeply. One that's read still can't repeat.
 const ignoring_other_fields = json.Options { allow_duplicates: true, keep_deeper_raw: true }
 
 fn decode(number: Int, text: Str) -> Decoded {
-  claim label_of(result).number == number
+  claim label_of(result).number == number and is_entry_or_malformed(result)
 
   var label = Label { number, supplier: none, id: none }
   {
@@ -201,6 +206,17 @@ pub spec fn is_meant(
   }
 }
 
+spec fn has_flight_to_blame(
+  known: Airports,
+  readings: Readings,
+  entries: [FlightEntry],
+  why: Impossible,
+) -> Bool {
+  any entry in entries {
+    meant_flight(known, readings, entry) is some(flight) and trips.blames_for_speed(why, flight)
+  }
+}
+
 fn check_event(airports: Airports, readings: Readings, written_code: Str, text: Str) -> Event {
   claim succeeds == (meant_event(airports, readings, written_code, text) is not none)
   claim if succeeds {
@@ -244,6 +260,9 @@ fn check_trip(airports: Airports, readings: Readings, entries: [FlightEntry]) ->
   claim succeeds == can_be_flown(airports, readings, entries)
   claim if succeeds { is_meant(airports, readings, entries, result) }
   claim if succeeds { trips.follows_table(airports, result) }
+  claim if fails :impossible(why) and why is :too_quick(_, _, _, _, _) {
+    has_flight_to_blame(airports, readings, entries, why)
+  }
 
   flights = entries.map(entry => check_flight(airports, readings, entry))
   Trip.of(flights) catch why { fail Problem.impossible(why) }
@@ -295,6 +314,14 @@ pub fn check_all(airports: Airports, inbox: Inbox) -> Batch {
 
   // An offer that can be flown is never rejected, whatever is wrong with the others.
   claim every rejection in result.rejected { is_invalid(airports, inbox, rejection.label) }
+
+  // An offer is rejected as too quick only if one of its own flights is.
+  claim every rejection in result.rejected {
+    if rejection.problem is :impossible(why) and why is :too_quick(_, _, _, _, _) {
+      inbox.offers.get(rejection.label.number - 1) is some(:entry(_, entry))
+        and has_flight_to_blame(airports, inbox.readings, entry.flights, why)
+    }
+  }
 
   var batch = Batch { valid: [], rejected: [] }
   for at, offer in inbox.offers {

@@ -56,6 +56,17 @@ pub spec fn can_fly(flight: Flight) -> Bool {
     and not is_too_quick(flight.departure.airport, flight.arrival.airport, minutes)
 }
 
+// Whether the flight is too quick, and `why` has its number, airports, minutes and least time.
+pub spec fn blames_for_speed(why: Impossible, flight: Flight) -> Bool {
+  (from, to) = (flight.departure.airport, flight.arrival.airport)
+  why is :too_quick(number, from_code, to_code, minutes, least)
+    and (number, from_code, to_code) == (flight.number, from.code, to.code)
+    and minutes == elapsed(flight.departure, flight.arrival)
+    and 0 < minutes < least
+    and is_too_quick(from, to, least - 1)
+    and not is_too_quick(from, to, least)
+}
+
 pub spec fn can_connect(arrival: Event, departure: Event) -> Bool {
   wait = elapsed(arrival, departure)
   wait >= arrival.airport.min_connection
@@ -172,6 +183,11 @@ pub fn Trip.of(flights: [Flight]) -> Trip {
       })
 
   claim if succeeds { identical(result.flights, flights) }
+
+  // A trip is refused as too quick only if one of its own flights is.
+  claim if fails why and why is :too_quick(_, _, _, _, _) {
+    any flight in flights { blames_for_speed(why, flight) }
+  }
 
   if flights.is_empty() { fail Impossible.no_flights }
   for flight in flights {
