@@ -136,6 +136,7 @@ fn assemble(ranked: Ranking, rejected: [Rejection]) -> Report {
       }
     }
 
+    // Each removal so far is of a rejected offer, or of one that lost.
     invariant every removal in removed {
       (any rejection in rejected { rules.is_removal_of(removal, rejection) })
         or any done in 0..at { rules.is_removal_for(removal, ranked, done) }

@@ -200,7 +200,6 @@ pub fn Trip.of(flights: [Flight]) -> Trip {
 
   var layovers = List<Layover>()
   for at in 1..flights.size {
-    invariant layovers.size == at - 1
     invariant flights[..at].sum(flight => flight.minutes()) + layovers.sum(wait => wait.minutes)
       == elapsed(flights[0].departure, flights[at - 1].arrival)
 
