@@ -49,6 +49,13 @@ A JSON object with an entry for each airport's code, as in [examples/airports.js
 | `city`, optionally | A code that it shares with airports whose trips should compete with its own. |
 | `position`, optionally | Where it is, in degrees, as in `{"latitude": 40.64, "longitude": -73.78}`. Both numbers are needed. Latitude is from -90 to 90 and longitude from -180 to 180, ends included. |
 
+A flight's *least time* is one minute for each 20 km of the great circle between its airports, on a sphere of radius 6,371 km, rounded up to a whole minute. Each flight is judged alone, by its real minutes, and exactly the least time passes. Less makes the offer invalid, so it beats nothing and merges with nothing. Its reason reads `VS4 takes 0h01m from JFK to LHR, and needs at least 4h38m`. If either airport has no position, the flight has no least time.
+
+## Limits
+- A wrong time that leaves the flight slow enough, or far too slow, still passes.
+- A one-letter code, as in `G 1007`, isn't understood. That one is printed as `G17`.
+- A table that begins at a clock change hides the repeated hour, so a clock should begin at least a day before the first flight.
+
 ## What's proved
 The proofs start once the JSON has been decoded and Go has read the times. They end at the report's values, before those are laid out as text or JSON. They cover every run that gets that far, and don't rule out a crash. Most are stated on `Report.of`, in [src/report.stet](src/report.stet).
 
@@ -56,7 +63,9 @@ Trips compete only in their own *market*: between the same two cities, leaving o
 
 - Each offer that's read from the file appears exactly once, as a result or as a removal.
 - A time is accepted exactly when one period of its own airport's clock fits it and all that was written about its zone. It gets that period's offset.
-- An offer is called invalid exactly when it's malformed, an airport or a time is unknown or in doubt, or it can't be flown. So no offer makes another invalid. It can be flown if it has flights, each lands at another airport after it leaves, and each connection meets its minimums. Even a one-minute flight across an ocean passes.
+- An offer is called invalid exactly when it's malformed, an airport or a time is unknown or in doubt, or it can't be flown. So no offer makes another invalid. It can be flown if it has flights, each lands at another airport after it leaves and takes at least its least time, and each connection meets its minimums.
+- No result has a flight that's quicker than the least time between its airports' positions in the supplied table. Working out that time from the two positions is only tested.
+- An offer is found too quick only if one of its own flights is. Putting that finding into the removal's words is only tested.
 - A result has its own offer's label, price, flights, airports, dates, clocks and offsets. Each day marker is the number of days from the trip's first local date to that time's.
 - Flight and layover minutes are the real minutes between those times, and add up exactly to the trip's length.
 - No result has a connection shorter than either airport's minimum in the supplied table, or than the transfer between them.
@@ -67,15 +76,16 @@ Trips compete only in their own *market*: between the same two cities, leaving o
 - No table is accepted in which two periods of an airport's clock overlap.
 
 ## What's checked at run time
-Go gives one answer for each time, with a year from 0 to 9999 and an offset of less than a day. If it didn't, the run would stop.
+Go gives one answer for each time, with a year from 0 to 9999 and an offset of less than a day. If it didn't, the run would stop. So it would if a distance didn't come out as a finite number.
 
 ## What's only tested
 - The Go code that reads times. It's tried on every two-digit hour and minute of a clock and of an offset, and on three years of dates in each layout.
-- Cutting the list into offers, decoding each one's label, price and flights or finding it malformed, and decoding the table and its periods.
+- Cutting the list into offers, decoding each one's label, price and flights or finding it malformed, and decoding the table, its periods and its positions.
+- The least time between two positions, which is worked out in floating point, and which the proofs take on trust. It's compared with another formula all over the globe, and tried at the poles, across the date line, at opposite places and a meter on each side of every whole minute.
 - Giving flight numbers and airport codes one spelling. The proofs take those spellings on trust, so they don't show that a printed number is the supplier's, or that two ways of writing it are merged.
-- Which reason an invalid offer gets, and the wording of every reason.
+- Which reason an invalid offer gets, beyond what's said above, and the wording of every reason.
 - The order of the results and the removals, which of two equally cheap offers is kept, and that a result lists each offer merged into it.
 - Both layouts, and the exit codes. The results' text is compared with a slow model on generated offers. Only the marker's text, such as `+1`, is proved to read back as its number.
 - Speed. A file of 100,000 offers takes a second or two.
 
-NOTES.md has the choices made where the spec is silent, and REVIEWS.md has those that the owner should look at.
+NOTES.md has the owner's decisions and the choices made where the spec is silent. REVIEWS.md has past reviews.

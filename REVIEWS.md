@@ -13,7 +13,7 @@ All of these are now fixed.
 6. **A syntax error past the first line gives its position twice,** as in `at line 19, column 51, at byte 1317`. Once is enough.
 
 ### For the owner to decide
-I tried each gap that README.md and NOTES.md name. These could hurt a user, and the spec doesn't settle them.
+I tried each gap that README.md and NOTES.md name. These could hurt a user, and the spec doesn't settle them. The owner has since settled them all: the first by least times, and the rest stay as built, as NOTES.md and README.md say.
 - **A flight that's far too quick removes real ones.** JFK 18:30 to LHR 23:31, with no zones, is kept as a one-minute flight, and beats every dearer offer that day. Catching it would take distances or least flying times in the table.
 - **A stray or missing quote or bracket in one offer, or a missing comma, can stop the run with 2.** So can a backslash before a closing quote, as in `"C:\"`. Reading one offer from each line would confine the damage, but changes the format.
 - **A time written with `Z` or the wrong season's abbreviation is removed,** even if it's the true instant. A supplier who sends everything in universal time loses nearly every offer, each with a reason. The alternative is to trust the zone, and risk moving a flight by hours.
