@@ -1,4 +1,3 @@
-import arrays
 import math { pi }
 
 fn at(latitude: Latitude, longitude: Longitude) -> Position { Position { latitude, longitude } }
@@ -33,13 +32,14 @@ test "opposite places are half of the way around, at every latitude" {
   }
 }
 
+fn unit_vector(place: Position) -> [F64; 3] {
+  (north, east) = (place.latitude * pi / 180.0, place.longitude * pi / 180.0)
+  [north.cos() * east.cos(), north.cos() * east.sin(), north.sin()]
+}
+
 // The straight line through the earth, which grows with the great circle.
 fn chord_km(from: Position, to: Position) -> F64 {
-  [a, b] = arrays.map([from, to], place => {
-    (north, east) = (place.latitude * pi / 180.0, place.longitude * pi / 180.0)
-    [north.cos() * east.cos(), north.cos() * east.sin(), north.sin()]
-  })
-
+  (a, b) = (unit_vector(from), unit_vector(to))
   6371.0 * ((a[0] - b[0]).powi(2) + (a[1] - b[1]).powi(2) + (a[2] - b[2]).powi(2)).sqrt()
 }
 
