@@ -5,19 +5,25 @@ None.
 
 ## Rules that must always hold
 1. A time is read on its airport's own clock. A zone that the table doesn't confirm never passes as universal time, and a doubtful time is never guessed.
-2. Flight and layover minutes add up exactly to the trip's length.
-3. No result has a connection shorter than the airport's minimum.
-4. A valid, distinct trip is dropped only when a retained one is no worse on price, duration and stops.
-5. No result is beaten by another, and the same flights are listed once, at their lowest price.
-6. A next-day marker gives the local date on which I really leave or land.
+2. In each direction, flight and layover minutes add up exactly to its duration.
+3. No result has a connection shorter than the airport's minimum, in either direction.
+4. A valid, distinct trip is dropped only when a retained one is no worse on price, duration and stops. For a return trip, that's a result in its market that's no worse on all five counts: price, and each direction's duration and stops.
+5. No result is beaten by another, and the same flights are listed once, at their lowest price. The same flights divided elsewhere between outbound and return are another trip.
+6. A next-day marker gives the local date on which I really leave or land, counted from the first local date of its own direction.
 7. Every offer is either a result or removed with a reason. One supplier's bad offer doesn't cost me the others.
 8. No result has a flight that's quicker than its least time.
 9. An offer is removed as too quick only if one of its own flights is.
+10. No result's stay is shorter than it needs.
 
 ## Other rules
 The owner has decided these:
 - Different trips that tie on price, duration and stops are both kept.
 - Trips compete only if they join the same two cities, leave on the same local date and are priced in the same currency. One that ends in the city where it began is checked and merged, but never beaten.
+- An offer is one way if its `return` is missing, `null` or `[]`. Any other value that isn't a list of flights makes it malformed.
+- The stay is the real minutes from the outbound's landing to the return's leaving, and isn't a wait, a stop or part of a duration. It needs the largest of both airports' minimum connections, the transfer from the first to the second if there is one, and the least time between them if both have positions. The return may leave from any airport and end at any.
+- Return trips compete only if the currency, and each direction's two cities and local date of leaving, are the same. They never merge or compete with a one-way offer. Totals don't decide which beats which, and one with a direction that ends in the city where it began is never beaten.
+- A fault in either direction or in the stay removes the whole offer. Its reason is the first of these: the offer is malformed, the outbound's fault, the return's fault after `on the return, `, and the stay's.
+- Markets are in order of date, origin, destination and currency. Where those tie, one way comes first, and then returns by their date, origin and destination. Within a market, results go by price, outbound duration, outbound stops, return duration, return stops and the file's order.
 - A zone that disagrees with the table removes the offer, even if it gives the true instant, as `10:00Z` at New York may.
 - Overnight goes by the local clock, also on the night that it changes. Hours that the clocks skip count, and those they repeat count once, so on that night a wait of 3h00m can be overnight, and one of 4h59m not.
 - A list in which it's unclear where an offer ends stops the run with 2. It's clear if the offer's brackets pair up, and between two commas it has at most one name and one string, list or object, as with `"price": 1,310.50`. Two neighbors that are both damaged can look like one such offer, and then share one removal.
@@ -35,7 +41,9 @@ These were chosen where the spec is silent:
 - Bytes that aren't UTF-8 are read as U+FFFD. In a supplier's name or an id that costs nothing, and a flight number with one removes its offer.
 - A value that isn't JSON, such as `NaN`, `310 USD` or a string with a raw tab, removes only its offer, whose reason counts bytes or lines from the offer's start.
 - A `supplier` or an `id` may be text or a number, and is shown as it's written. One of another type is left out.
-- An offer that repeats its price, its currency, its flights or a field of a flight that's read is removed. Of a repeated `supplier` or `id`, the last is shown.
-- An offer with several faults is given one reason. It's called too quick only if it has no other fault, and then for the first such flight.
-- Results are in order of date, origin, destination and currency, and then of price, duration and stops. Removals are in the file's order.
+- An offer that repeats its price, its currency, its flights, its return or a field of a flight that's read is removed. Of a repeated `supplier` or `id`, the last is shown.
+- An offer with several faults is given one reason. A direction is called too quick only if it has no other fault, and then for the first such flight.
+- Only a result's `stay` line counts in days. A reason gives hours, as in `the return leaves 170h00m before the outbound lands`.
+- If several results beat an offer, its reason names one of those with the fewest outbound stops.
+- Removals are in the file's order.
 - A slip in the airport table, such as an unknown field, stops the run. `"position": null` is a slip too, so an airport with no position leaves the field out.
