@@ -21,6 +21,9 @@ pub type Impossible =
   | short_connection(from: Text, to: Text, minutes: Int, minimum: Minutes)
   | too_quick(flight: Text, from: Text, to: Text, minutes: Int, least: Int)
 
+// A return that leaves too soon. `minutes` is negative if it leaves before the outbound lands.
+pub data ShortStay { minutes: Int, needed: Int }
+
 // Each layover follows the flight that has the same index.
 pub type Trip {
   pub readonly flights: List<Flight>,
@@ -73,6 +76,19 @@ pub spec fn can_connect(arrival: Event, departure: Event) -> Bool {
     and wait >= departure.airport.min_connection
     and (arrival.airport.code == departure.airport.code
       or (arrival.airport.transfers.get(departure.airport.code) is some(needed) and wait >= needed))
+}
+
+// Whether a stay of these minutes is long enough. Unlike a connection, it needs no transfer.
+pub spec fn is_long_enough_stay(from: Airport, to: Airport, minutes: Int) -> Bool {
+  minutes >= from.min_connection
+    and minutes >= to.min_connection
+    and (if from.transfers.get(to.code) is some(needed) { minutes >= needed } else { true })
+    and not is_too_quick(from, to, minutes)
+}
+
+pub spec fn can_stay(outbound: Flight, back: Flight) -> Bool {
+  (lands, leaves) = (outbound.arrival, back.departure)
+  is_long_enough_stay(lands.airport, leaves.airport, elapsed(lands, leaves))
 }
 
 // Whether the event is at one of the table's airports, at a time that its clock really shows.
@@ -218,6 +234,33 @@ pub fn Trip.departure(self) -> read Event { @flights[0].departure }
 pub fn Trip.arrival(self) -> read Event { @flights[@flights.size - 1].arrival }
 
 pub fn Trip.stops(self) -> Size { @layovers.size }
+
+// Returns the real minutes from this trip's landing to the return's leaving.
+pub fn Trip.stay_before(self, back: Trip) -> Int {
+  claim result == elapsed(@flights[@flights.size - 1].arrival, back.flights[0].departure)
+
+  back.departure().time.instant() - @arrival().time.instant()
+}
+
+fn minimum_stay(from: Airport, to: Airport) -> Int {
+  needed = max(from.transfers.get(to.code) else 0, max(from.min_connection, to.min_connection))
+  start = from.position else return needed
+  end = to.position else return needed
+  max(needed, positions.least_minutes(start, end))
+}
+
+pub fn Trip.check_stay_before(self, back: Trip) {
+  claim succeeds == can_stay(@flights[@flights.size - 1], back.flights[0])
+
+  // I'm never sold a return that leaves before I've landed.
+  claim if succeeds {
+    elapsed(@flights[@flights.size - 1].arrival, back.flights[0].departure) >= 0
+  }
+
+  minutes = @stay_before(back)
+  needed = minimum_stay(@arrival().airport, back.departure().airport)
+  if minutes < needed { fail ShortStay { minutes, needed } }
+}
 
 // Returns the next-day marker for an event: how many days its local date is after the one on which
 // the trip leaves. It can be negative after the date line.

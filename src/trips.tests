@@ -134,3 +134,37 @@ test "a night's hours are counted on the local clock, even as it changes" {
   expect trip.layovers
     == [Layover { minutes: real_minutes, changes_airport: false, is_overnight: expected }]
 }
+
+// Checks the stay between a flight that lands at `arrival` and one that leaves at `departure`.
+fn checked_stay(arrival: Str, departure: Str) -> Int {
+  outbound = Trip.of([flight("EWR 03-01 11:00", arrival)])
+  back = Trip.of([flight(departure, "EWR 12-01 11:00")])
+  outbound.check_stay_before(back)
+  outbound.stay_before(back)
+}
+
+test "a stay needs the largest of the minimums, the transfer and the least time, and no more" {
+  (arrival, too_soon, in_time, needed) = each(
+    ("LHR 03-11 06:30", "LHR 03-11 07:44", "LHR 03-11 07:45", 75),
+    ("LHR 03-11 06:30", "DUB 03-11 07:44", "DUB 03-11 07:45", 75),  // The first's minimum.
+    ("DUB 03-11 06:30", "LHR 03-11 07:44", "LHR 03-11 07:45", 75),  // The second's.
+    ("LHR 03-11 06:30", "LGW 03-11 09:29", "LGW 03-11 09:30", 180),
+    ("LHR 03-11 06:30", "DEL 03-11 17:36", "DEL 03-11 17:37", 337),
+    ("LHR 03-28 00:30", "LHR 03-28 02:44", "LHR 03-28 02:45", 75),  // The clocks go forward.
+  )
+  expect checked_stay(arrival, in_time) == needed
+  expect checked_stay(arrival, too_soon) fails ShortStay { minutes: needed - 1, needed }
+}
+
+test "a return can't leave before the outbound lands, whatever the local clocks show" {
+  expect checked_stay("LHR 03-11 06:30", "DXB 03-11 08:30") fails ShortStay { minutes: -120, .. }
+  expect checked_stay("HND 03-13 00:30", "HNL 03-12 12:30") == 420
+}
+
+test "a stay counts only the transfer that goes its way, and a least time only with two positions" {
+  transfers: Map<Text, Minutes> = Map.of_pairs([("B", 50)])
+  position = positions.Position { latitude: 51.47, longitude: -0.45 }
+  from = Airport { code: "A", city: "A", clock: [], min_connection: 0, transfers, position }
+  to = Airport { code: "B", city: "B", clock: [], min_connection: 10 }
+  expect (minimum_stay(from, to), minimum_stay(to, from), minimum_stay(from, from)) == (50, 10, 0)
+}
