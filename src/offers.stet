@@ -4,7 +4,7 @@ import unicode
 import ./airports { Airports }
 import ./clocks { Doubt }
 import ./json_errors
-import ./trips { Event, Flight, Impossible, Trip }
+import ./trips { Event, Flight, Impossible, ShortStay, Trip }
 import ./written_times { Flaw, GoTime, Reading }
 
 // Some currencies have three decimal places.
@@ -16,7 +16,8 @@ pub type Price = Amount where it > 0
 // `number` is the offer's place in the file, from 1. Suppliers' own ids may clash or be missing.
 pub data Label is Json { number: Int, supplier: Text?, id: Text? }
 
-pub data Offer { label: Label, price: Price, currency: Text, trip: Trip }
+// If there's a return, which is `back`, then `trip` is the outbound and the price covers both.
+pub data Offer { label: Label, price: Price, currency: Text, trip: Trip, back: Trip? }
 
 // Why an offer isn't a valid trip.
 pub type Problem =
@@ -25,6 +26,8 @@ pub type Problem =
   | unreadable_time(written: Text, Flaw)
   | doubtful_time(written: Text, airport: Text, Doubt)
   | impossible(Impossible)
+  | on_return(Problem)
+  | short_stay(ShortStay)
 
 pub data Rejection { label: Label, problem: Problem }
 
@@ -49,7 +52,14 @@ fn is_flight_number(text: Str) -> Bool {
   not unicode.trim_where(text, is_separator).is_empty() and not text.contains("\u{fffd}")
 }
 
-pub data OfferEntry is Json { price: Price, currency: Currency, flights: List<FlightEntry> }
+pub data OfferEntry {
+  price: Price,
+  currency: Currency,
+  flights: List<FlightEntry>,
+  back: List<FlightEntry> = [],  // It's empty for one way.
+}
+
+OfferEntry is Json { back as "return" }
 
 pub data FlightEntry is Json {
   number: FlightNumber,
@@ -105,6 +115,13 @@ fn decode(number: Int, text: Str) -> Decoded {
   }
 }
 
+fn add_times(edit texts: Set<Text>, flights: [FlightEntry]) {
+  for flight in flights {
+    texts.add(flight.departs)
+    texts.add(flight.arrives)
+  }
+}
+
 // Go runs in another process, so it gets each different text once, and all in one call.
 fn read_times(offers: [Decoded]) -> Readings {
   // Each text is stored with Go's answer for that text, and no other's.
@@ -117,10 +134,8 @@ fn read_times(offers: [Decoded]) -> Readings {
   var distinct = Set<Text>()
   for offer in offers {
     :entry(_, entry) = offer else continue
-    for flight in entry.flights {
-      distinct.add(flight.departs)
-      distinct.add(flight.arrives)
-    }
+    add_times(edit distinct, entry.flights)
+    add_times(edit distinct, entry.back)
   }
 
   texts = distinct.keys()
@@ -194,6 +209,16 @@ pub spec fn can_be_flown(known: Airports, readings: Readings, entries: [FlightEn
     }
 }
 
+// Whether each direction that the offer has can be flown, with a long enough stay between them.
+pub spec fn can_be_taken(known: Airports, readings: Readings, entry: OfferEntry) -> Bool {
+  can_be_flown(known, readings, entry.flights)
+    and (entry.back.size == 0
+      or (can_be_flown(known, readings, entry.back)
+        and meant_flight(known, readings, entry.flights[entry.flights.size - 1]) is some(inbound)
+        and meant_flight(known, readings, entry.back[0]) is some(onward)
+        and trips.can_stay(inbound, onward)))
+}
+
 // Whether the trip has just the supplier's flights, with each time on its own airport's clock.
 pub spec fn is_meant(
   known: Airports,
@@ -214,6 +239,22 @@ spec fn has_flight_to_blame(
 ) -> Bool {
   any entry in entries {
     meant_flight(known, readings, entry) is some(flight) and trips.blames_for_speed(why, flight)
+  }
+}
+
+// Whether a problem that says "too quick" blames a flight of the direction that it names.
+spec fn is_fair_about_speed(
+  known: Airports,
+  readings: Readings,
+  entry: OfferEntry,
+  problem: Problem,
+) -> Bool {
+  match problem {
+    :impossible(why) if why is :too_quick(_, _, _, _, _) =>
+      has_flight_to_blame(known, readings, entry.flights, why)
+    :on_return(:impossible(why)) if why is :too_quick(_, _, _, _, _) =>
+      has_flight_to_blame(known, readings, entry.back, why)
+    else => true
   }
 }
 
@@ -268,10 +309,70 @@ fn check_trip(airports: Airports, readings: Readings, entries: [FlightEntry]) ->
   Trip.of(flights) catch why { fail Problem.impossible(why) }
 }
 
-// Whether the offer with this number is well formed and can be flown.
+fn check_return(
+  airports: Airports,
+  readings: Readings,
+  outbound: Trip,
+  entries: [FlightEntry],
+) -> Trip {
+  back = check_trip(airports, readings, entries) catch problem { fail Problem.on_return(problem) }
+  outbound.check_stay_before(back) catch stay { fail Problem.short_stay(stay) }
+  back
+}
+
+// Whether the offer has the entry's own price and flights, and a return only if the entry has one.
+pub spec fn is_made_from(
+  known: Airports,
+  readings: Readings,
+  entry: OfferEntry,
+  offer: Offer,
+) -> Bool {
+  offer.price == entry.price
+    and offer.currency == entry.currency.upper_ascii()
+    and is_meant(known, readings, entry.flights, offer.trip)
+    and if offer.back is some(back) {
+      is_meant(known, readings, entry.back, back)
+    } else {
+      entry.back.size == 0
+    }
+}
+
+// Whether both directions keep to the table's clocks, and the stay to its minimums.
+pub spec fn follows_table(known: Airports, offer: Offer) -> Bool {
+  flights = offer.trip.flights
+  trips.follows_table(known, offer.trip)
+    and if offer.back is some(back) {
+      trips.follows_table(known, back)
+        and trips.can_stay(flights[flights.size - 1], back.flights[0])
+    } else {
+      true
+    }
+}
+
+// Fails with the first fault of the outbound, the return and the stay, in that order.
+fn check_offer(airports: Airports, readings: Readings, label: Label, entry: OfferEntry) -> Offer {
+  claim succeeds == can_be_taken(airports, readings, entry)
+  claim if succeeds {
+    result.label == label and is_made_from(airports, readings, entry, result)
+  }
+
+  claim if succeeds { follows_table(airports, result) }
+  claim if fails problem { is_fair_about_speed(airports, readings, entry, problem) }
+
+  trip = check_trip(airports, readings, entry.flights)
+  back = if entry.back.is_empty() {
+    none
+  } else {
+    some(check_return(airports, readings, trip, entry.back))
+  }
+
+  Offer { label, price: entry.price, currency: entry.currency.upper_ascii(), trip, back }
+}
+
+// Whether the offer with this number is well formed and can be taken.
 pub spec fn is_valid(known: Airports, inbox: Inbox, number: Int) -> Bool {
   inbox.offers.get(number - 1) is some(:entry(_, entry))
-    and can_be_flown(known, inbox.readings, entry.flights)
+    and can_be_taken(known, inbox.readings, entry)
 }
 
 // Whether the offer is a valid one from the inbox, with its supplier's own price and flights.
@@ -279,9 +380,7 @@ pub spec fn is_as_supplied(known: Airports, inbox: Inbox, offer: Offer) -> Bool 
   is_valid(known, inbox, offer.label.number)
     and inbox.offers[offer.label.number - 1] is :entry(label, entry)
     and offer.label == label
-    and offer.price == entry.price
-    and offer.currency == entry.currency.upper_ascii()
-    and is_meant(known, inbox.readings, entry.flights, offer.trip)
+    and is_made_from(known, inbox.readings, entry, offer)
 }
 
 // Whether the label is that of an offer in the inbox that isn't valid.
@@ -309,18 +408,17 @@ pub fn check_all(airports: Airports, inbox: Inbox) -> Batch {
   claim have_distinct_numbers(result.valid)
 
   claim every offer in result.valid {
-    is_as_supplied(airports, inbox, offer) and trips.follows_table(airports, offer.trip)
+    is_as_supplied(airports, inbox, offer) and follows_table(airports, offer)
   }
 
-  // An offer that can be flown is never rejected, whatever is wrong with the others.
+  // An offer that can be taken is never rejected, whatever is wrong with the others.
   claim every rejection in result.rejected { is_invalid(airports, inbox, rejection.label) }
 
   // An offer is rejected as too quick only if one of its own flights is.
   claim every rejection in result.rejected {
-    if rejection.problem is :impossible(why) and why is :too_quick(_, _, _, _, _) {
-      inbox.offers.get(rejection.label.number - 1) is some(:entry(_, entry))
-        and has_flight_to_blame(airports, inbox.readings, entry.flights, why)
-    }
+    rejection.problem is :malformed(_)
+      or (inbox.offers.get(rejection.label.number - 1) is some(:entry(_, entry))
+        and is_fair_about_speed(airports, inbox.readings, entry, rejection.problem))
   }
 
   var batch = Batch { valid: [], rejected: [] }
@@ -333,13 +431,12 @@ pub fn check_all(airports: Airports, inbox: Inbox) -> Batch {
     match offer {
       :rejected(rejection) => batch.rejected.push(rejection)
       :entry(label, entry) => {
-        trip = check_trip(airports, inbox.readings, entry.flights) catch problem {
+        valid = check_offer(airports, inbox.readings, label, entry) catch problem {
           batch.rejected.push(Rejection { label, problem })
           continue
         }
 
-        currency = entry.currency.upper_ascii()
-        batch.valid.push(Offer { label, price: entry.price, currency, trip })
+        batch.valid.push(valid)
       }
     }
   }

@@ -155,3 +155,58 @@ test "a time that several offers share is read on each airport's own clock" {
   expect batch.valid.map(offer => offer.trip.departure().time.offset) == [-300, 330]
   expect batch.rejected.map(rejection => rejection.label.number) == [3]
 }
+
+const home = `[{"number": "ba 0117", "from": "lhr", "departs": "17 Mar 2027 11:00 AM GMT",`
+  + ` "to": "JFK", "arrives": "2027-03-17 15:00"}]`
+
+fn with_return(value: Str) -> Text { good.replace(`"price"`, "\"return\": {value}, \"price\"") }
+
+test "a return is read as the outbound is" {
+  [offer] = checked([with_return(home)]).valid else panic("it's valid")
+  expect offer.trip == checked([good]).valid[0].trip
+  expect offer.back?.flights == [flight("LHR 03-17 11:00", "JFK 03-17 15:00", "BA117")]
+}
+
+test "a return that's missing, null or empty means one way" {
+  text = each(with_return("null"), with_return("[]"), good.replace(`"id"`, `"back": 1, "id"`))
+  expect checked([text]).valid == checked([good]).valid
+  expect checked([text]).valid[0].back is none
+}
+
+test "any other return that isn't a list of flights is malformed, even after a bad outbound" {
+  value = each(
+    "false",
+    "0",
+    `""`,
+    `"[]"`,
+    `{}`,
+    "[null]",
+    "[[]]",
+    `[{}]`,
+    home[1..home.size - 1],
+    home.replace("ba 0117", " "),
+    "null, \"return\": {home}",
+    "{home}, \"return\": []",
+  )
+  expect problem_after(good, with_return(value).replace("jfk", each("jfk", "xyz")))
+      is :malformed(message)
+    and message.starts_with("return")
+}
+
+test "the outbound's fault comes first, then the return's, and then the stay's" {
+  short_stay = with_return(home.replace("17 Mar 2027 11:00", "11 Mar 2027 7:44"))
+  expect problem_after(good, short_stay) == :short_stay(ShortStay { minutes: 74, needed: 75 })
+
+  quick_return = short_stay.replace("03-17 15:00", "03-11 02:45")
+  expect problem_after(good, quick_return)
+    == :on_return(:impossible(:too_quick("BA117", "LHR", "JFK", 1, 278)))
+
+  quick_outbound = quick_return.replace("03-11T06:30", "03-10T23:31").replace("lhr", "xyz")
+  expect problem_after(good, quick_outbound)
+    == :impossible(:too_quick("BA112", "JFK", "LHR", 1, 278))
+}
+
+test "a return doesn't make up for an empty outbound" {
+  expect problem_after(good, with_return(home).replace(`"flights"`, `"flights": [], "legs"`))
+    == :impossible(:no_flights)
+}

@@ -2,7 +2,7 @@
 import json
 import ./clocks { Doubt }
 import ./offers { Label, Offer, Price, Problem }
-import ./trips { Impossible }
+import ./trips { Impossible, ShortStay }
 import ./written_times { Flaw }
 
 // Writes an offer's label as in "#3 Acme A-17".
@@ -56,6 +56,16 @@ pub fn invalid(problem: Problem) -> Text {
     :unreadable_time(written, flaw) => "{json.quote(written)} {flaw_text(flaw)}"
     :doubtful_time(written, code, doubt) => "{json.quote(written)} {doubt_text(code, doubt)}"
     :impossible(why) => impossible_text(why)
+    :on_return(fault) => "on the return, {invalid(fault)}"
+    :short_stay(stay) => short_stay_text(stay)
+  }
+}
+
+fn short_stay_text(stay: ShortStay) -> Text {
+  if stay.minutes < 0 {
+    "the return leaves {duration_text(-stay.minutes)} before the outbound lands"
+  } else {
+    "the stay has {duration_text(stay.minutes)}, and needs {duration_text(stay.needed)}"
   }
 }
 

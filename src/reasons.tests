@@ -23,3 +23,16 @@ test "a short connection's reason gives the time that it has and needs" {
   expect invalid(:impossible(:short_connection("LHR", "LHR", -5, 75)))
     == "the connection at LHR leaves 0h05m before the flight to it lands"
 }
+
+test "a short stay's reason gives hours, however many" {
+  (minutes, needed, reason) = each(
+    (0, 75, "the stay has 0h00m, and needs 1h15m"),
+    (1499, 1500, "the stay has 24h59m, and needs 25h00m"),
+    (-1, 0, "the return leaves 0h01m before the outbound lands"),
+    (-10_200, 75, "the return leaves 170h00m before the outbound lands"),
+  )
+  expect invalid(:short_stay(ShortStay { minutes, needed })) == reason
+}
+
+expect invalid(:on_return(:unknown_airport("X")))
+  == `on the return, the airport "X" isn't in the table`
