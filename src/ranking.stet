@@ -2,6 +2,7 @@
 import json { Json }
 import time
 import ./airports { Airports }
+import ./fronts { Front, Leader }
 import ./offers { Amount, Offer }
 import ./trips { Event, Flight, Trip }
 
@@ -51,27 +52,52 @@ pub spec fn destination(trip: Trip) -> Text {
 
 pub spec fn first_day(trip: Trip) -> Int { trip.flights[0].departure.time.wall.floor_div(1440) }
 
+spec fn share_route(x: Trip, y: Trip) -> Bool {
+  origin(x) == origin(y) and destination(x) == destination(y) and first_day(x) == first_day(y)
+}
+
 pub spec fn share_market(a: Offer, b: Offer) -> Bool {
-  a.currency == b.currency
-    and origin(a.trip) == origin(b.trip)
-    and destination(a.trip) == destination(b.trip)
-    and first_day(a.trip) == first_day(b.trip)
+  a.currency == b.currency and share_route(a.trip, b.trip) and match (a.back, b.back) {
+    (some(x), some(y)) => share_route(x, y)
+    (none, none) => true
+    else => false
+  }
+}
+
+// Whether either direction ends in the city where it began.
+pub spec fn has_loop(offer: Offer) -> Bool {
+  origin(offer.trip) == destination(offer.trip)
+    or (offer.back is some(back) and origin(back) == destination(back))
+}
+
+spec fn is_no_slower(x: Trip, y: Trip) -> Bool {
+  x.minutes <= y.minutes and x.flights.size <= y.flights.size
+}
+
+// Whether `a` is in the market of `b`, and no worse on any of its three or five counts.
+pub spec fn is_no_worse(a: Offer, b: Offer) -> Bool {
+  share_market(a, b)
+    and a.price <= b.price
+    and is_no_slower(a.trip, b.trip)
+    and if a.back is some(x) and b.back is some(y) { is_no_slower(x, y) } else { true }
 }
 
 pub spec fn is_better(a: Offer, b: Offer) -> Bool {
-  (x, y) = (a.trip, b.trip)
-  share_market(a, b)
-    and origin(x) != destination(x)
-    and a.price <= b.price
-    and x.minutes <= y.minutes
-    and x.flights.size <= y.flights.size
-    and (a.price < b.price or x.minutes < y.minutes or x.flights.size < y.flights.size)
+  is_no_worse(a, b) and not is_no_worse(b, a) and not has_loop(b)
 }
 
 // Prices in different currencies can't be compared, so those offers stay apart.
 pub spec fn same_flights(a: Offer, b: Offer) -> Bool {
-  (xs, ys) = (a.trip.flights, b.trip.flights)
-  a.currency == b.currency and xs.size == ys.size and every at in 0..xs.size {
+  a.currency == b.currency and same_trip(a.trip, b.trip) and match (a.back, b.back) {
+    (some(x), some(y)) => same_trip(x, y)
+    (none, none) => true
+    else => false
+  }
+}
+
+spec fn same_trip(x: Trip, y: Trip) -> Bool {
+  (xs, ys) = (x.flights, y.flights)
+  xs.size == ys.size and every at in 0..xs.size {
     xs[at].number == ys[at].number
       and same_event(xs[at].departure, ys[at].departure)
       and same_event(xs[at].arrival, ys[at].arrival)
@@ -83,7 +109,7 @@ spec fn same_event(a: Event, b: Event) -> Bool {
 }
 
 data FlightKey { number: Text, from: Text, departs: Int, to: Text, arrives: Int }
-data OfferKey { currency: Text, flights: List<FlightKey> }
+data OfferKey { currency: Text, flights: List<FlightKey>, back: List<FlightKey>? }
 
 fn flight_key(flight: Flight) -> FlightKey {
   FlightKey {
@@ -95,9 +121,11 @@ fn flight_key(flight: Flight) -> FlightKey {
   }
 }
 
+fn trip_key(trip: Trip) -> List<FlightKey> { trip.flights.map(flight => flight_key(flight)) }
+
 fn offer_key(offer: Offer) -> OfferKey {
-  flights = offer.trip.flights.map(flight => flight_key(flight))
-  OfferKey { currency: offer.currency, flights }
+  back = offer.back.map(trip => trip_key(trip))
+  OfferKey { currency: offer.currency, flights: trip_key(offer.trip), back }
 }
 
 proof fn keys_match_flights(a: Offer, b: Offer) {
@@ -125,78 +153,104 @@ fn first_appearances(keys: [OfferKey]) -> List<Size> {
   firsts
 }
 
-// Trips compete only with others in their market. `from` and `to` are cities.
-pub data Market is Json, Ordered { date: time.Date, from: Text, to: Text, currency: Text }
+// The local date on which a direction leaves, and its two cities.
+pub data Route is Ordered { date: time.Date, from: Text, to: Text }
+
+pub fn route(trip: Trip) -> Route {
+  Route {
+    date: trip.departure().time.date(),
+    from: trip.departure().airport.city,
+    to: trip.arrival().airport.city,
+  }
+}
+
+// Trips compete only with others in their market. The fields but `back` are the outbound's.
+pub data Market { date: time.Date, from: Text, to: Text, currency: Text, back: Route? = none }
+
+Market is Json { skip back }  // A result gives it with the rest of its return.
+
+// The order of the report. Where the outbounds and currencies tie, one way comes first.
+pub fn Market.is_before(self, other: Market) -> Bool {
+  ours = (@date, @from[..], @to[..], @currency[..])
+  theirs = (other.date, other.from[..], other.to[..], other.currency[..])
+  if ours != theirs { return ours < theirs }
+  other_back = other.back else return false
+  back = @back else return true
+  back < other_back
+}
 
 pub fn market(offer: Offer) -> Market {
-  Market {
-    date: offer.trip.departure().time.date(),
-    from: offer.trip.departure().airport.city,
-    to: offer.trip.arrival().airport.city,
-    currency: offer.currency,
+  Route { date, from, to } = route(offer.trip)
+  Market { date, from, to, currency: offer.currency, back: offer.back.map(trip => route(trip)) }
+}
+
+// Trips that end where they began may visit different places, so they don't compete.
+fn Market.has_contest(self) -> Bool {
+  @from != @to and if @back is some(back) { back.from != back.to } else { true }
+}
+
+// What offers compete on, in the order that sorts a market. For one way, the last two are 0.
+data Counts is Ordered {
+  price: Amount,
+  minutes: Int,
+  stops: Size,
+  back_minutes: Int,
+  back_stops: Size,
+}
+
+fn counts(offer: Offer) -> Counts {
+  Counts {
+    price: offer.price,
+    minutes: offer.trip.minutes,
+    stops: offer.trip.stops(),
+    back_minutes: if offer.back is some(back) { back.minutes } else { 0 },
+    back_stops: if offer.back is some(back) { back.stops() } else { 0 },
   }
 }
 
-data Score { market: Market, price: Amount, minutes: Int, stops: Size }
+data Score { market: Market, counts: Counts }
 
-fn score(offer: Offer) -> Score {
-  trip = offer.trip
-  Score { market: market(offer), price: offer.price, minutes: trip.minutes, stops: trip.stops() }
-}
+fn score(offer: Offer) -> Score { Score { market: market(offer), counts: counts(offer) } }
 
 fn Score.beats(self, other: Score) -> Bool {
-  // Trips that end where they began may visit different places, so they don't compete.
-  @market == other.market
-    and @market.from != @market.to
-    and @price <= other.price
-    and @minutes <= other.minutes
-    and @stops <= other.stops
-    and (@price, @minutes, @stops) != (other.price, other.minutes, other.stops)
+  (ours, theirs) = (@counts, other.counts)
+  ours.price <= theirs.price
+    and ours.minutes <= theirs.minutes
+    and ours.stops <= theirs.stops
+    and ours.back_minutes <= theirs.back_minutes
+    and ours.back_stops <= theirs.back_stops
+    and ours != theirs
+    and @market == other.market
+    and @market.has_contest()
 }
 
-// For each market and number of stops, the index of the quickest result so far. If any result so
-// far beats a later offer then one of these does, so the others needn't be looked at.
-type Leaders = Map<(Market, Int), Size>
+// For each market and number of outbound stops, and then for each number of return stops, the
+// quickest results so far. If any result so far beats a later offer then one of these does, so the
+// others needn't be looked at.
+type Leaders = Map<(Market, Int), Map<Int, Front>>
 
-fn Score.leader_key(self) -> (Market, Int) { (@market, @stops) }
+fn Score.leader_key(self) -> (Market, Int) { (@market, @counts.stops) }
+
+fn Score.as_leader(self, index: Size) -> Leader {
+  Leader { index, out: @counts.minutes, back: @counts.back_minutes }
+}
 
 fn find_winner(scores: [Score], leaders: Leaders, candidate: Score) -> Size? {
-  proved require every key, leader in leaders {
-    leader < scores.size and key == scores[leader].leader_key()
-  }
-
-  claim if result is some(winner) {
-    scores[winner].beats(candidate) and any _, leader in leaders { leader == winner }
-  }
-
-  claim if result is none {
-    every _, leader in leaders { not scores[leader].beats(candidate) }
-  }
-
-  for stops in 0..candidate.stops + 1 {
-    // No leader with fewer stops beats the candidate.
-    invariant every _, leader in leaders {
-      if scores[leader].stops < stops { not scores[leader].beats(candidate) }
+  for stops in 0..candidate.counts.stops + 1 {
+    by_back_stops = leaders.get((candidate.market, stops)) else continue
+    for _, front in by_back_stops {
+      leader = front.quickest_back(candidate.counts.minutes) else continue
+      if scores[leader.index].beats(candidate) { return leader.index }
     }
-
-    leader = leaders.get((candidate.market, stops)) else continue
-    if scores[leader].beats(candidate) { return leader }
   }
 
   none
 }
 
-spec fn comes_before(a: Score, b: Score) -> Bool {
-  a.price < b.price
-    or (a.price == b.price
-      and (a.minutes < b.minutes or (a.minutes == b.minutes and a.stops <= b.stops)))
-}
-
-// Whether the leader beats every later offer that this result does.
-spec fn has_leader(scores: [Score], leaders: Leaders, listed: Score) -> Bool {
-  leaders.get(listed.leader_key()) is some(leader)
-    and (scores[leader].minutes < listed.minutes
-      or (scores[leader].minutes == listed.minutes and scores[leader].price <= listed.price))
+fn add_leader(edit leaders: Leaders, listed: Score, index: Size) {
+  edit by_back_stops = leaders.get_or_insert(listed.leader_key(), Map())
+  edit front = by_back_stops.get_or_insert(listed.counts.back_stops, Front.new())
+  front.add(listed.as_leader(index))
 }
 
 spec fn is_sound(scores: [Score], firsts: [Size], verdicts: [Verdict], at: Int) -> Bool {
@@ -222,7 +276,7 @@ spec fn none_beaten(scores: [Score], verdicts: [Verdict]) -> Bool {
 fn judge(scores: [Score], firsts: [Size]) -> List<Verdict> {
   proved require firsts.size == scores.size
   proved require every b in 0..scores.size {
-    every a in 0..b { comes_before(scores[a], scores[b]) }
+    every a in 0..b { scores[a].counts <= scores[b].counts }
   }
 
   claim result.size == scores.size
@@ -232,17 +286,7 @@ fn judge(scores: [Score], firsts: [Size]) -> List<Verdict> {
   var leaders: Leaders = Map(), verdicts = List<Verdict>()
   for at, candidate in scores {
     invariant verdicts.size == at
-    invariant every key, leader in leaders {
-      leader < at and verdicts[leader] is :listed and key == scores[leader].leader_key()
-    }
-
     invariant every done in 0..at { is_sound(scores, firsts, verdicts, done) }
-    invariant every done in 0..at {
-      if verdicts[done] is :listed and scores[done].market.from != scores[done].market.to {
-        has_leader(scores, leaders, scores[done])
-      }
-    }
-
     invariant none_beaten(scores, verdicts)
 
     if firsts[at] != at {
@@ -251,7 +295,7 @@ fn judge(scores: [Score], firsts: [Size]) -> List<Verdict> {
       verdicts.push(:beaten(winner))
     } else {
       verdicts.push(:listed)
-      leaders[candidate.leader_key()] = at
+      if candidate.market.has_contest() { add_leader(edit leaders, candidate, at) }
     }
   }
 
@@ -262,7 +306,7 @@ pub fn Ranking.of(take offers: List<Offer>) -> Ranking {
   claim is_permutation(result.offers, old offers)
 
   // In this order, whatever beats an offer comes before it.
-  offers.sort_by(offer => (offer.price, offer.trip.minutes, offer.trip.stops()))
+  offers.sort_by(offer => counts(offer))
   prove every a in offers {
     every b in offers { (offer_key(a) == offer_key(b)) == same_flights(a, b) }
   } by {
@@ -284,10 +328,10 @@ pub proof fn same_flights_are_merged_into_result(ranking: Ranking, at: Size, oth
 
 // The harm that removals must never do: whichever offer a traveler would have taken, there's a
 // result between the same cities on the same day that costs no more, takes no longer and stops no
-// more often.
+// more often, in either direction.
 pub proof fn nobody_is_worse_off(known: Airports, ranking: Ranking, at: Size) {
   require at < ranking.offers.size
-  require every offer in ranking.offers { trips.follows_table(known, offer.trip) }
+  require every offer in ranking.offers { offers.follows_table(known, offer) }
   claim any kept in 0..ranking.offers.size {
     ranking.verdicts[kept] is :listed and can_replace(ranking.offers[kept], ranking.offers[at])
   }
@@ -302,16 +346,12 @@ pub proof fn nobody_is_worse_off(known: Airports, ranking: Ranking, at: Size) {
 
 // A trip that ends where it began is taken for the places on its way, so only its flights will do.
 pub spec fn can_replace(a: Offer, b: Offer) -> Bool {
-  share_market(a, b)
-    and a.price <= b.price
-    and a.trip.minutes <= b.trip.minutes
-    and a.trip.flights.size <= b.trip.flights.size
-    and (origin(b.trip) != destination(b.trip) or same_flights(a, b))
+  is_no_worse(a, b) and (not has_loop(b) or same_flights(a, b))
 }
 
 // Merging looks only at codes and instants. It's the table that gives a code one city, and an
 // instant one local date.
 proof fn same_flights_share_market(known: Airports, a: Offer, b: Offer) {
-  require trips.follows_table(known, a.trip), trips.follows_table(known, b.trip), same_flights(a, b)
+  require offers.follows_table(known, a), offers.follows_table(known, b), same_flights(a, b)
   claim share_market(a, b)
 }

@@ -161,7 +161,7 @@ fn assemble(ranked: Ranking, rejected: [Rejection]) -> Report {
     }
   }
 
-  results.sort_by(listed => listed.market)
+  results.sort_with((a, b) => a.market.is_before(b.market))
   removed.sort_by(removal => removal.offer.number)
   Report { results, removed }
 }

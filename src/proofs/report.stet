@@ -51,14 +51,14 @@ proof fn listed_offer_is_sole_and_cheapest(
 }
 
 proof fn result_is_sound(known: Airports, listed: Result, offer: Offer) {
-  require rules.shows_offer(listed, offer), trips.follows_table(known, offer.trip)
+  require rules.shows_offer(listed, offer), offers.follows_table(known, offer)
   claim rules.adds_up(listed) and rules.meets_minimums(known, listed)
   claim rules.meets_least_times(known, listed)
 }
 
 proof fn results_are_true(known: Airports, inbox: Inbox, ranked: Ranking, results: [Result]) {
   require ranks_inbox(known, inbox, ranked), rules.are_listed(results, ranked)
-  require every offer in ranked.offers { trips.follows_table(known, offer.trip) }
+  require every offer in ranked.offers { offers.follows_table(known, offer) }
   claim every listed in results {
     any offer: Offer {
       offers.is_as_supplied(known, inbox, offer)
@@ -106,7 +106,7 @@ proof fn removals_are_true(
 
 proof fn every_offer_has_stand_in(known: Airports, ranked: Ranking, results: [Result]) {
   require rules.shows_all_listed(results, ranked)
-  require every offer in ranked.offers { trips.follows_table(known, offer.trip) }
+  require every offer in ranked.offers { offers.follows_table(known, offer) }
   claim every at in 0..ranked.offers.size {
     any listed in results { rules.stands_in_for(listed, ranked.offers[at]) }
   } by {
