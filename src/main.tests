@@ -373,3 +373,55 @@ test "a bad position gives 2, and names its airport" with scenarios {
     expect ran.stderr.starts_with("flightfilter: the airport table: JFK.position.")
   })
 }
+
+fn return_json(price: Int, outbound: [Str], back: [Str]) -> Text {
+  back_json = back.map(flight => flight_json(flight)).join(", ")
+  "\{\"return\": [{back_json}], {offer_json(price, outbound)[1..]}"
+}
+
+const ba112 = "BA112, JFK, 03-10 18:30, LHR, 03-11 06:30"
+
+const ei151 = "EI151, LHR, 03-17 20:00, DUB, 03-17 21:20"
+const ei105 = "EI105, DUB, 03-18 08:00, JFK, 03-18 11:30"
+
+test "in JSON, a return result ends with its return" with scenarios {
+  short_connection = ei105.replace("03-18 08:00", "03-17 21:50")
+  offers = [
+    return_json(640, [ba112], [ei151, ei105]),
+    return_json(655, [ba112], [ei151, ei105]),
+    offer_json(498, [ba112]),
+    return_json(500, [ba112], [ei151, short_connection]),
+  ]
+  market = `"market":{"date":"2027-03-10","from":"NYC","to":"LON","currency":"USD"}`
+  outbound = """
+    "minutes":420,"stops":0,"flights":[\{"number":"BA112",
+    "departure":\{"airport":"JFK","date":"2027-03-10","clock":"18:30","offset":"-05:00",
+    "day_marker":0},
+    "arrival":\{"airport":"LHR","date":"2027-03-11","clock":"06:30","offset":"+00:00",
+    "day_marker":1},"minutes":420}],"layovers":[]
+    """
+  expected = """
+    \{"results":[\{"offer":\{"number":3},{market},"price":498.000,{outbound},"other_offers":[]},
+    \{"offer":\{"number":1},{market},"price":640.000,{outbound},
+    "other_offers":[\{"offer":\{"number":2},"price":655.000}],
+    "return":\{"date":"2027-03-17","from":"LON","to":"NYC","stay_minutes":9450,"minutes":1170,
+    "stops":1,"flights":[\{"number":"EI151",
+    "departure":\{"airport":"LHR","date":"2027-03-17","clock":"20:00","offset":"+00:00",
+    "day_marker":0},
+    "arrival":\{"airport":"DUB","date":"2027-03-17","clock":"21:20","offset":"+00:00",
+    "day_marker":0},"minutes":80},\{"number":"EI105",
+    "departure":\{"airport":"DUB","date":"2027-03-18","clock":"08:00","offset":"+00:00",
+    "day_marker":1},
+    "arrival":\{"airport":"JFK","date":"2027-03-18","clock":"11:30","offset":"-04:00",
+    "day_marker":1},"minutes":450}],
+    "layovers":[\{"minutes":640,"changes_airport":false,"is_overnight":true}]}}],
+    "removed":[\{"offer":\{"number":2},"kind":"merged","in_favor_of":1,
+    "reason":"#1 has the same flights for 640.00 instead of 655.00 USD"},
+    \{"offer":\{"number":4},"kind":"invalid",
+    "reason":"on the return, the connection at DUB has 0h30m, and needs 0h45m"}]}
+    """
+  with_tool(() => {
+    expect run_command("--json --airports table", input: "[{offers.join(", ")}]")
+      == CommandResult { stdout: "{expected.replace("\n", "")}\n" }
+  })
+}

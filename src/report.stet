@@ -13,7 +13,8 @@ import ./trips { Event, Layover, Trip }
 
 pub data Report is Json { results: List<Result>, removed: List<Removal> }
 
-pub data Result is Json {
+// If there's a return, then the fields that describe a trip describe the outbound.
+pub data Result {
   offer: Label,
   market: Market,
   price: Price,
@@ -22,6 +23,20 @@ pub data Result is Json {
   flights: List<FlightRow>,
   layovers: List<Layover>,
   other_offers: List<Quote>,
+  back: ReturnRow?,
+}
+
+Result is Json { back as "return" }
+
+pub data ReturnRow is Json {
+  date: time.Date,
+  from: Text,
+  to: Text,
+  stay_minutes: Int,
+  minutes: Int,
+  stops: Int,
+  flights: List<FlightRow>,
+  layovers: List<Layover>,
 }
 
 pub data FlightRow is Json { number: Text, departure: EventRow, arrival: EventRow, minutes: Int }
@@ -53,32 +68,53 @@ fn event_row(trip: Trip, event: Event) -> EventRow {
   }
 }
 
+fn flight_rows(trip: Trip) -> List<FlightRow> {
+  claim rules.shows_flights(result, trip)
+
+  trip.flights.map(flight => FlightRow {
+    number: flight.number,
+    departure: event_row(trip, flight.departure),
+    arrival: event_row(trip, flight.arrival),
+    minutes: flight.minutes(),
+  })
+}
+
+fn return_row(outbound: Trip, back: Trip) -> ReturnRow {
+  claim rules.shows_return(result, outbound, back)
+
+  ranking.Route { date, from, to } = ranking.route(back)
+  ReturnRow {
+    date,
+    from,
+    to,
+    stay_minutes: outbound.stay_before(back),
+    minutes: back.minutes,
+    stops: back.stops(),
+    flights: flight_rows(back),
+    layovers: back.layovers,
+  }
+}
+
 fn result_of(offer: Offer, take other_offers: List<Quote>) -> Result {
   claim rules.shows_offer(result, offer) and result.other_offers == old other_offers
 
   // The minutes still add up, and the connections are still long enough, as they're reported.
   claim rules.adds_up(result)
   claim every known: Airports {
-    if trips.follows_table(known, offer.trip) { rules.meets_minimums(known, result) }
+    if offers.follows_table(known, offer) { rules.meets_minimums(known, result) }
   }
 
   trip = offer.trip
-  flights = trip.flights.map(flight => FlightRow {
-    number: flight.number,
-    departure: event_row(trip, flight.departure),
-    arrival: event_row(trip, flight.arrival),
-    minutes: flight.minutes(),
-  })
-
   Result {
     offer: offer.label,
     market: ranking.market(offer),
     price: offer.price,
     minutes: trip.minutes,
     stops: trip.stops(),
-    flights,
+    flights: flight_rows(trip),
     layovers: trip.layovers,
     other_offers,
+    back: offer.back.map(back => return_row(trip, back)),
   }
 }
 
@@ -191,6 +227,9 @@ pub fn Report.of(known: Airports, take inbox: Inbox) -> Report {
 
   // No result has a flight that's quicker than its least time.
   claim every listed in result.results { rules.meets_least_times(known, listed) }
+
+  // No result's stay is shorter than it needs.
+  claim every listed in result.results { rules.meets_stay(known, listed) }
 
   // An offer is called invalid exactly when it is.
   claim every removal in result.removed {

@@ -1,10 +1,11 @@
 // The terms in which report.stet claims that the report is true. None of this runs.
+import time
 import ./airports { Airports }
 import ./clocks
 import ./offers { Inbox, Offer, Rejection }
 import ./ranking { Ranking }
-import ./report { EventRow, FlightRow, Quote, Removal, Result }
-import ./trips { Event, Flight, Trip }
+import ./report { EventRow, FlightRow, Quote, Removal, Result, ReturnRow }
+import ./trips { Event, Flight, Layover, Trip }
 
 // Whether the row has the event's own airport, date, clock and offset, and its marker counts the
 // days from the trip's first to that date.
@@ -23,11 +24,37 @@ pub spec fn shows_flight(row: FlightRow, trip: Trip, flight: Flight) -> Bool {
     and row.minutes == trips.elapsed(flight.departure, flight.arrival)
 }
 
+pub spec fn shows_flights(rows: [FlightRow], trip: Trip) -> Bool {
+  rows.size == trip.flights.size
+    and every at, row in rows { shows_flight(row, trip, trip.flights[at]) }
+}
+
+spec fn is_route_of(date: time.Date, from: Text, to: Text, trip: Trip) -> Bool {
+  date.day_number() == ranking.first_day(trip)
+    and from == ranking.origin(trip)
+    and to == ranking.destination(trip)
+}
+
+// Whether all that the row says is the return's own, and its stay is the real time between them.
+pub spec fn shows_return(row: ReturnRow, outbound: Trip, back: Trip) -> Bool {
+  lands = outbound.flights[outbound.flights.size - 1].arrival
+  is_route_of(row.date, row.from, row.to, back)
+    and row.stay_minutes == trips.elapsed(lands, back.flights[0].departure)
+    and row.minutes == back.minutes
+    and row.stops == back.flights.size - 1
+    and row.layovers == back.layovers
+    and shows_flights(row.flights, back)
+}
+
 pub spec fn is_in_market_of(listed: Result, offer: Offer) -> Bool {
-  listed.market.currency == offer.currency
-    and listed.market.from == ranking.origin(offer.trip)
-    and listed.market.to == ranking.destination(offer.trip)
-    and listed.market.date.day_number() == ranking.first_day(offer.trip)
+  market = listed.market
+  market.currency == offer.currency
+    and is_route_of(market.date, market.from, market.to, offer.trip)
+    and match (market.back, offer.back) {
+      (some(route), some(back)) => is_route_of(route.date, route.from, route.to, back)
+      (none, none) => true
+      else => false
+    }
 }
 
 // Whether all that the result says about the offer is the offer's own.
@@ -39,19 +66,31 @@ pub spec fn shows_offer(listed: Result, offer: Offer) -> Bool {
     and listed.minutes == trip.minutes
     and listed.stops == trip.flights.size - 1
     and listed.layovers == trip.layovers
-    and listed.flights.size == trip.flights.size
-    and every at, row in listed.flights { shows_flight(row, trip, trip.flights[at]) }
+    and shows_flights(listed.flights, trip)
+    and match (listed.back, offer.back) {
+      (some(row), some(back)) => shows_return(row, trip, back)
+      (none, none) => true
+      else => false
+    }
+}
+
+spec fn total_minutes(flights: [FlightRow], layovers: [Layover]) -> Int {
+  flights.sum(row => row.minutes) + layovers.sum(wait => wait.minutes)
 }
 
 pub spec fn adds_up(listed: Result) -> Bool {
-  listed.flights.sum(row => row.minutes) + listed.layovers.sum(wait => wait.minutes)
-    == listed.minutes
+  total_minutes(listed.flights, listed.layovers) == listed.minutes
+    and if listed.back is some(back) {
+      total_minutes(back.flights, back.layovers) == back.minutes
+    } else {
+      true
+    }
 }
 
 // Whether each wait, as it's reported, meets what the table asks at the airports beside it.
-pub spec fn meets_minimums(known: Airports, listed: Result) -> Bool {
-  listed.flights.size == listed.layovers.size + 1 and every at, wait in listed.layovers {
-    (lands, leaves) = (listed.flights[at].arrival.airport, listed.flights[at + 1].departure.airport)
+spec fn are_long_enough(known: Airports, flights: [FlightRow], layovers: [Layover]) -> Bool {
+  flights.size == layovers.size + 1 and every at, wait in layovers {
+    (lands, leaves) = (flights[at].arrival.airport, flights[at + 1].departure.airport)
     known.by_code.get(lands) is some(from)
       and known.by_code.get(leaves) is some(to)
       and wait.minutes >= from.min_connection
@@ -61,14 +100,38 @@ pub spec fn meets_minimums(known: Airports, listed: Result) -> Bool {
   }
 }
 
+pub spec fn meets_minimums(known: Airports, listed: Result) -> Bool {
+  are_long_enough(known, listed.flights, listed.layovers)
+    and if listed.back is some(back) {
+      are_long_enough(known, back.flights, back.layovers)
+    } else {
+      true
+    }
+}
+
 // Whether each flight, as it's reported, takes at least the least time between the table's
 // airports.
-pub spec fn meets_least_times(known: Airports, listed: Result) -> Bool {
-  every row in listed.flights {
+spec fn are_slow_enough(known: Airports, flights: [FlightRow]) -> Bool {
+  every row in flights {
     known.by_code.get(row.departure.airport) is some(from)
       and known.by_code.get(row.arrival.airport) is some(to)
       and not trips.is_too_quick(from, to, row.minutes)
   }
+}
+
+pub spec fn meets_least_times(known: Airports, listed: Result) -> Bool {
+  are_slow_enough(known, listed.flights)
+    and if listed.back is some(back) { are_slow_enough(known, back.flights) } else { true }
+}
+
+// Whether the stay, as it's reported, meets what the table asks of the airports beside it.
+pub spec fn meets_stay(known: Airports, listed: Result) -> Bool {
+  back = listed.back else return true
+  listed.flights.last() is some(lands)
+    and back.flights.first() is some(leaves)
+    and known.by_code.get(lands.arrival.airport) is some(from)
+    and known.by_code.get(leaves.departure.airport) is some(to)
+    and trips.is_long_enough_stay(from, to, back.stay_minutes)
 }
 
 pub spec fn is_quote_for(quote: Quote, offer: Offer) -> Bool {
@@ -147,16 +210,33 @@ pub spec fn stands_in_for(listed: Result, offer: Offer) -> Bool {
     and listed.price <= offer.price
     and listed.minutes <= offer.trip.minutes
     and listed.stops <= offer.trip.flights.size - 1
+    and if offer.back is some(back) {
+      listed.back is some(row)
+        and row.minutes <= back.minutes
+        and row.stops <= back.flights.size - 1
+    } else {
+      listed.back is none
+    }
+}
+
+spec fn is_no_worse(a: Result, b: Result) -> Bool {
+  a.price <= b.price
+    and a.minutes <= b.minutes
+    and a.stops <= b.stops
+    and if a.back is some(x) and b.back is some(y) {
+      x.minutes <= y.minutes and x.stops <= y.stops
+    } else {
+      true
+    }
 }
 
 // Whether a reader of the report would see that one result beats the other.
 pub spec fn beats(a: Result, b: Result) -> Bool {
   a.market == b.market
     and a.market.from != a.market.to
-    and a.price <= b.price
-    and a.minutes <= b.minutes
-    and a.stops <= b.stops
-    and (a.price < b.price or a.minutes < b.minutes or a.stops < b.stops)
+    and not (a.back is some(back) and back.from == back.to)
+    and is_no_worse(a, b)
+    and not is_no_worse(b, a)
 }
 
 // Whether the removal is of `loser`, and `winner` really does what it says.
