@@ -28,5 +28,31 @@
   ]},
   {"supplier": "Acme", "id": "A4", "price": 730, "currency": "USD", "flights": [
     {"number": "JL74", "from": "HND", "departs": "2027-03-13 00:30 JST", "to": "HNL", "arrives": "2027-03-12 12:30 HST"}
+  ]},
+  {"supplier": "Acme", "id": "R1", "price": 820, "currency": "USD", "flights": [
+    {"number": "BA112", "from": "JFK", "departs": "2027-03-10 18:30", "to": "LHR", "arrives": "2027-03-11 06:30"}
+  ], "return": [
+    {"number": "BA117", "from": "LHR", "departs": "2027-03-17 11:00", "to": "JFK", "arrives": "2027-03-17 15:00"}
+  ]},
+  {"supplier": "Skyway", "id": "S1", "price": 850, "currency": "USD", "flights": [
+    {"number": "BA112", "from": "JFK", "departs": "2027-03-10 18:30", "to": "LHR", "arrives": "2027-03-11 06:30"}
+  ], "return": [
+    {"number": "ba 0117", "from": "LHR", "departs": "17 Mar 2027 11:00 AM GMT", "to": "JFK", "arrives": "17 Mar 2027 3:00 PM EDT"}
+  ]},
+  {"supplier": "Acme", "id": "R2", "price": 900, "currency": "USD", "flights": [
+    {"number": "BA112", "from": "JFK", "departs": "2027-03-10 18:30", "to": "LHR", "arrives": "2027-03-11 06:30"}
+  ], "return": [
+    {"number": "VS3", "from": "LHR", "departs": "2027-03-17 09:00", "to": "JFK", "arrives": "2027-03-17 13:15"}
+  ]},
+  {"supplier": "Acme", "id": "R3", "price": 640, "currency": "USD", "flights": [
+    {"number": "BA112", "from": "JFK", "departs": "2027-03-10 18:30", "to": "LHR", "arrives": "2027-03-11 06:30"}
+  ], "return": [
+    {"number": "EI151", "from": "LHR", "departs": "2027-03-17 20:00", "to": "DUB", "arrives": "2027-03-17 21:20"},
+    {"number": "EI105", "from": "DUB", "departs": "2027-03-18 08:00", "to": "JFK", "arrives": "2027-03-18 11:30"}
+  ]},
+  {"supplier": "Cheapo", "id": "C3", "price": 450, "currency": "USD", "flights": [
+    {"number": "BA112", "from": "JFK", "departs": "2027-03-10 18:30", "to": "LHR", "arrives": "2027-03-11 06:30"}
+  ], "return": [
+    {"number": "BA7", "from": "LGW", "departs": "2027-03-11 09:00", "to": "JFK", "arrives": "2027-03-11 12:00"}
   ]}
 ]

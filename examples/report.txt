@@ -1,3 +1,21 @@
+NYC to LON on 2027-03-10, back LON to NYC on 2027-03-17, in USD
+  640.00 USD; out 7h00m, nonstop; back 19h30m, 1 stop  #13 Acme R3
+    out JFK 18:30 -> LHR 06:30+1
+      7h00m BA112 JFK 18:30 -> LHR 06:30+1
+    stay 6d 13h30m
+    back LHR 20:00 -> JFK 11:30+1
+      1h20m EI151 LHR 20:00 -> DUB 21:20
+      10h40m overnight wait at DUB
+      7h30m EI105 DUB 08:00+1 -> JFK 11:30+1
+
+  820.00 USD; out 7h00m, nonstop; back 8h00m, nonstop  #10 Acme R1
+    out JFK 18:30 -> LHR 06:30+1
+      7h00m BA112 JFK 18:30 -> LHR 06:30+1
+    stay 6d 4h30m
+    back LHR 11:00 -> JFK 15:00
+      8h00m BA117 LHR 11:00 -> JFK 15:00
+    also 850.00 from #11 Skyway S1
+
 DUB to DXB on 2027-03-13, in USD
   610.00 USD, 13h10m, 1 stop  DUB 07:30 -> DXB 00:40+1  #8 Skyway S9
     1h30m EI154 DUB 07:30 -> LHR 09:00
@@ -24,5 +42,8 @@ Removed
   #5 Skyway S8: the connection at DUB has 0h30m, and needs 0h45m
   #6 Cheapo C1: "2027-03-13 22:00 XYZ" doesn't match the zone at JFK, which is then -05:00 EST
   #7 Cheapo C2: "2027-03-14 02:30" never happens at JFK, whose clocks skip it
+  #11 Skyway S1: #10 has the same flights for 820.00 instead of 850.00 USD
+  #12 Acme R2: #10 (820.00 USD; out 7h00m, nonstop; back 8h00m, nonstop) beats it (900.00 USD; out 7h00m, nonstop; back 8h15m, nonstop)
+  #14 Cheapo C3: the stay has 2h30m, and needs 3h00m
 
-9 offers: 4 kept, 3 invalid, 1 merged, 1 beaten
+14 offers: 6 kept, 4 invalid, 2 merged, 2 beaten

@@ -179,7 +179,7 @@ test "damaged offers are refused or accounted for" (position: u16, new_byte: u8?
   with_tool(() => {
     ran = run_command("--airports table", input: input)
     if has_sound_punctuation(input) {
-      expect ran.exit_code == 0 and ran.stdout.contains("\n9 offers: ")
+      expect ran.exit_code == 0 and ran.stdout.contains("\n14 offers: ")
     } else {
       expect (ran.exit_code, ran.stdout) == (2, "")
     }

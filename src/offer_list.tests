@@ -78,8 +78,8 @@ test "one damaged byte never silently changes or loses another offer" {
     var source = copy sample_offers.bytes
     source[at] = new_byte
     items = split(source) catch _ { continue }
-    expect items.size == 9
-    expect List.filled_by(9, index => items[index] != intact[index]).count(differs => differs) <= 1
+    expect items.size == 14
+    expect List.filled_by(14, index => items[index] != intact[index]).count(differs => differs) <= 1
   }
 }
 

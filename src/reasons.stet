@@ -25,14 +25,29 @@ pub fn duration_text(minutes: Int) -> Text {
   "{minutes / 60}h{(minutes % 60).zero_pad(2)}m"
 }
 
-// Writes the three counts on which trips compete, as in "412.50 USD, 8h00m, nonstop".
-pub fn counts_text(price: Price, currency: Str, minutes: Int, stops: Int) -> Text {
+// Writes one direction's counts, as in "8h00m, nonstop".
+fn direction_text(minutes: Int, stops: Int) -> Text {
   stops_text = if stops == 0 { "nonstop" } else { stops.with_noun("stop", "stops") }
-  "{price_text(price)} {currency}, {duration_text(minutes)}, {stops_text}"
+  "{duration_text(minutes)}, {stops_text}"
+}
+
+// Writes the counts on which trips compete, as in "412.50 USD, 8h00m, nonstop", or with a return,
+// "820.00 USD; out 7h00m, nonstop; back 8h00m, nonstop". `back` has its minutes and stops.
+pub fn counts_text(
+  price: Price,
+  currency: Str,
+  minutes: Int,
+  stops: Int,
+  back: (Int, Int)? = none,
+) -> Text {
+  (cost, out) = ("{price_text(price)} {currency}", direction_text(minutes, stops))
+  (back_minutes, back_stops) = back else return "{cost}, {out}"
+  "{cost}; out {out}; back {direction_text(back_minutes, back_stops)}"
 }
 
 fn offer_counts(offer: Offer) -> Text {
-  counts_text(offer.price, offer.currency, offer.trip.minutes, offer.trip.stops())
+  back = offer.back.map(trip => (trip.minutes, Int(trip.stops())))
+  counts_text(offer.price, offer.currency, offer.trip.minutes, offer.trip.stops(), back)
 }
 
 pub fn merged(offer: Offer, cheapest: Offer) -> Text {

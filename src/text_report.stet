@@ -1,5 +1,7 @@
 // Lays out a report for people to read.
 import printf
+import ./clocks { minutes_per_day }
+import ./ranking { Market }
 import ./reasons { counts_text, duration_text, label_text, price_text }
 import ./report { EventRow, FlightRow, RemovalKind, Report, Result }
 import ./trips { Layover }
@@ -32,16 +34,40 @@ fn layover_text(layover: Layover, before: FlightRow, after: FlightRow) -> Text {
   "{duration_text(layover.minutes)} {wait}{place}"
 }
 
-fn result_lines(listed: Result) -> List<Text> {
-  flights = listed.flights
-  counts = counts_text(listed.price, listed.market.currency, listed.minutes, listed.stops)
-  span = span_text(flights[0], flights[flights.size - 1])
-  var lines: List<Text> = ["  {counts}  {span}  {label_text(listed.offer)}"]
+// Writes a stay as in "6d 4h30m".
+fn stay_text(minutes: Int) -> Text {
+  (days, rest) = (minutes / minutes_per_day, duration_text(minutes % minutes_per_day))
+  if days == 0 { rest } else { "{days}d {rest}" }
+}
+
+fn trip_span(flights: [FlightRow]) -> Text { span_text(flights[0], flights[flights.size - 1]) }
+
+fn add_legs(edit lines: List<Text>, indent: Str, flights: [FlightRow], layovers: [Layover]) {
   for at, flight in flights {
-    lines.push("    {duration_text(flight.minutes)} {flight.number} {span_text(flight, flight)}")
-    if listed.layovers.get(at) is some(layover) {
-      lines.push("    {layover_text(layover, flight, flights[at + 1])}")
+    lines.push(
+      "{indent}{duration_text(flight.minutes)} {flight.number} {span_text(flight, flight)}"
+    )
+    if layovers.get(at) is some(layover) {
+      lines.push("{indent}{layover_text(layover, flight, flights[at + 1])}")
     }
+  }
+}
+
+fn result_lines(listed: Result) -> List<Text> {
+  back_counts = listed.back.map(back => (back.minutes, back.stops))
+  counts =
+    counts_text(listed.price, listed.market.currency, listed.minutes, listed.stops, back_counts)
+  var lines = List<Text>()
+  if listed.back is some(back) {
+    lines.push("  {counts}  {label_text(listed.offer)}")
+    lines.push("    out {trip_span(listed.flights)}")
+    add_legs(edit lines, "      ", listed.flights, listed.layovers)
+    lines.push("    stay {stay_text(back.stay_minutes)}")
+    lines.push("    back {trip_span(back.flights)}")
+    add_legs(edit lines, "      ", back.flights, back.layovers)
+  } else {
+    lines.push("  {counts}  {trip_span(listed.flights)}  {label_text(listed.offer)}")
+    add_legs(edit lines, "    ", listed.flights, listed.layovers)
   }
 
   for quote in listed.other_offers {
@@ -49,6 +75,11 @@ fn result_lines(listed: Result) -> List<Text> {
   }
 
   lines
+}
+
+fn heading(market: Market) -> Text {
+  back = market.back.map(route => ", back {route.from} to {route.to} on {route.date}") else ""
+  "{market.from} to {market.to} on {market.date}{back}, in {market.currency}"
 }
 
 fn summary(outcome: Report) -> Text {
@@ -65,9 +96,7 @@ pub fn render(outcome: Report) -> Text {
   var lines = List<Text>()
   for at, listed in outcome.results {
     market = listed.market
-    if at == 0 or market != outcome.results[at - 1].market {
-      lines.push("{market.from} to {market.to} on {market.date}, in {market.currency}")
-    }
+    if at == 0 or market != outcome.results[at - 1].market { lines.push(heading(market)) }
 
     lines.append(result_lines(listed))
     lines.push("")
