@@ -3,38 +3,91 @@
 import ./helpers { minutes, table_json }
 import ./text_report
 
-table Route    | codes: Str {
-  nonstop      | "JFK LHR"
-  from_newark  | "EWR LHR"
-  via_dublin   | "JFK DUB DUB LHR"
-  two_stops    | "JFK DUB DUB LHR LHR LGW"
-  via_london   | "JFK LHR LGW DUB"
-  doubles_back | "JFK LHR LGW DUB DUB LHR"
-  to_dublin    | "JFK DUB"
-  no_transfer  | "JFK DUB LGW LHR"
+table Route    | codes: Str                | least_wait: Int? {
+  nonstop      | "JFK LHR"                 | 0
+  from_newark  | "EWR LHR"                 | 0
+  via_dublin   | "JFK DUB DUB LHR"         | 45
+  two_stops    | "JFK DUB DUB LHR LHR LGW" | 75
+  via_london   | "JFK LHR LGW DUB"         | 180
+  doubles_back | "JFK LHR LGW DUB DUB LHR" | 180
+  to_dublin    | "JFK DUB"                 | 0
+  no_transfer  | "JFK DUB LGW LHR"         | none
+}
+
+table BackRoute | codes: Str        | least_wait: Int? {
+  nonstop       | "LHR JFK"         | 0
+  from_gatwick  | "LGW JFK"         | 0
+  via_dublin    | "LHR DUB DUB JFK" | 45
+  from_dublin   | "DUB JFK"         | 0
+  from_new_york | "JFK LHR"         | 0
+  loops         | "LGW DUB DUB LHR" | 45
 }
 
 type Style = bare | offset | abbreviation | unknown_zone
 type Choice = Int where 0 <= it <= 2
 type Pace = Int where 0 <= it <= 4
 type Wait = Int where 0 <= it <= 3
+type Stay = Int where 0 <= it <= 11
 
 // There are few choices, so that offers often tie or share their flights.
-data Draft { route: Route, start: Choice, pace: Pace, wait: Wait, price: Choice, style: Style }
+data Draft {
+  route: Route,
+  start: Choice,
+  pace: Pace,
+  wait: Wait,
+  price: Choice,
+  style: Style,
+  back: BackDraft? = none,
+}
 
-fn Draft.codes(self) -> List<Str> { @route.codes.words().list() }
+data BackDraft { route: BackRoute, stay: Stay, pace: Pace, wait: Wait, style: Style }
 
-fn Draft.stops(self) -> Int { @codes().size / 2 - 1 }
+// An outbound or a return, which leaves at the instant `start`.
+data Direction { route: Text, least_wait: Int?, start: Int, pace: Pace, wait: Wait, style: Style }
+
+// New York's clocks change at 07:00.
+const first_start = minutes("2027-03-14 04:59")
+const next_week = minutes("2027-03-21 23:59")
+
+fn Draft.out(self) -> Direction {
+  start = first_start + [0, 120, 121][@start]
+  Direction {
+    route: @route.codes,
+    least_wait: @route.least_wait,
+    start,
+    pace: @pace,
+    wait: @wait,
+    style: @style,
+  }
+}
+
+// The first three leave on each side of a midnight. The others are about as short as a stay may be.
+fn Draft.directions(self) -> List<Direction> {
+  BackDraft { route, stay, pace, wait, style } = @back else return [@out()]
+  start = if stay < 3 {
+    next_week + [0, -600, 1][stay]
+  } else {
+    @out().end() + [-1, 44, 45, 74, 75, 179, 180, 277, 278][stay - 3]
+  }
+
+  [@out(), Direction { route: route.codes, least_wait: route.least_wait, start, pace, wait, style }]
+}
+
+fn Direction.codes(self) -> List<Str> { @route.words().list() }
+
+fn Direction.last(self) -> Int { @codes().size - 1 }
+
+fn Direction.stops(self) -> Int { @codes().size / 2 - 1 }
 
 // From JFK to LHR, half of 556 is just enough, and 277 is a minute short.
-fn Draft.flight_minutes(self) -> Int { [1140, 1141, 600, 556, 277][@pace] / (@stops() + 1) }
+fn Direction.flight_minutes(self) -> Int { [1140, 1141, 600, 556, 277][@pace] / (@stops() + 1) }
 
 // The longest can end at 01:59, a minute short of being overnight.
-fn Draft.wait_minutes(self) -> Int { [44, 75, 180, 690][@wait] }
+fn Direction.wait_minutes(self) -> Int { [44, 75, 180, 690][@wait] }
 
-// Returns the instants of the departures and arrivals. New York's clocks change at 07:00.
-fn Draft.instants(self) -> List<Int> {
-  var instants: List<Int> = [minutes("2027-03-14 04:59") + [0, 120, 121][@start]]
+// Returns the instants of the departures and arrivals.
+fn Direction.instants(self) -> List<Int> {
+  var instants: List<Int> = [@start]
   for at in 1..@codes().size {
     instants.push(instants[at - 1] + if at % 2 == 1 { @flight_minutes() } else { @wait_minutes() })
   }
@@ -42,7 +95,9 @@ fn Draft.instants(self) -> List<Int> {
   instants
 }
 
-fn Draft.length(self) -> Int { @instants()[@codes().size - 1] - @instants()[0] }
+fn Direction.end(self) -> Int { @instants()[@last()] }
+
+fn Direction.length(self) -> Int { @end() - @start }
 
 fn zone_at(code: Str, instant: Int) -> (Int, Str, Str) {
   if code != "JFK" and code != "EWR" { return (0, "Z", "GMT") }
@@ -50,14 +105,16 @@ fn zone_at(code: Str, instant: Int) -> (Int, Str, Str) {
 }
 
 // Returns a time such as "2027-03-14T01:59".
-fn Draft.local(self, at: Int) -> Text {
+fn Direction.local(self, at: Int) -> Text {
   instant = @instants()[at]
   time.format(Moment.from_seconds(instant * 60 + zone_at(@codes()[at], instant).0 * 3600))[..16]
 }
 
-fn Draft.day_of_month(self, at: Int) -> Int { @local(at)[8..10].to_int() else panic("it's a day") }
+fn Direction.day_of_month(self, at: Int) -> Int {
+  @local(at)[8..10].to_int() else panic("it's a day")
+}
 
-fn Draft.written(self, at: Int) -> Text {
+fn Direction.written(self, at: Int) -> Text {
   (_, offset, abbreviation) = zone_at(@codes()[at], @instants()[at])
   @local(at) + match @style {
     :bare => ""
@@ -67,7 +124,7 @@ fn Draft.written(self, at: Int) -> Text {
   }
 }
 
-fn Draft.json(self) -> Text {
+fn Direction.json(self) -> Text {
   var flights = List<Text>()
   for at in 0..@codes().size by 2 {
     flights.push(
@@ -81,48 +138,87 @@ fn Draft.json(self) -> Text {
     )
   }
 
-  `{"currency": "USD", "price": ` + "{@price + 1}, \"flights\": [{flights.join(",")}]}"
+  "[{flights.join(",")}]"
+}
+
+fn Draft.json(self) -> Text {
+  back = @directions().get(1).map(direction => ", \"return\": {direction.json()}") else ""
+  `{"currency": "USD", "price": ` + "{@price + 1}, \"flights\": {@out().json()}{back}}"
 }
 
 // The great circles between the sample's positions, rounded up.
 fn kilometers(from: Str, to: Str) -> Int {
-  match "{from} {to}" {
+  if from == to { return 0 }
+  match "{min(from, to)} {max(from, to)}" {
     "JFK LHR" => 5541
+    "JFK LGW" => 5569
     "EWR LHR" => 5563
-    "JFK DUB" => 5104
+    "DUB JFK" => 5104
     "DUB LHR" => 450
-    "LGW DUB" => 485
-    "LHR LGW" | "LGW LHR" => 40
-    else => panic("no route has that flight")
+    "DUB LGW" => 485
+    "LGW LHR" => 40
+    else => panic("no draft has that pair")
   }
 }
 
-fn Draft.is_too_quick(self) -> Bool {
+fn Direction.is_too_quick(self) -> Bool {
   @codes().chunks(2).any(ends => kilometers(ends[0], ends[1]) > 20 * @flight_minutes())
 }
 
-fn Draft.is_valid(self, has_positions: Bool) -> Bool {
+fn Direction.is_valid(self, has_positions: Bool) -> Bool {
   if has_positions and @is_too_quick() { return false }
-  @style != :unknown_zone and match @route {
-    :nonstop | :from_newark | :to_dublin => true
-    :via_dublin => @wait_minutes() >= 45
-    :two_stops => @wait_minutes() >= 75
-    :via_london | :doubles_back => @wait_minutes() >= 180
-    :no_transfer => false
-  }
+  @style != :unknown_zone and @least_wait is some(least) and @wait_minutes() >= least
+}
+
+table min_connection(code: Str) -> Int {
+  "LHR" => 75
+  "JFK" => 60
+  "LGW" => 50
+  else  => 45
+}
+
+fn Draft.is_valid(self, has_positions: Bool) -> Bool {
+  if not @directions().all(direction => direction.is_valid(has_positions)) { return false }
+  [out, back] = @directions() else return true
+  (from, to, stay) = (out.codes()[out.last()], back.codes()[0], back.start - out.end())
+  if has_positions and kilometers(from, to) > 20 * stay { return false }
+  if "{from} {to}" is "LHR LGW" | "LGW LHR" and stay < 180 { return false }
+  stay >= min_connection(from) and stay >= min_connection(to)
+}
+
+table city(code: Str) -> Str {
+  "JFK" or "EWR" => "NYC"
+  "LHR" or "LGW" => "LON"
+  else           => "DUB"
+}
+
+// Returns the local date of leaving and the two cities.
+fn Direction.market(self) -> (Text, Text, Text) {
+  (@local(0)[..10], city(@codes()[0]), city(@codes()[@last()]))
+}
+
+fn Draft.market(self) -> List<(Text, Text, Text)> {
+  @directions().map(direction => direction.market())
+}
+
+fn Draft.counts(self) -> List<Int> {
+  var counts: List<Int> = [@price]
+  for direction in @directions() { counts.extend([direction.length(), direction.stops()]) }
+  counts
 }
 
 fn Draft.beats(self, other: Draft) -> Bool {
-  gains = [other.price - @price, other.length() - @length(), other.stops() - @stops()]
-  @route.codes.ends_with("DUB") == other.route.codes.ends_with("DUB")
-    and @day_of_month(0) == other.day_of_month(0)
-    and gains.all(gain => gain >= 0)
-    and gains.any(gain => gain > 0)
+  if @market() != other.market() or @market().any(((_, from, to)) => from == to) { return false }
+  (ours, theirs) = (@counts(), other.counts())
+  gains = List.filled_by(ours.size, at => theirs[at] - ours[at])
+  gains.all(gain => gain >= 0) and gains.any(gain => gain > 0)
 }
 
-fn Draft.has_flights_of(self, other: Draft) -> Bool {
-  @route == other.route and @instants() == other.instants()
+fn Draft.flights(self) -> List<(Text, List<Int>)> {
+  @directions().map(direction => (direction.route, direction.instants()))
 }
+
+fn Draft.has_flights_of(self, other: Draft) -> Bool { @flights() == other.flights() }
 
 // Returns none for a result.
 fn expected_removal(drafts: [Draft], at: Int, has_positions: Bool) -> RemovalKind? {
@@ -143,7 +239,7 @@ fn expected_removal(drafts: [Draft], at: Int, has_positions: Bool) -> RemovalKin
 }
 
 // Whether the wait that begins with the event at `at` is overnight. Every wait is on GMT.
-fn Draft.is_overnight(self, at: Int) -> Bool {
+fn Direction.is_overnight(self, at: Int) -> Bool {
   instants = @instants()
   night_minutes = List
     .filled_by(instants[at + 1] - instants[at], waited => instants[at] + waited)
@@ -151,24 +247,24 @@ fn Draft.is_overnight(self, at: Int) -> Bool {
   night_minutes >= 240
 }
 
-fn Draft.changes_airport(self, at: Int) -> Bool { @codes()[at] != @codes()[at + 1] }
+fn Direction.changes_airport(self, at: Int) -> Bool { @codes()[at] != @codes()[at + 1] }
 
 fn Draft.heading(self) -> Text {
-  city = if @route.codes.ends_with("DUB") { "DUB" } else { "LON" }
-  "NYC to {city} on {@local(0)[..10]}, in USD"
+  routes = @market().map(((date, from, to)) => "{from} to {to} on {date}")
+  "{routes.join(", back ")}, in USD"
 }
 
-fn Draft.printed_event(self, at: Int) -> Text {
+fn Direction.printed_event(self, at: Int) -> Text {
   days = @day_of_month(at) - @day_of_month(0)
   "{@codes()[at]} {@local(at)[11..]}{["", "+1", "+2", "+3"][days]}"
 }
 
 fn hours(length: Int) -> Text { "{length / 60}h{length % 60 / 10}{length % 10}m" }
 
-fn Draft.printed_legs(self) -> Text {
+fn Direction.printed_legs(self, indent: Str) -> Text {
   var text = ""
   for at in 0..@codes().size - 1 {
-    text.add("    {hours(@instants()[at + 1] - @instants()[at])} ")
+    text.add("{indent}{hours(@instants()[at + 1] - @instants()[at])} ")
     if at % 2 == 0 {
       text.add("XX{at} {@printed_event(at)} -> {@printed_event(at + 1)}\n")
       continue
@@ -188,22 +284,36 @@ fn Draft.printed_legs(self) -> Text {
   text
 }
 
+fn Direction.printed_counts(self) -> Text {
+  "{hours(@length())}, {["nonstop", "1 stop", "2 stops"][@stops()]}"
+}
+
+fn Direction.printed_span(self) -> Text { "{@printed_event(0)} -> {@printed_event(@last())}" }
+
+fn Draft.printed(self, number: Int) -> Text {
+  (price, out) = ("  {@price + 1}.00 USD", @out())
+  [_, back] = @directions()
+    else return "{price}, {out.printed_counts()}  {out.printed_span()}  #{number}\n{out.printed_legs("    ")}"
+
+  stay = back.start - out.end()
+  "{price}; out {out.printed_counts()}; back {back.printed_counts()}  #{number}\n"
+    + "    out {out.printed_span()}\n{out.printed_legs("      ")}"
+    + "    stay {stay / 1440}d {hours(stay % 1440)}\n".replace(" 0d", "")
+    + "    back {back.printed_span()}\n{back.printed_legs("      ")}"
+}
+
 // Returns the text report as far as its removals.
 fn expected_results(drafts: [Draft], has_positions: Bool) -> Text {
   var order = List.filled_by(drafts.size, at => at)
-  order.sort_by(at => (drafts[at].price, drafts[at].length(), drafts[at].stops()))
+  order.sort_by(at => drafts[at].counts())
   var kept = order.filter(at => expected_removal(drafts, at, has_positions) is none)
-  kept.sort_by(at => (drafts[at].day_of_month(0), drafts[at].heading()))
+  kept.sort_by(at => drafts[at].market())
 
   var text = ""
   for at in kept {
     draft = drafts[at]
-    if not text.contains(draft.heading()) { text.add("{draft.heading()}\n") }
-    stops = ["nonstop", "1 stop", "2 stops"][draft.stops()]
-    text.add(
-      "  {draft.price + 1}.00 USD, {hours(draft.length())}, {stops}  {draft.printed_event(0)}"
-    )
-    text.add(" -> {draft.printed_event(draft.codes().size - 1)}  #{at + 1}\n{draft.printed_legs()}")
+    if not text.lines().has(draft.heading()) { text.add("{draft.heading()}\n") }
+    text.add(draft.printed(at + 1))
     for other in order {
       if other != at
           and drafts[other].is_valid(has_positions)
@@ -216,6 +326,26 @@ fn expected_results(drafts: [Draft], has_positions: Bool) -> Text {
   }
 
   text
+}
+
+fn Direction.expect_shown(
+  self,
+  length: Int,
+  stops: Int,
+  flights: [FlightRow],
+  layovers: [Layover],
+) {
+  expect (length, stops) == (@length(), @stops())
+  expect layovers == List.filled_by(@stops(), stop => Layover {
+    minutes: @wait_minutes(),
+    changes_airport: @changes_airport(2 * stop + 1),
+    is_overnight: @is_overnight(2 * stop + 1),
+  })
+
+  for at, event in flights.flat_map(flight => [flight.departure, flight.arrival]) {
+    expect "{event.airport} {event.date}T{event.clock}" == "{@codes()[at]} {@local(at)}"
+    expect event.day_marker == @day_of_month(at) - @day_of_month(0)
+  }
 }
 
 fn expect_as_modeled(drafts: [Draft], has_positions: Bool) {
@@ -244,26 +374,58 @@ fn expect_as_modeled(drafts: [Draft], has_positions: Bool) {
   for listed in outcome.results {
     draft = drafts[listed.offer.number - 1]
     expect expected_removal(drafts, listed.offer.number - 1, has_positions) is none
-    expect (listed.price.units, listed.minutes, listed.stops)
-      == ((draft.price + 1) * 1000, draft.length(), draft.stops())
-    expect listed.layovers == List.filled_by(draft.stops(), stop => Layover {
-      minutes: draft.wait_minutes(),
-      changes_airport: draft.changes_airport(2 * stop + 1),
-      is_overnight: draft.is_overnight(2 * stop + 1),
-    })
-
+    expect listed.price.units == (draft.price + 1) * 1000
     expect listed.other_offers.size + 1
       == drafts.count(other => other.is_valid(has_positions) and other.has_flights_of(draft))
-    for at, event in listed.flights.flat_map(flight => [flight.departure, flight.arrival]) {
-      expect "{event.airport} {event.date}T{event.clock}" == "{draft.codes()[at]} {draft.local(at)}"
-      expect event.day_marker == draft.day_of_month(at) - draft.day_of_month(0)
-    }
+    draft.out().expect_shown(listed.minutes, listed.stops, listed.flights, listed.layovers)
+    expect (listed.back is none) == (draft.back is none)
+    row = listed.back else continue
+    back = draft.directions()[1]
+    back.expect_shown(row.minutes, row.stops, row.flights, row.layovers)
+    expect ("{row.date}", row.from, row.to) == back.market()
+    expect row.stay_minutes == back.start - draft.out().end()
   }
 }
 
 test "the report agrees with the model" (drafts: List<Draft>) {
-  expect_as_modeled(drafts, has_positions: true)
-  expect_as_modeled(drafts, has_positions: false)
+  one_way = drafts.map(draft => Draft { ..draft, back: none })
+  expect_as_modeled(one_way, has_positions: true)
+  expect_as_modeled(one_way, has_positions: false)
+}
+
+test "the report agrees with the model when some offers have a return" (
+  drafts: List<Draft>,
+  has_positions: Bool,
+) {
+  expect_as_modeled(drafts, has_positions)
+}
+
+// A return trip that's valid and in the one market, as few of the others are.
+data Pairing {
+  price: Choice,
+  out_stops: Bool,
+  out_pace: Choice,
+  back_stops: Bool,
+  back_pace: Choice,
+}
+
+fn Pairing.draft(self) -> Draft {
+  // With these paces and waits, a trip that stops can be quicker than one that doesn't.
+  back_route: BackRoute = if @back_stops { :via_dublin } else { :nonstop }
+  back = BackDraft { route: back_route, stay: 0, pace: @back_pace, wait: 1, style: :bare }
+  route: Route = if @out_stops { :via_dublin } else { :nonstop }
+  Draft { route, start: 0, pace: @out_pace, wait: 1, price: @price, style: :bare, back }
+}
+
+test "return trips in one market agree with the model" (pairings: List<Pairing>) {
+  expect_as_modeled(pairings.map(pairing => pairing.draft()), has_positions: true)
+}
+
+test "each kind of stay, by itself, agrees with the model" {
+  route: Route = each(:nonstop, :two_stops, :to_dublin)
+  back = BackDraft { route: each(BackRoute.all), stay: each(0..12), pace: 0, wait: 3, style: :bare }
+  draft = Draft { route, start: 0, pace: 0, wait: 1, price: 0, style: :bare, back }
+  expect_as_modeled([draft], each(true, false))
 }
 
 // Among others, a trip with a long wait is nearly always beaten, and its wait isn't shown.
