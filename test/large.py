@@ -64,3 +64,32 @@ expect([{**nonstop(float("nan") if i % 2 else 100, i, 200), "supplier": "Café"}
 ends = ["DXB", "DEL"]
 expect([offer(1, [flight("EK1", ends[i % 2], i * 300, ends[1 - i % 2], 200) for i in range(COUNT)])],
        "1 kept, 0 invalid, 0 merged, 0 beaten")
+
+
+def pairing(price, out, back, stops=(0, 0)):
+    """A return trip, with `out` and `back` minutes to spare in each direction."""
+    def flights(origin, departs, spare, count):
+        return [flight(f"EK{i}", ends[(origin + i) % 2], departs + i * 300, ends[(origin + i + 1) % 2],
+                       LEAST + (spare if i == count else 0)) for i in range(count + 1)]
+
+    return {**offer(price, flights(0, 0, out, stops[0])),
+            "return": flights(1, 300 * COUNT, back, stops[1])}
+
+
+# One search pairs 300 outbounds with 300 returns. Each quicker pair is dearer, so all are kept.
+side = int((COUNT * 0.9) ** 0.5)
+pairs = [(out, back) for out in range(side) for back in range(side)]
+expect([pairing(1 + 2 * side - out - back, out, back) for out, back in pairs],
+       f"{len(pairs):,} kept, 0 invalid, 0 merged, 0 beaten")
+
+# The price goes by the outbound alone, so each outbound is kept with the quickest return.
+expect([pairing(1 + side - out, out, back) for out, back in pairs],
+       f"{side} kept, 0 invalid, 0 merged, {len(pairs) - side:,} beaten")
+
+# Each is quicker out and slower back than the one before, so none stands in for another.
+expect([pairing(1 + i, COUNT - i, i) for i in range(COUNT)],
+       f"{COUNT:,} kept, 0 invalid, 0 merged, 0 beaten")
+
+# One return trip has all the flights. Trying every pair of numbers of stops would take minutes.
+stops = COUNT // 4 * 2
+expect([pairing(1, 0, 0, (stops, stops))], "1 kept, 0 invalid, 0 merged, 0 beaten")
