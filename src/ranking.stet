@@ -235,10 +235,66 @@ fn Score.as_leader(self, index: Size) -> Leader {
   Leader { index, out: @counts.minutes, back: @counts.back_minutes }
 }
 
+// Whether each leader is in the front for its own market and stops, with its own minutes.
+spec fn are_well_filed(scores: [Score], leaders: Leaders) -> Bool {
+  every key, by_back_stops in leaders {
+    every back_stops, front in by_back_stops {
+      every leader in front.leaders {
+        leader.index < scores.size
+          and scores[leader.index].leader_key() == key
+          and scores[leader.index].counts.back_stops == back_stops
+          and scores[leader.index].as_leader(leader.index) == leader
+      }
+    }
+  }
+}
+
+spec fn is_leader(scores: [Score], leaders: Leaders, at: Int) -> Bool {
+  0 <= at < scores.size
+    and leaders.get(scores[at].leader_key()) is some(by_back_stops)
+    and by_back_stops.get(scores[at].counts.back_stops) is some(front)
+    and front.leaders.has(scores[at].as_leader(at))
+}
+
+// Whether `a` belongs in the same front as `b`, and is as quick in both directions.
+spec fn covers(a: Score, b: Score) -> Bool {
+  a.leader_key() == b.leader_key()
+    and a.counts.back_stops == b.counts.back_stops
+    and a.counts.minutes <= b.counts.minutes
+    and a.counts.back_minutes <= b.counts.back_minutes
+}
+
 fn find_winner(scores: [Score], leaders: Leaders, candidate: Score) -> Size? {
+  proved require are_well_filed(scores, leaders)
+  proved require every at in 0..scores.size {
+    if is_leader(scores, leaders, at) { scores[at].counts.price <= candidate.counts.price }
+  }
+
+  claim if result is some(winner) {
+    is_leader(scores, leaders, winner) and scores[winner].beats(candidate)
+  }
+
+  claim if result is none {
+    every at in 0..scores.size {
+      if is_leader(scores, leaders, at) { not scores[at].beats(candidate) }
+    }
+  }
+
   for stops in 0..candidate.counts.stops + 1 {
+    // No leader with fewer outbound stops beats the candidate.
+    invariant every at in 0..scores.size {
+      if is_leader(scores, leaders, at) and scores[at].counts.stops < stops {
+        not scores[at].beats(candidate)
+      }
+    }
+
     by_back_stops = leaders.get((candidate.market, stops)) else continue
     for _, front in by_back_stops {
+      invariant every back_stops, done in by_back_stops {
+        _rest.has(back_stops)
+          or every leader in done.leaders { not scores[leader.index].beats(candidate) }
+      }
+
       leader = front.quickest_back(candidate.counts.minutes) else continue
       if scores[leader.index].beats(candidate) { return leader.index }
     }
@@ -247,7 +303,26 @@ fn find_winner(scores: [Score], leaders: Leaders, candidate: Score) -> Size? {
   none
 }
 
-fn add_leader(edit leaders: Leaders, listed: Score, index: Size) {
+fn add_leader(scores: [Score], edit leaders: Leaders, index: Size) {
+  proved require index < scores.size and are_well_filed(scores, leaders)
+  proved require every at in 0..scores.size {
+    if is_leader(scores, leaders, at) and covers(scores[at], scores[index]) {
+      covers(scores[index], scores[at])
+    }
+  }
+
+  claim are_well_filed(scores, leaders) and is_leader(scores, leaders, index)
+  claim every at in 0..scores.size {
+    if is_leader(scores, leaders, at) { at == index or is_leader(scores, old leaders, at) }
+  }
+
+  claim every at in 0..scores.size {
+    if is_leader(scores, old leaders, at) {
+      is_leader(scores, leaders, at) or covers(scores[index], scores[at])
+    }
+  }
+
+  listed = scores[index]
   edit by_back_stops = leaders.get_or_insert(listed.leader_key(), Map())
   edit front = by_back_stops.get_or_insert(listed.counts.back_stops, Front.new())
   front.add(listed.as_leader(index))
@@ -287,6 +362,20 @@ fn judge(scores: [Score], firsts: [Size]) -> List<Verdict> {
   for at, candidate in scores {
     invariant verdicts.size == at
     invariant every done in 0..at { is_sound(scores, firsts, verdicts, done) }
+    invariant are_well_filed(scores, leaders)
+    invariant every leader in 0..scores.size {
+      if is_leader(scores, leaders, leader) { leader < at and verdicts[leader] is :listed }
+    }
+
+    // Each result has a leader that beats every later offer that it does.
+    invariant every done in 0..at {
+      if verdicts[done] is :listed and scores[done].market.has_contest() {
+        any leader in 0..at {
+          is_leader(scores, leaders, leader) and covers(scores[leader], scores[done])
+        }
+      }
+    }
+
     invariant none_beaten(scores, verdicts)
 
     if firsts[at] != at {
@@ -295,7 +384,7 @@ fn judge(scores: [Score], firsts: [Size]) -> List<Verdict> {
       verdicts.push(:beaten(winner))
     } else {
       verdicts.push(:listed)
-      if candidate.market.has_contest() { add_leader(edit leaders, candidate, at) }
+      if candidate.market.has_contest() { add_leader(scores, edit leaders, at) }
     }
   }
 
