@@ -211,6 +211,8 @@ pub spec fn can_be_flown(known: Airports, readings: Readings, entries: [FlightEn
 
 // Whether each direction that the offer has can be flown, with a long enough stay between them.
 pub spec fn can_be_taken(known: Airports, readings: Readings, entry: OfferEntry) -> Bool {
+  opaque
+
   can_be_flown(known, readings, entry.flights)
     and (entry.back.size == 0
       or (can_be_flown(known, readings, entry.back)
@@ -327,6 +329,8 @@ pub spec fn is_made_from(
   entry: OfferEntry,
   offer: Offer,
 ) -> Bool {
+  opaque
+
   offer.price == entry.price
     and offer.currency == entry.currency.upper_ascii()
     and is_meant(known, readings, entry.flights, offer.trip)
@@ -424,6 +428,16 @@ pub fn check_all(airports: Airports, inbox: Inbox) -> Batch {
   var batch = Batch { valid: [], rejected: [] }
   for at, offer in inbox.offers {
     invariant every done in batch.valid { done.label.number <= at }
+    invariant every done in batch.valid {
+      is_as_supplied(airports, inbox, done) and follows_table(airports, done)
+    }
+
+    invariant every done in batch.rejected {
+      done.problem is :malformed(_)
+        or (inbox.offers.get(done.label.number - 1) is some(:entry(_, entry))
+          and is_fair_about_speed(airports, inbox.readings, entry, done.problem))
+    }
+
     invariant every number in 1..=inbox.offers.size {
       batch.count_numbered(number) == if number <= at { 1 } else { 0 }
     }

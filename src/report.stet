@@ -105,7 +105,7 @@ fn result_of(offer: Offer, take other_offers: List<Quote>) -> Result {
   }
 
   trip = offer.trip
-  Result {
+  listed = Result {
     offer: offer.label,
     market: ranking.market(offer),
     price: offer.price,
@@ -116,6 +116,15 @@ fn result_of(offer: Offer, take other_offers: List<Quote>) -> Result {
     other_offers,
     back: offer.back.map(back => return_row(trip, back)),
   }
+
+  proof result_adds_up(listed, offer)
+  prove every known: Airports {
+    if offers.follows_table(known, offer) { rules.meets_minimums(known, listed) }
+  } by {
+    if offers.follows_table(known, offer) { result_is_sound(known, listed, offer) }
+  }
+
+  listed
 }
 
 // Returns, for each ranked offer, the ones that were merged into it.
@@ -134,6 +143,8 @@ fn merged_quotes(ranked: Ranking) -> List<List<Quote>> {
 }
 
 fn invalid_removal(rejection: Rejection) -> Removal {
+  claim rules.is_removal_of(result, rejection)
+
   reason = reasons.invalid(rejection.problem)
   Removal { offer: rejection.label, kind: :invalid, in_favor_of: none, reason }
 }
@@ -259,11 +270,15 @@ pub fn Report.of(known: Airports, take inbox: Inbox) -> Report {
 
   Batch { valid, rejected } = offers.check_all(known, inbox)
   drop(inbox)  // Keeping it would add half again to the peak memory.
+  spec batch = Batch { valid, rejected }
   ranked = Ranking.of(valid)
-  prove ranks_inbox(known, supplied, ranked) and offers.have_distinct_numbers(ranked.offers)
+  proof valid_offers_are_ranked(known, supplied, batch, ranked)
+  prove offers.have_distinct_numbers(ranked.offers)
   outcome = assemble(ranked, rejected)
   proof results_are_true(known, supplied, ranked, outcome.results)
   proof removals_are_true(known, supplied, ranked, rejected, outcome)
+  proof only_invalid_offers_are_called_so(known, supplied, ranked, rejected, outcome.removed)
+  proof no_result_beats_another(ranked, outcome.results)
   proof every_offer_has_stand_in(known, ranked, outcome.results)
   outcome
 }

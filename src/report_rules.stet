@@ -74,7 +74,7 @@ pub spec fn shows_offer(listed: Result, offer: Offer) -> Bool {
     }
 }
 
-spec fn total_minutes(flights: [FlightRow], layovers: [Layover]) -> Int {
+pub spec fn total_minutes(flights: [FlightRow], layovers: [Layover]) -> Int {
   flights.sum(row => row.minutes) + layovers.sum(wait => wait.minutes)
 }
 
@@ -88,7 +88,7 @@ pub spec fn adds_up(listed: Result) -> Bool {
 }
 
 // Whether each wait, as it's reported, meets what the table asks at the airports beside it.
-spec fn are_long_enough(known: Airports, flights: [FlightRow], layovers: [Layover]) -> Bool {
+pub spec fn are_long_enough(known: Airports, flights: [FlightRow], layovers: [Layover]) -> Bool {
   flights.size == layovers.size + 1 and every at, wait in layovers {
     (lands, leaves) = (flights[at].arrival.airport, flights[at + 1].departure.airport)
     known.by_code.get(lands) is some(from)
@@ -111,7 +111,7 @@ pub spec fn meets_minimums(known: Airports, listed: Result) -> Bool {
 
 // Whether each flight, as it's reported, takes at least the least time between the table's
 // airports.
-spec fn are_slow_enough(known: Airports, flights: [FlightRow]) -> Bool {
+pub spec fn are_slow_enough(known: Airports, flights: [FlightRow]) -> Bool {
   every row in flights {
     known.by_code.get(row.departure.airport) is some(from)
       and known.by_code.get(row.arrival.airport) is some(to)

@@ -11,6 +11,24 @@ spec fn ranks_inbox(known: Airports, inbox: Inbox, ranked: Ranking) -> Bool {
     }
 }
 
+proof fn valid_offers_are_ranked(known: Airports, inbox: Inbox, batch: Batch, ranked: Ranking) {
+  require every number in 1..=inbox.offers.size { batch.count_numbered(number) == 1 }
+  require every offer in batch.valid { offers.is_as_supplied(known, inbox, offer) }
+  require every rejection in batch.rejected { offers.is_invalid(known, inbox, rejection.label) }
+  require is_permutation(ranked.offers, batch.valid)
+  claim ranks_inbox(known, inbox, ranked)
+
+  prove every number in 1..=inbox.offers.size {
+    if offers.is_valid(known, inbox, number) {
+      any offer in batch.valid { offer.label.number == number }
+    }
+  } by {
+    prove batch.count_numbered(number) == 1
+    prove every rejection in batch.rejected { rejection.label.number != number }
+    prove batch.rejected.count(rejection => rejection.label.number == number) == 0
+  }
+}
+
 proof fn number_names_one_offer(known: Airports, inbox: Inbox, a: Offer, b: Offer) {
   require offers.is_as_supplied(known, inbox, a), offers.is_as_supplied(known, inbox, b)
   require a.label.number == b.label.number
@@ -50,10 +68,36 @@ proof fn listed_offer_is_sole_and_cheapest(
   }
 }
 
+proof fn direction_is_sound(known: Airports, rows: [FlightRow], trip: Trip) {
+  require rules.shows_flights(rows, trip), trips.follows_table(known, trip)
+  claim rules.are_long_enough(known, rows, trip.layovers)
+  claim rules.are_slow_enough(known, rows)
+}
+
+proof fn direction_adds_up(rows: [FlightRow], trip: Trip) {
+  require rules.shows_flights(rows, trip)
+  claim rules.total_minutes(rows, trip.layovers) == trip.minutes
+}
+
+proof fn result_adds_up(listed: Result, offer: Offer) {
+  require rules.shows_offer(listed, offer)
+  claim rules.adds_up(listed)
+
+  direction_adds_up(listed.flights, offer.trip)
+  if listed.back is some(row) and offer.back is some(back) { direction_adds_up(row.flights, back) }
+}
+
 proof fn result_is_sound(known: Airports, listed: Result, offer: Offer) {
   require rules.shows_offer(listed, offer), offers.follows_table(known, offer)
   claim rules.adds_up(listed) and rules.meets_minimums(known, listed)
   claim rules.meets_least_times(known, listed)
+  claim rules.meets_stay(known, listed)
+
+  result_adds_up(listed, offer)
+  direction_is_sound(known, listed.flights, offer.trip)
+  if listed.back is some(row) and offer.back is some(back) {
+    direction_is_sound(known, row.flights, back)
+  }
 }
 
 proof fn results_are_true(known: Airports, inbox: Inbox, ranked: Ranking, results: [Result]) {
@@ -72,6 +116,7 @@ proof fn results_are_true(known: Airports, inbox: Inbox, ranked: Ranking, result
   }
 
   claim every listed in results { rules.meets_least_times(known, listed) }
+  claim every listed in results { rules.meets_stay(known, listed) }
 
   prove every listed in results {
     every at in 0..ranked.offers.size {
@@ -80,6 +125,7 @@ proof fn results_are_true(known: Airports, inbox: Inbox, ranked: Ranking, result
           and rules.adds_up(listed)
           and rules.meets_minimums(known, listed)
           and rules.meets_least_times(known, listed)
+          and rules.meets_stay(known, listed)
       }
     }
   } by {
@@ -101,6 +147,42 @@ proof fn removals_are_true(
 
   claim every removal in outcome.removed {
     removal.kind == :invalid or rules.names_true_winner(known, inbox, removal, outcome.results)
+  }
+}
+
+proof fn only_invalid_offers_are_called_so(
+  known: Airports,
+  inbox: Inbox,
+  ranked: Ranking,
+  rejected: [Rejection],
+  removed: [Removal],
+) {
+  require ranks_inbox(known, inbox, ranked), rules.are_rejected_or_lost(removed, ranked, rejected)
+  require every rejection in rejected { offers.is_invalid(known, inbox, rejection.label) }
+  claim every removal in removed {
+    (removal.kind == :invalid) == not offers.is_valid(known, inbox, removal.offer.number)
+  }
+}
+
+proof fn beating_is_shown_truly(a: Result, b: Result, x: Offer, y: Offer) {
+  require rules.shows_offer(a, x), rules.shows_offer(b, y)
+  claim if rules.beats(a, b) { ranking.is_better(x, y) }
+}
+
+proof fn no_result_beats_another(ranked: Ranking, results: [Result]) {
+  require rules.are_listed(results, ranked)
+  claim every a in results {
+    every b in results { not rules.beats(a, b) }
+  } by {
+    prove every x in 0..ranked.offers.size {
+      every y in 0..ranked.offers.size {
+        if rules.is_result_for(a, ranked, x) and rules.is_result_for(b, ranked, y) {
+          not rules.beats(a, b)
+        }
+      }
+    } by {
+      beating_is_shown_truly(a, b, ranked.offers[x], ranked.offers[y])
+    }
   }
 }
 
