@@ -381,6 +381,8 @@ pub spec fn is_valid(known: Airports, inbox: Inbox, number: Int) -> Bool {
 
 // Whether the offer is a valid one from the inbox, with its supplier's own price and flights.
 pub spec fn is_as_supplied(known: Airports, inbox: Inbox, offer: Offer) -> Bool {
+  opaque
+
   is_valid(known, inbox, offer.label.number)
     and inbox.offers[offer.label.number - 1] is :entry(label, entry)
     and offer.label == label
@@ -428,9 +430,8 @@ pub fn check_all(airports: Airports, inbox: Inbox) -> Batch {
   var batch = Batch { valid: [], rejected: [] }
   for at, offer in inbox.offers {
     invariant every done in batch.valid { done.label.number <= at }
-    invariant every done in batch.valid {
-      is_as_supplied(airports, inbox, done) and follows_table(airports, done)
-    }
+    invariant every done in batch.valid { is_as_supplied(airports, inbox, done) }
+    invariant every done in batch.valid { follows_table(airports, done) }
 
     invariant every done in batch.rejected {
       done.problem is :malformed(_)
@@ -450,6 +451,8 @@ pub fn check_all(airports: Airports, inbox: Inbox) -> Batch {
           continue
         }
 
+        // Said of the one offer, this spares the invariant a long search.
+        prove is_as_supplied(airports, inbox, valid)
         batch.valid.push(valid)
       }
     }

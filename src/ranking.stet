@@ -361,8 +361,6 @@ fn judge(scores: [Score], firsts: [Size]) -> List<Verdict> {
   var leaders: Leaders = Map(), verdicts = List<Verdict>()
   for at, candidate in scores {
     invariant verdicts.size == at
-    invariant every done in 0..at { is_sound(scores, firsts, verdicts, done) }
-    invariant are_well_filed(scores, leaders)
     invariant every leader in 0..scores.size {
       if is_leader(scores, leaders, leader) { leader < at and verdicts[leader] is :listed }
     }

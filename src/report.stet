@@ -173,16 +173,6 @@ fn assemble(ranked: Ranking, rejected: [Rejection]) -> Report {
   var removed = rejected.map(rejection => invalid_removal(rejection))
   quotes = merged_quotes(ranked)
   for at, offer in ranked.offers {
-    invariant every listed in results {
-      any done in 0..at { rules.is_result_for(listed, ranked, done) }
-    }
-
-    invariant every done in 0..at {
-      if ranked.verdicts[done] is :listed {
-        any listed in results { rules.is_result_for(listed, ranked, done) }
-      }
-    }
-
     // Each removal so far is of a rejected offer, or of one that lost.
     invariant every removal in removed {
       (any rejection in rejected { rules.is_removal_of(removal, rejection) })
@@ -273,7 +263,6 @@ pub fn Report.of(known: Airports, take inbox: Inbox) -> Report {
   spec batch = Batch { valid, rejected }
   ranked = Ranking.of(valid)
   proof valid_offers_are_ranked(known, supplied, batch, ranked)
-  prove offers.have_distinct_numbers(ranked.offers)
   outcome = assemble(ranked, rejected)
   proof results_are_true(known, supplied, ranked, outcome.results)
   proof removals_are_true(known, supplied, ranked, rejected, outcome)
