@@ -168,3 +168,11 @@ test "a stay counts only the transfer that goes its way, and a least time only w
   to = Airport { code: "B", city: "B", clock: [], min_connection: 10 }
   expect (minimum_stay(from, to), minimum_stay(to, from), minimum_stay(from, from)) == (50, 10, 0)
 }
+
+test "rounding never gives a stay at one airport a least time" {
+  for hundredths in -9000..=9000 {
+    position = positions.Position { latitude: F64(hundredths) / 100.0, longitude: -0.45 }
+    airport = Airport { code: "A", city: "A", clock: [], min_connection: 0, position }
+    expect minimum_stay(airport, airport) == 0
+  }
+}
