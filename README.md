@@ -1,6 +1,6 @@
 # flightfilter
 
-Checks suppliers' flight offers against a table of airport clocks. It removes the impossible ones, merges those for the same flights, and drops those that another beats on price, duration and stops. It prints what's left, and a reason for each removal.
+Checks suppliers' flight offers, one way or return, against a table of airport clocks. It removes the impossible ones, merges those for the same flights, and drops those that another beats on price, duration and stops. It prints what's left, and a reason for each removal.
 
 Build it with `stet build`, which needs Go 1.23 or later and a C compiler. Keep the folder main.foreign beside the program. Then:
 
@@ -8,6 +8,15 @@ Build it with `stet build`, which needs Go 1.23 or later and a C compiler. Keep 
     tmp/main --airports examples/airports.json --json < examples/offers.json
 
 The first prints [examples/report.txt](examples/report.txt), which includes:
+
+    NYC to LON on 2027-03-10, back LON to NYC on 2027-03-17, in USD
+      820.00 USD; out 7h00m, nonstop; back 8h00m, nonstop  #10 Acme R1
+        out JFK 18:30 -> LHR 06:30+1
+          7h00m BA112 JFK 18:30 -> LHR 06:30+1
+        stay 6d 4h30m
+        back LHR 11:00 -> JFK 15:00
+          8h00m BA117 LHR 11:00 -> JFK 15:00
+        also 850.00 from #11 Skyway S1
 
     NYC to LON on 2027-03-13, in USD
       365.00 USD, 15h55m, 1 stop  JFK 11:00 -> LHR 07:55+1  #3 Acme A2
@@ -19,13 +28,18 @@ The first prints [examples/report.txt](examples/report.txt), which includes:
       #4 Acme A3: #2 (498.50 USD, 7h00m, nonstop) beats it (540.00 USD, 7h15m, nonstop)
       #5 Skyway S8: the connection at DUB has 0h30m, and needs 0h45m
       #6 Cheapo C1: "2027-03-13 22:00 XYZ" doesn't match the zone at JFK, which is then -05:00 EST
+      #14 Cheapo C3: the stay has 2h30m, and needs 3h00m
 
-`#3` is the offer's place in the file. `+1` counts local days from the day that the trip leaves, and can be `-1` across the date line. `--json` prints the same as one object, with `results` and `removed`.
+`#3` is the offer's place in the file. `+1` counts local days from the day that its own direction leaves, and can be `-1` across the date line. `--json` prints the same as one object, with `results` and `removed`. There a result's fields describe the outbound, and a return result ends with `return`, which has `date`, `from`, `to`, `stay_minutes`, `minutes`, `stops`, `flights` and `layovers`.
 
 It exits with 0 however many offers it removes, with 2 if the command line, the table or the list of offers can't be read, and with 3 if output was lost. A bad byte or value in an offer costs at most that offer. But a quote, bracket or comma that's missing or out of place can leave it unclear where the offer ends, and then the list can't be read.
 
 ## The offers
-A JSON list, as in [examples/offers.json](examples/offers.json). Each offer is one direction of travel, and has a `price`, a `currency`, its `flights` in order, and optionally a `supplier` and an `id`. Each flight has a `number`, the airports `from` and `to`, and the local times `departs` and `arrives`. Other fields are ignored.
+A JSON list, as in [examples/offers.json](examples/offers.json). Each offer has a `price`, a `currency`, its `flights` in order, and optionally a `return`, a `supplier` and an `id`. Each flight has a `number`, the airports `from` and `to`, and the local times `departs` and `arrives`. Other fields are ignored.
+
+`return` is a list of flights like `flights`, which is then the outbound, and the price covers both. Missing, `null` or `[]` means one way. Each direction is checked by itself, and has its own duration, stops and waits. The return may leave from any airport and end at any.
+
+The *stay* is the real minutes from the outbound's landing to the return's leaving. It needs the largest of both airports' minimum connections, the transfer from the first to the second if the table has one, and the least time between them if both have positions. Exactly that passes.
 
 A time has these parts, in any case, and Go's `time.Parse` reads the date, the clock and the offset:
 
@@ -45,7 +59,7 @@ A JSON object with an entry for each airport's code, as in [examples/airports.js
 |-|-|
 | `clock` | Its periods, which mustn't overlap. Each has an `offset` such as `-05:00`, and optionally an `abbreviation` and the instants `from` and `until` (RFC 3339). A period includes `from` but not `until`. |
 | `min_connection` | The fewest minutes in which to change flights there. |
-| `transfers`, optionally | The fewest minutes from landing here to leaving from each other airport. A change of airport needs an entry, and both airports' own minimums still apply. |
+| `transfers`, optionally | The fewest minutes from landing here to leaving from each other airport. A change of airport within one direction needs an entry, and both airports' own minimums still apply. |
 | `city`, optionally | A code that it shares with airports whose trips should compete with its own. |
 | `position`, optionally | Where it is, in degrees, as in `{"latitude": 40.64, "longitude": -73.78}`. Both numbers are needed. Latitude is from -90 to 90 and longitude from -180 to 180, ends included. |
 
@@ -59,20 +73,21 @@ A flight's *least time* is one minute for each 20 km of the great circle between
 ## What's proved
 The proofs start once the JSON has been decoded and Go has read the times. They end at the report's values, before those are laid out as text or JSON. They cover every run that gets that far, and don't rule out a crash. Most are stated on `Report.of`, in [src/report.stet](src/report.stet).
 
-Trips compete only in their own *market*: between the same two cities, leaving on the same local date, and priced in the same currency. One *beats* another there if it's no worse on price, duration and stops, and better on one. A trip that ends in the city where it began is never beaten.
+Trips compete only in their own *market*: priced in the same currency, with the same directions, each between the same two cities and leaving on the same local date. So one way never competes with a return. A trip's *counts* are its price and each direction's duration and stops, which makes three or five. One *beats* another in its market if it's no worse on every count, and better on one. A trip with a direction that ends in the city where it began is never beaten.
 
 - Each offer that's read from the file appears exactly once, as a result or as a removal.
 - A time is accepted exactly when one period of its own airport's clock fits it and all that was written about its zone. It gets that period's offset.
-- An offer is called invalid exactly when it's malformed, an airport or a time is unknown or in doubt, or it can't be flown. So no offer makes another invalid. It can be flown if it has flights, each lands at another airport after it leaves and takes at least its least time, and each connection meets its minimums.
+- An offer is called invalid exactly when it's malformed, an airport or a time is unknown or in doubt, or it can't be flown. So no offer makes another invalid. It can be flown if each of its directions has flights, each flight lands at another airport after it leaves and takes at least its least time, each connection meets its minimums, and any stay is as long as it needs.
 - No result has a flight that's quicker than the least time between its airports' positions in the supplied table. Working out that time from the two positions is only tested.
-- An offer is found too quick only if one of its own flights is. Putting that finding into the removal's words is only tested.
-- A result has its own offer's label, price, flights, airports, dates, clocks and offsets. Each day marker is the number of days from the trip's first local date to that time's.
-- Flight and layover minutes are the real minutes between those times, and add up exactly to the trip's length.
-- No result has a connection shorter than either airport's minimum in the supplied table, or than the transfer between them.
+- An offer is found too quick only if one of its own flights is, in the direction that's blamed. Putting that finding into the removal's words is only tested.
+- A result has its own offer's label, price, flights, airports, dates, clocks and offsets, and a return exactly when its offer has one. Each day marker is the number of days from its own direction's first local date to that time's.
+- Flight, layover and stay minutes are the real minutes between those times. In each direction, flights and layovers add up exactly to its duration.
+- No result has a connection, in either direction, that's shorter than either airport's minimum in the supplied table, or than the transfer between them.
+- No result's stay is shorter than either airport's minimum, any transfer from the first to the second, or the least time between their positions.
 - A wait is marked overnight exactly when four of its hours, by the local clock, lie between 22:00 and 06:00 of one night. It's marked as a change of airport exactly when the two airports differ.
-- A valid offer is dropped only by merging it into another for the same flights that costs no more, or because a result beats it. The removal names that other offer.
-- For every valid offer, some result in its market is no worse on price, duration and stops.
-- No result beats another. The same flights are a result at most once in each currency, at their lowest price.
+- A valid offer is dropped only by merging it into another with the same flights in each direction that costs no more, or because a result beats it. The removal names that other offer.
+- For every valid offer, some result in its market is no worse on every count.
+- No result beats another. The same flights, divided in the same place, are a result at most once in each currency, at their lowest price.
 - No table is accepted in which two periods of an airport's clock overlap.
 
 ## What's checked at run time
@@ -80,12 +95,12 @@ Go gives one answer for each time, with a year from 0 to 9999 and an offset of l
 
 ## What's only tested
 - The Go code that reads times. It's tried on every two-digit hour and minute of a clock and of an offset, and on three years of dates in each layout.
-- Cutting the list into offers, decoding each one's label, price and flights or finding it malformed, and decoding the table, its periods and its positions.
+- Cutting the list into offers, decoding each one's label, price, flights and return or finding it malformed, and decoding the table, its periods and its positions.
 - The least time between two positions, which is worked out in floating point, and which the proofs take on trust. It's compared with another formula all over the globe, and tried at the poles, across the date line, at opposite places and a meter on each side of every whole minute.
 - Giving flight numbers and airport codes one spelling. The proofs take those spellings on trust, so they don't show that a printed number is the supplier's, or that two ways of writing it are merged.
 - Which reason an invalid offer gets, beyond what's said above, and the wording of every reason.
-- The order of the results and the removals, which of two equally cheap offers is kept, and that a result lists each offer merged into it.
+- The order of the results and the removals, which of two equally cheap offers is kept, which of several winners is named, and that a result lists each offer merged into it.
 - Both layouts, and the exit codes. The results' text is compared with a slow model on generated offers. Only the marker's text, such as `+1`, is proved to read back as its number.
-- Speed. A file of 100,000 offers takes a second or two.
+- Speed. A file of 100,000 offers, or of 300 outbounds paired with 300 returns, takes a second or two. The slowest tried, 100,000 return trips in one market that are each quicker out and slower back than the last, takes about five.
 
 NOTES.md has the owner's decisions and the choices made where the spec is silent. REVIEWS.md has past reviews.
