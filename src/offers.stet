@@ -198,6 +198,8 @@ pub spec fn meant_flight(known: Airports, readings: Readings, entry: FlightEntry
 
 // Whether no time is in doubt, and a traveler could take each flight and make each connection.
 pub spec fn can_be_flown(known: Airports, readings: Readings, entries: [FlightEntry]) -> Bool {
+  opaque
+
   entries.size > 0
     and (every entry in entries {
       meant_flight(known, readings, entry) is some(flight) and trips.can_fly(flight)
@@ -375,14 +377,14 @@ fn check_offer(airports: Airports, readings: Readings, label: Label, entry: Offe
 
 // Whether the offer with this number is well formed and can be taken.
 pub spec fn is_valid(known: Airports, inbox: Inbox, number: Int) -> Bool {
+  opaque
+
   inbox.offers.get(number - 1) is some(:entry(_, entry))
     and can_be_taken(known, inbox.readings, entry)
 }
 
 // Whether the offer is a valid one from the inbox, with its supplier's own price and flights.
 pub spec fn is_as_supplied(known: Airports, inbox: Inbox, offer: Offer) -> Bool {
-  opaque
-
   is_valid(known, inbox, offer.label.number)
     and inbox.offers[offer.label.number - 1] is :entry(label, entry)
     and offer.label == label
@@ -433,6 +435,7 @@ pub fn check_all(airports: Airports, inbox: Inbox) -> Batch {
     invariant every done in batch.valid { is_as_supplied(airports, inbox, done) }
     invariant every done in batch.valid { follows_table(airports, done) }
 
+    invariant every done in batch.rejected { is_invalid(airports, inbox, done.label) }
     invariant every done in batch.rejected {
       done.problem is :malformed(_)
         or (inbox.offers.get(done.label.number - 1) is some(:entry(_, entry))

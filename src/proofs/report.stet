@@ -11,6 +11,18 @@ spec fn ranks_inbox(known: Airports, inbox: Inbox, ranked: Ranking) -> Bool {
     }
 }
 
+proof fn sorting_keeps_offers(known: Airports, inbox: Inbox, valid: [Offer], sorted: [Offer]) {
+  require is_permutation(sorted, valid)
+  require every offer in valid { offers.is_as_supplied(known, inbox, offer) }
+  claim every offer in sorted { offers.is_as_supplied(known, inbox, offer) }
+}
+
+proof fn sorting_keeps_numbers(valid: [Offer], sorted: [Offer], number: Int) {
+  require is_permutation(sorted, valid)
+  require valid.count(offer => offer.label.number == number) == 1
+  claim any offer in sorted { offer.label.number == number }
+}
+
 proof fn valid_offers_are_ranked(known: Airports, inbox: Inbox, batch: Batch, ranked: Ranking) {
   require every number in 1..=inbox.offers.size { batch.count_numbered(number) == 1 }
   require every offer in batch.valid { offers.is_as_supplied(known, inbox, offer) }
@@ -18,14 +30,16 @@ proof fn valid_offers_are_ranked(known: Airports, inbox: Inbox, batch: Batch, ra
   require is_permutation(ranked.offers, batch.valid)
   claim ranks_inbox(known, inbox, ranked)
 
+  sorting_keeps_offers(known, inbox, batch.valid, ranked.offers)
   prove every number in 1..=inbox.offers.size {
     if offers.is_valid(known, inbox, number) {
-      any offer in batch.valid { offer.label.number == number }
+      any offer in ranked.offers { offer.label.number == number }
     }
   } by {
     prove batch.count_numbered(number) == 1
     prove every rejection in batch.rejected { rejection.label.number != number }
     prove batch.rejected.count(rejection => rejection.label.number == number) == 0
+    sorting_keeps_numbers(batch.valid, ranked.offers, number)
   }
 }
 
@@ -34,6 +48,22 @@ proof fn number_names_one_offer(known: Airports, inbox: Inbox, a: Offer, b: Offe
   require a.label.number == b.label.number
   claim a.label == b.label and a.price == b.price and a.currency == b.currency
   claim identical(a.trip.flights, b.trip.flights)
+  claim (a.back is none) == (b.back is none)
+  claim if a.back is some(x) and b.back is some(y) { identical(x.flights, y.flights) }
+}
+
+proof fn same_flights_go_by_number(
+  known: Airports,
+  inbox: Inbox,
+  offer: Offer,
+  a: Offer,
+  b: Offer,
+) {
+  require offers.is_as_supplied(known, inbox, a), offers.is_as_supplied(known, inbox, b)
+  require a.label.number == b.label.number, ranking.same_flights(offer, b)
+  claim ranking.same_flights(offer, a)
+
+  number_names_one_offer(known, inbox, a, b)
 }
 
 proof fn listed_offer_is_sole_and_cheapest(
@@ -63,6 +93,7 @@ proof fn listed_offer_is_sole_and_cheapest(
       }
     } by {
       number_names_one_offer(known, inbox, ranked.offers[twin], other)
+      same_flights_go_by_number(known, inbox, offer, ranked.offers[twin], other)
       ranking.same_flights_are_merged_into_result(ranked, at, twin)
     }
   }
@@ -150,6 +181,17 @@ proof fn removals_are_true(
   }
 }
 
+proof fn rejected_number_is_invalid(
+  known: Airports,
+  inbox: Inbox,
+  rejected: [Rejection],
+  number: Int,
+) {
+  require every rejection in rejected { offers.is_invalid(known, inbox, rejection.label) }
+  require any rejection in rejected { rejection.label.number == number }
+  claim not offers.is_valid(known, inbox, number)
+}
+
 proof fn only_invalid_offers_are_called_so(
   known: Airports,
   inbox: Inbox,
@@ -161,6 +203,11 @@ proof fn only_invalid_offers_are_called_so(
   require every rejection in rejected { offers.is_invalid(known, inbox, rejection.label) }
   claim every removal in removed {
     (removal.kind == :invalid) == not offers.is_valid(known, inbox, removal.offer.number)
+  } by {
+    if removal.kind == :invalid {
+      prove any rejection in rejected { rejection.label.number == removal.offer.number }
+      rejected_number_is_invalid(known, inbox, rejected, removal.offer.number)
+    }
   }
 }
 
