@@ -17,12 +17,6 @@ proof fn sorting_keeps_offers(known: Airports, inbox: Inbox, valid: [Offer], sor
   claim every offer in sorted { offers.is_as_supplied(known, inbox, offer) }
 }
 
-proof fn sorting_keeps_numbers(valid: [Offer], sorted: [Offer], number: Int) {
-  require is_permutation(sorted, valid)
-  require valid.count(offer => offer.label.number == number) == 1
-  claim any offer in sorted { offer.label.number == number }
-}
-
 proof fn valid_offers_are_ranked(known: Airports, inbox: Inbox, batch: Batch, ranked: Ranking) {
   require every number in 1..=inbox.offers.size { batch.count_numbered(number) == 1 }
   require every offer in batch.valid { offers.is_as_supplied(known, inbox, offer) }
@@ -36,10 +30,7 @@ proof fn valid_offers_are_ranked(known: Airports, inbox: Inbox, batch: Batch, ra
       any offer in ranked.offers { offer.label.number == number }
     }
   } by {
-    prove batch.count_numbered(number) == 1
     prove every rejection in batch.rejected { rejection.label.number != number }
-    prove batch.rejected.count(rejection => rejection.label.number == number) == 0
-    sorting_keeps_numbers(batch.valid, ranked.offers, number)
   }
 }
 
@@ -50,20 +41,6 @@ proof fn number_names_one_offer(known: Airports, inbox: Inbox, a: Offer, b: Offe
   claim identical(a.trip.flights, b.trip.flights)
   claim (a.back is none) == (b.back is none)
   claim if a.back is some(x) and b.back is some(y) { identical(x.flights, y.flights) }
-}
-
-proof fn same_flights_go_by_number(
-  known: Airports,
-  inbox: Inbox,
-  offer: Offer,
-  a: Offer,
-  b: Offer,
-) {
-  require offers.is_as_supplied(known, inbox, a), offers.is_as_supplied(known, inbox, b)
-  require a.label.number == b.label.number, ranking.same_flights(offer, b)
-  claim ranking.same_flights(offer, a)
-
-  number_names_one_offer(known, inbox, a, b)
 }
 
 proof fn listed_offer_is_sole_and_cheapest(
@@ -93,7 +70,6 @@ proof fn listed_offer_is_sole_and_cheapest(
       }
     } by {
       number_names_one_offer(known, inbox, ranked.offers[twin], other)
-      same_flights_go_by_number(known, inbox, offer, ranked.offers[twin], other)
       ranking.same_flights_are_merged_into_result(ranked, at, twin)
     }
   }
