@@ -1,7 +1,9 @@
 # Notes
 
 ## Open questions
-None.
+- **Should an arrival that's only a clock be read when a clock change puts it in doubt?** Its ticket says that it means the first time after leaving that the clock shows it, and doesn't mention clock changes. Rule 1 says that a doubtful time is never guessed, so on just these inputs the offer is removed, as it is when the date is written:
+  - `01:30` on the night that the clocks go back, if the flight leaves before both. Taking the first could show a connection as an hour longer than it is.
+  - `02:30` on the night that they go forward, if the flight leaves before they skip it. Taking the next day's would add a day to the flight.
 
 ## Rules that must always hold
 1. A time is read on its airport's own clock. A zone that the table doesn't confirm never passes as universal time, and a doubtful time is never guessed.
@@ -14,6 +16,8 @@ None.
 8. No result has a flight that's quicker than its least time.
 9. An offer is removed as too quick only if one of its own flights is.
 10. No result's stay is shorter than it needs.
+11. A flight whose arrival is only a clock lands after it leaves, with its arrival airport's clock showing that time.
+12. Reading clocks without dates makes no difference to a file in which every time has its date.
 
 ## Other rules
 The owner has decided these:
@@ -28,9 +32,14 @@ The owner has decided these:
 - Overnight goes by the local clock, also on the night that it changes. Hours that the clocks skip count, and those they repeat count once, so on that night a wait of 3h00m can be overnight, and one of 4h59m not.
 - A list in which it's unclear where an offer ends stops the run with 2. It's clear if the offer's brackets pair up, and between two commas it has at most one name and one string, list or object, as with `"price": 1,310.50`. Two neighbors that are both damaged can look like one such offer, and then share one removal.
 - `0:30 AM` is read.
+- An arrival that's only a clock means the first time, strictly after the flight leaves, that its airport's clock shows it. If that's too quick, no later day is tried. A reason quotes it as it was written.
+- A departure without a date is in no known layout, and nor is a clock without a date that has anything after it.
 
 These were chosen where the spec is silent:
 - A time with no zone is removed if the clocks skip or repeat it. So is one outside the table's periods.
+- For an arrival that's only a clock, the table has to cover its airport from the flight's leaving to its landing, or the first showing isn't known. Otherwise it's outside the table's dates, as is one that falls outside the years 0 to 9999.
+- If a flight leaves at or after the first showing of a repeated time, and before the second, that clock alone means the second.
+- A departure such as `18:30:15` is removed for having no date, and not for its seconds.
 - An abbreviation that the table doesn't give for that airport and date removes the offer, even beside a right offset. `Z`, `UT`, `UTC` and `GMT` mean +00:00.
 - A time is removed if it has seconds, a wrong weekday, a two-digit year or a date such as 03/10/2027.
 - So is one that contradicts itself, as `0:30 PM` does, or whose offset is out of range, as `-04:60` and `+24:00` are.
