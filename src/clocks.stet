@@ -1,6 +1,6 @@
 // An airport's clock, and the rule that checks a written time against it.
 import time
-import ./written_times { Offset, Wall, Written }
+import ./written_times { Offset, TimeOfDay, Wall, Written }
 
 // A stretch of time in which a clock keeps one offset. Its ends are in minutes since 1970 in
 // universal time. It includes `from` but not `until`, and an end that's none is open.
@@ -71,7 +71,7 @@ pub fn offset_text(offset: Offset) -> Text {
 pub type Doubt = not_in_table | skipped | repeated | wrong_zone(expected: Period)
 
 // Whether the clock shows `wall` at some instant of the period.
-fn Period.shows(self, wall: Wall) -> Bool {
+fn Period.shows(self, wall: Int) -> Bool {
   instant = wall - @offset
   if @from is some(from) and instant < from { return false }
   if @until is some(until) and instant >= until { return false }
@@ -85,7 +85,7 @@ fn Period.confirms(self, written: Written) -> Bool {
 }
 
 // Whether the clock jumps over `wall` as the period ends.
-fn Period.ends_by_skipping(self, wall: Wall, clock: [Period]) -> Bool {
+fn Period.ends_by_skipping(self, wall: Int, clock: [Period]) -> Bool {
   change = @until else return false
   next = clock.first_where(period => period.from == change) else return false
   wall - next.offset < change <= wall - @offset
@@ -140,5 +140,32 @@ pub fn resolve(clock: [Period], written: Written) -> LocalTime {
   }
 
   if clock.any(period => period.ends_by_skipping(wall, clock)) { fail Doubt.skipped }
+  fail Doubt.not_in_table
+}
+
+// Finds the first time after the instant `leaves` that the clock shows this time of day. It's in
+// doubt if the clocks skip it on the way, if they go back and show it again, or if the table
+// doesn't say what they show until then.
+pub fn resolve_after(clock: [Period], leaves: Int, time_of_day: TimeOfDay) -> LocalTime {
+  var reached = leaves  // The clock is known from `leaves` until here, and hasn't shown it.
+  for period in clock {
+    if period.until is some(until) and until <= reached { continue }
+    if period.from is some(from) and from > reached { break }
+
+    earliest = max(reached, leaves + 1) + period.offset
+    wall = earliest + (time_of_day - earliest).floor_mod(minutes_per_day)
+    if period.shows(wall) {
+      if clock.any(later => later.offset < period.offset and later.shows(wall)) {
+        fail Doubt.repeated
+      }
+
+      in_calendar = Wall.of(wall) else fail Doubt.not_in_table
+      return LocalTime { wall: in_calendar, offset: period.offset }
+    }
+
+    if period.ends_by_skipping(wall, clock) { fail Doubt.skipped }
+    reached = period.until else panic("a period with no end shows every later time")
+  }
+
   fail Doubt.not_in_table
 }

@@ -6,6 +6,9 @@
 // A clock's reading, in minutes since it showed 1970-01-01 00:00. It's in the years 0 to 9999.
 pub type Wall = Int where -1_036_120_320 <= it < 4_223_371_680
 
+// A clock's reading with no date, in minutes since midnight.
+pub type TimeOfDay = Int where 0 <= it < 1440
+
 // Minutes ahead of universal time. It's less than a day either way.
 pub type Offset = Int where -1440 < it < 1440
 
