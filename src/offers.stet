@@ -2,7 +2,7 @@
 import json { Json }
 import unicode
 import ./airports { Airports }
-import ./clocks { Doubt }
+import ./clocks { Doubt, LocalTime }
 import ./json_errors
 import ./trips { Event, Flight, Impossible, ShortStay, Trip }
 import ./written_times { Flaw, GoTime, Reading }
@@ -262,7 +262,14 @@ spec fn is_fair_about_speed(
   }
 }
 
-fn check_event(airports: Airports, readings: Readings, written_code: Str, text: Str) -> Event {
+// For an arrival, `leaves` is when its flight does, which lets it be a clock alone.
+fn check_event(
+  airports: Airports,
+  readings: Readings,
+  written_code: Str,
+  text: Str,
+  leaves: LocalTime?,
+) -> Event {
   claim succeeds == (meant_event(airports, readings, written_code, text) is not none)
   claim if succeeds {
     identical(meant_event(airports, readings, written_code, text), some(result))
@@ -272,12 +279,14 @@ fn check_event(airports: Airports, readings: Readings, written_code: Str, text: 
 
   code = normal_code(written_code)
   airport = airports.by_code.get(code) else fail Problem.unknown_airport(written_code)
-  written = match (readings.get(text) else panic("every time was sent to Go")) {
-    :time(written) => written
-    :flawed(flaw) => fail Problem.unreadable_time(text, flaw)
-  }
-
-  time = clocks.resolve(airport.clock, written) catch doubt {
+  reading = readings.get(text) else panic("every time was sent to Go")
+  time = match (reading, leaves) {
+    (:time(written), _) => clocks.resolve(airport.clock, written)
+    (:clock(shown), some(start)) => clocks.resolve_after(airport.clock, start.instant(), shown)
+    (:clock_with_seconds, some(_)) => fail Problem.unreadable_time(text, :has_seconds)
+    (:clock(_) | :clock_with_seconds, none) => fail Problem.unreadable_time(text, :unknown_layout)
+    (:flawed(flaw), _) => fail Problem.unreadable_time(text, flaw)
+  } catch Doubt(doubt) {
     fail Problem.doubtful_time(text, code, doubt)
   }
 
@@ -294,11 +303,9 @@ fn check_flight(airports: Airports, readings: Readings, entry: FlightEntry) -> F
     trips.is_in_table(airports, result.departure) and trips.is_in_table(airports, result.arrival)
   }
 
-  Flight {
-    number: normal_flight_number(entry.number),
-    departure: check_event(airports, readings, entry.from, entry.departs),
-    arrival: check_event(airports, readings, entry.to, entry.arrives),
-  }
+  departure = check_event(airports, readings, entry.from, entry.departs, leaves: none)
+  arrival = check_event(airports, readings, entry.to, entry.arrives, leaves: departure.time)
+  Flight { number: normal_flight_number(entry.number), departure, arrival }
 }
 
 fn check_trip(airports: Airports, readings: Readings, entries: [FlightEntry]) -> Trip {

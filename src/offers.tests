@@ -210,3 +210,25 @@ test "a return doesn't make up for an empty outbound" {
   expect problem_after(good, with_return(home).replace(`"flights"`, `"flights": [], "legs"`))
     == :impossible(:no_flights)
 }
+
+test "an arrival that's only a clock is the same as one in full, in either direction" {
+  in_full = with_return(home)
+  bare = in_full.replace("2027-03-11T06:30:00Z", "6:30 am").replace("2027-03-17 15:00", "15:00")
+  expect checked([bare]).valid == [checked([in_full]).valid[0]]
+}
+
+test "a departure without a date is in no known layout, with seconds or without" {
+  departs = each("19:05", "18:30:15")
+  expect problem_after("10 Mar 2027 6:30 PM EST", departs)
+    == :unreadable_time(departs, :unknown_layout)
+}
+
+expect problem_after("2027-03-11T06:30:00Z", "06:30:15")
+  == :unreadable_time("06:30:15", :has_seconds)
+
+test "a clock that several arrivals share is dated from each one's own departure" {
+  bare = good.replace("2027-03-11T06:30:00Z", "06:30")
+  batch = checked([bare, bare.replace("10 Mar", "12 Mar")])
+  expect batch.valid.map(offer => "{offer.trip.arrival().time.date()}")
+    == ["2027-03-11", "2027-03-13"]
+}

@@ -12,9 +12,13 @@ import (
 	"time"
 )
 
+const clockShape = `\d\d?:\d\d(?::\d\d(?:\.\d+)?)?(?: ?[AP]M\b)?`
+
+var clockAlone = regexp.MustCompile(`^` + clockShape + `$`)
+
 var shape = regexp.MustCompile(`^(?:(?P<weekday>MON|TUE|WED|THU|FRI|SAT|SUN),? )?` +
 	`(?P<date>.+?)(?:T|,? )` +
-	`(?P<clock>\d\d?:\d\d(?::\d\d(?:\.\d+)?)?(?: ?[AP]M\b)?)` +
+	`(?P<clock>` + clockShape + `)` +
 	`(?: ?(?:UTC|GMT)?(?P<offset>[+-][\d:]+))?` +
 	`(?: ?(?P<name>[A-Z]+|\([A-Z]+\)))?$`)
 
@@ -49,15 +53,16 @@ func Parse(texts []string) []Reading {
 }
 
 func read(text string) Reading {
-	parts := shape.FindStringSubmatch(strings.ToUpper(strings.Join(strings.Fields(text), " ")))
+	text = strings.ToUpper(strings.Join(strings.Fields(text), " "))
+	parts := shape.FindStringSubmatch(text)
 	if parts == nil {
-		return ReadingFlawed{FlawUnknownLayout}
+		return readClockAlone(text)
 	}
 	part := func(name string) string { return parts[shape.SubexpIndex(name)] }
 
 	date, isDate := parseAny(dateLayouts, part("date"))
-	clock, isClock := parseAny(clockLayouts, strings.ReplaceAll(part("clock"), " ", ""))
-	if !isDate || !isClock || zeroHourPM.MatchString(part("clock")) {
+	timeOfDay, isClock := parseClock(part("clock"))
+	if !isDate || !isClock {
 		return ReadingFlawed{FlawUnknownLayout}
 	}
 	if hasSeconds.MatchString(part("clock")) {
@@ -67,7 +72,7 @@ func read(text string) Reading {
 		return ReadingFlawed{FlawWrongWeekday}
 	}
 
-	written := Written{Wall: int(date.Unix()/60) + clock.Hour()*60 + clock.Minute()}
+	written := Written{Wall: int(date.Unix()/60) + timeOfDay}
 	if offset := part("offset"); offset != "" {
 		minutes, isOffset := parseOffset(offset)
 		if !isOffset {
@@ -85,6 +90,23 @@ func read(text string) Reading {
 		written.Abbreviation = &name
 	}
 	return ReadingTime{written}
+}
+
+func readClockAlone(text string) Reading {
+	timeOfDay, isClock := parseClock(text)
+	if !isClock || !clockAlone.MatchString(text) {
+		return ReadingFlawed{FlawUnknownLayout}
+	}
+	if hasSeconds.MatchString(text) {
+		return ReadingClockWithSeconds{}
+	}
+	return ReadingClock{timeOfDay}
+}
+
+// parseClock returns the minutes since midnight in a clock such as "19:05" or "7:05 PM".
+func parseClock(text string) (minutes int, ok bool) {
+	parsed, ok := parseAny(clockLayouts, strings.ReplaceAll(text, " ", ""))
+	return parsed.Hour()*60 + parsed.Minute(), ok && !zeroHourPM.MatchString(text)
 }
 
 // parseOffset returns the minutes in an offset such as "-05:00" or "+3".

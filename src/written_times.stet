@@ -20,7 +20,8 @@ pub data Written {
 
 pub type Flaw = unknown_layout | has_seconds | wrong_weekday | two_offsets
 
-pub type Reading = time(Written) | flawed(Flaw)
+// A clock alone will only do for an arrival, so only there are its seconds the flaw.
+pub type Reading = time(Written) | clock(TimeOfDay) | clock_with_seconds | flawed(Flaw)
 
 pub port GoTime {
   parse(texts: [Text]) readonly -> List<Reading>

@@ -56,7 +56,6 @@ test "12 AM is midnight and 12 PM is noon" {
 test "what would take a guess isn't read" {
   text = each(
     "",
-    "19:05",
     "2027-03-10",
     "03/10/2027 19:05",
     "10 Mar 27 19:05",
@@ -79,6 +78,32 @@ expect read("2027-03-10 19:05:00.5") == :flawed(:has_seconds)
 expect read("2027-03-10 19:05:00.0000000001") == :flawed(:has_seconds)
 expect read("Thu, 10 Mar 2027 19:05") == :flawed(:wrong_weekday)
 expect read("2027-03-10 19:05 +0200 UTC") == :flawed(:two_offsets)
+
+test "a clock alone is read in every layout" {
+  text = each("19:05", "19:05:00", "19:05:00.000", "7:05 PM", " 07:05pm ", "7:05:00\u{a0} PM")
+  expect read(text) == :clock(19 * 60 + 5)
+}
+
+test "a clock without a date isn't read with anything else" {
+  text = each(
+    "19:05 GMT",
+    "19:05Z",
+    "19:05+1",
+    "19:05 -05:00",
+    "7:05 PM EST",
+    "19:05:30 GMT",
+    "19:05:00,0",
+    "19: 05",
+    "T19:05",
+    "Wed 19:05",
+    "1905",
+    "7 PM",
+    "24:00:30",
+  )
+  expect read(text) == :flawed(:unknown_layout)
+}
+
+expect read(each("19:05:30", "7:05:01 PM", "19:05:00.0000000001")) == :clock_with_seconds
 
 // time.Parse lets some numbers run past their range, so these tests try every one.
 
@@ -116,6 +141,23 @@ test "a clock is read only if its hour and minute are in range" {
   }
 
   expect_readings(cases)
+}
+
+test "a clock alone is read only if its hour and minute are in range" {
+  (half, width, seconds) = (each("", " AM", " PM"), each(1, 2), each("", ":00"))
+  texts = List.filled_by(
+    10_000,
+    at => "{(at / 100).zero_pad(width)}:{(at % 100).zero_pad(2)}{seconds}{half}",
+  )
+  for at, reading in GoTime.parse(texts) {
+    expected: Reading = if at % 100 < 60 and hour_of_day(half, at / 100) is some(hour) {
+      :clock(hour * 60 + at % 100)
+    } else {
+      :flawed(:unknown_layout)
+    }
+
+    expect (texts[at], reading) == (texts[at], expected)
+  }
 }
 
 test "an offset is read only if its hours and minutes are in range" {
