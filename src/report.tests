@@ -23,7 +23,7 @@ table BackRoute | codes: Str        | least_wait: Int? {
   loops         | "LGW DUB DUB LHR" | 45
 }
 
-type Style = bare | offset | abbreviation | unknown_zone
+type Style = bare | offset | abbreviation | unknown_zone | timetable
 type Choice = Int where 0 <= it <= 2
 type Pace = Int where 0 <= it <= 4
 type Wait = Int where 0 <= it <= 3
@@ -114,10 +114,12 @@ fn Direction.day_of_month(self, at: Int) -> Int {
   @local(at)[8..10].to_int() else panic("it's a day")
 }
 
+// A timetable gives an arrival's clock alone. No flight here lasts a day, so it means the same.
 fn Direction.written(self, at: Int) -> Text {
+  if @style == :timetable and at % 2 == 1 { return @local(at)[11..] }
   (_, offset, abbreviation) = zone_at(@codes()[at], @instants()[at])
   @local(at) + match @style {
-    :bare => ""
+    :bare | :timetable => ""
     :offset => offset
     :abbreviation => " {abbreviation}"
     :unknown_zone => " XST"
@@ -432,4 +434,12 @@ test "each kind of stay, by itself, agrees with the model" {
 test "each kind of trip, by itself, agrees with the model" {
   (route, start, pace, wait) = (each(Route.all), each(0..3), each(0..5), each(0..4))
   expect_as_modeled([Draft { route, start, pace, wait, price: 0, style: :bare }], each(true, false))
+}
+
+test "each kind of return trip from a timetable agrees with the model, and merges with its twin" {
+  (route, back_route, pace) = (each(Route.all), each(BackRoute.all), each(0, 3, 4))
+  back = BackDraft { route: back_route, stay: 0, pace, wait: 3, style: :timetable }
+  bare = Draft { route, start: 0, pace, wait: 3, price: 0, style: :timetable, back }
+  in_full = Draft { ..bare, style: :offset, back: BackDraft { ..back, style: :offset } }
+  expect_as_modeled([bare, in_full], has_positions: true)
 }
