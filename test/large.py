@@ -65,6 +65,12 @@ ends = ["DXB", "DEL"]
 expect([offer(1, [flight("EK1", ends[i % 2], i * 300, ends[1 - i % 2], 200) for i in range(COUNT)])],
        "1 kept, 0 invalid, 0 merged, 0 beaten")
 
+# Each leaves at its own minute, and is offered again with only a clock for its arrival.
+in_full = [flight("EK1", "DXB", i, "DEL", 200) for i in range(half)]
+clock_alone = [{**leg, "arrives": leg["arrives"][-len("06:30 AM"):]} for leg in in_full]
+expect([offer(100, [leg]) for leg in in_full + clock_alone],
+       f"{half:,} kept, 0 invalid, {half:,} merged, 0 beaten")
+
 
 def pairing(price, out, back, stops=(0, 0)):
     """A return trip, with `out` and `back` minutes to spare in each direction."""
