@@ -18,7 +18,7 @@ pub data Airport {
 
 pub type Airports { pub readonly by_code: Map<Text, Frozen<Airport>> }
   claim every code, airport in @by_code {
-    airport.code == code and clocks.has_no_overlap(airport.clock)
+    airport.code == code and clocks.is_in_order(airport.clock)
   }
 
 pub data BadTable { message: Text }
@@ -58,12 +58,8 @@ fn whole_minutes(code: Str, end: Moment?) -> Int? {
   moment.micros() / 60_000_000
 }
 
-spec fn is_forward(period: Period) -> Bool {
-  if period.from is some(start) and period.until is some(end) { start < end } else { true }
-}
-
 fn read_period(code: Str, entry: PeriodEntry) -> Period {
-  claim if succeeds { is_forward(result) }
+  claim if succeeds { clocks.is_forward(result) }
 
   offset = parse_offset(entry.offset)
     else fail BadTable { message: "{code}: {json.quote(entry.offset)} isn't an offset like -05:00" }
@@ -81,9 +77,7 @@ fn ends_before(first: Period, second: Period) -> Bool {
 }
 
 fn read_clock(code: Str, entries: [PeriodEntry]) -> List<Period> {
-  claim if succeeds {
-    result.size == entries.size and clocks.has_no_overlap(result)
-  }
+  claim if succeeds { result.size == entries.size and clocks.is_in_order(result) }
 
   if entries.is_empty() {
     fail BadTable { message: "{code}: its clock has no periods" }

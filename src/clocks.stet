@@ -20,6 +20,14 @@ pub spec fn has_no_overlap(clock: [Period]) -> Bool {
   }
 }
 
+pub spec fn is_forward(period: Period) -> Bool {
+  if period.from is some(start) and period.until is some(end) { start < end } else { true }
+}
+
+pub spec fn is_in_order(clock: [Period]) -> Bool {
+  has_no_overlap(clock) and every period in clock { is_forward(period) }
+}
+
 // A reading of an airport's clock, with the offset that was in force.
 pub data LocalTime { wall: Wall, offset: Offset }
 
@@ -143,12 +151,90 @@ pub fn resolve(clock: [Period], written: Written) -> LocalTime {
   fail Doubt.not_in_table
 }
 
+spec fn includes(period: Period, instant: Int) -> Bool {
+  (period.from else instant) <= instant < (period.until else (instant + 1))
+}
+
+spec fn is_known_at(clock: [Period], instant: Int) -> Bool {
+  any period in clock { includes(period, instant) }
+}
+
+// The minutes until a clock that shows `wall`, and never changes, shows this time of day.
+spec fn minutes_until(wall: Int, time_of_day: Int) -> Int { (time_of_day - wall).floor_mod(1440) }
+
+// The first instant after `leaves` at which the period shows this time of day, if it lasts.
+spec fn next_showing(period: Period, leaves: Int, time_of_day: Int) -> Int {
+  start = max(period.from else leaves, leaves + 1)
+  start + minutes_until(start + period.offset, time_of_day)
+}
+
+// Whether the clocks jump over this time of day, at a change after `leaves` and by `lands`.
+spec fn is_skipped(clock: [Period], leaves: Int, lands: Int, time_of_day: Int) -> Bool {
+  any before in clock {
+    any after in clock {
+      before.until is some(change)
+        and after.from == change
+        and leaves < change <= lands
+        and minutes_until(change + before.offset, time_of_day) < after.offset - before.offset
+    }
+  }
+}
+
+// Whether the clocks go back after the instant `lands`, and show the same date and time again.
+spec fn is_repeated(clock: [Period], lands: Int, wall: Int) -> Bool {
+  any period in clock {
+    wall - period.offset > lands and includes(period, wall - period.offset)
+  }
+}
+
+// The arrival that a clock alone means, or none if that's in doubt.
+pub spec fn meaning_after(clock: [Period], leaves: Int, time_of_day: Int) -> LocalTime? {
+  first =
+    try clock.first_where(period => includes(period, next_showing(period, leaves, time_of_day)))
+  lands = next_showing(first, leaves, time_of_day)
+  wall = lands + first.offset
+  if not (every instant in leaves..lands { is_known_at(clock, instant) }) { return none }
+  if is_skipped(clock, leaves, lands, time_of_day) or is_repeated(clock, lands, wall) {
+    return none
+  }
+
+  LocalTime { wall: try Wall.of(wall), offset: first.offset }
+}
+
 // Finds the first time after the instant `leaves` that the clock shows this time of day. It's in
 // doubt if the clocks skip it on the way, if they go back and show it again, or if the table
 // doesn't say what they show until then.
 pub fn resolve_after(clock: [Period], leaves: Int, time_of_day: TimeOfDay) -> LocalTime {
+  proved require is_in_order(clock)
+  claim succeeds == (meaning_after(clock, leaves, time_of_day) is not none)
+  claim if succeeds { meaning_after(clock, leaves, time_of_day) == result }
+
+  // I land after I leave, with the airport's clock showing that time.
+  claim if succeeds {
+    result.instant() > leaves
+      and result.wall.floor_mod(1440) == time_of_day
+      and keeps(clock, result)
+  }
+
+  // I'm never kept in the air past an earlier showing of it.
+  claim if succeeds {
+    every period in clock {
+      every instant in leaves + 1..result.instant() {
+        if includes(period, instant) { (instant + period.offset).floor_mod(1440) != time_of_day }
+      }
+    }
+  }
+
   var reached = leaves  // The clock is known from `leaves` until here, and hasn't shown it.
-  for period in clock {
+  for at, period in clock {
+    invariant reached == leaves or (reached > leaves and at > 0 and clock[at - 1].until == reached)
+    invariant every done in clock[..at] {
+      done.until is some(end) and end <= reached and end <= next_showing(done, leaves, time_of_day)
+    }
+
+    invariant every instant in leaves..reached { is_known_at(clock, instant) }
+    invariant not is_skipped(clock, leaves, reached, time_of_day)
+
     if period.until is some(until) and until <= reached { continue }
     if period.from is some(from) and from > reached { break }
 

@@ -181,19 +181,29 @@ fn normal_flight_number(written: Str) -> Text {
 
 fn normal_code(written: Str) -> Text { unicode.trim_where(written, is_unseen).upper_ascii() }
 
-// What a supplier means by an airport and a time there, or none if that's in doubt.
-pub spec fn meant_event(known: Airports, readings: Readings, code: Str, text: Str) -> Event? {
+// What a supplier means by an airport and a time there, or none if that's in doubt. For an arrival,
+// `leaves` is when its flight does.
+pub spec fn meant_event(
+  known: Airports,
+  readings: Readings,
+  code: Str,
+  text: Str,
+  leaves: LocalTime?,
+) -> Event? {
   airport = try known.by_code.get(normal_code(code))
-  :time(written) = try readings.get(text) else return none
-  Event { airport, time: try clocks.meaning(airport.clock, written) }
+  time = match (try readings.get(text)) {
+    :time(written) => try clocks.meaning(airport.clock, written)
+    :clock(shown) => try clocks.meaning_after(airport.clock, (try leaves).instant(), shown)
+    :clock_with_seconds | :flawed(_) => return none
+  }
+
+  Event { airport, time }
 }
 
 pub spec fn meant_flight(known: Airports, readings: Readings, entry: FlightEntry) -> Flight? {
-  Flight {
-    number: normal_flight_number(entry.number),
-    departure: try meant_event(known, readings, entry.from, entry.departs),
-    arrival: try meant_event(known, readings, entry.to, entry.arrives),
-  }
+  departure = try meant_event(known, readings, entry.from, entry.departs, leaves: none)
+  arrival = try meant_event(known, readings, entry.to, entry.arrives, leaves: departure.time)
+  Flight { number: normal_flight_number(entry.number), departure, arrival }
 }
 
 // Whether no time is in doubt, and a traveler could take each flight and make each connection.
@@ -270,9 +280,9 @@ fn check_event(
   text: Str,
   leaves: LocalTime?,
 ) -> Event {
-  claim succeeds == (meant_event(airports, readings, written_code, text) is not none)
+  claim succeeds == (meant_event(airports, readings, written_code, text, leaves) is not none)
   claim if succeeds {
-    identical(meant_event(airports, readings, written_code, text), some(result))
+    identical(meant_event(airports, readings, written_code, text, leaves), some(result))
   }
 
   claim if succeeds { trips.is_in_table(airports, result) }
