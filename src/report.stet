@@ -232,6 +232,10 @@ pub fn Report.of(known: Airports, take inbox: Inbox) -> Report {
   // No result's stay is shorter than it needs.
   claim every listed in result.results { rules.meets_stay(known, listed) }
 
+  // A flight whose arrival is only a clock lands after it leaves, with its airport's clock showing
+  // that time.
+  claim every listed in result.results { rules.meets_clocks(known, supplied, listed) }
+
   // An offer is called invalid exactly when it is.
   claim every removal in result.removed {
     (removal.kind == :invalid) == not offers.is_valid(known, supplied, removal.offer.number)
@@ -265,6 +269,7 @@ pub fn Report.of(known: Airports, take inbox: Inbox) -> Report {
   proof valid_offers_are_ranked(known, supplied, batch, ranked)
   outcome = assemble(ranked, rejected)
   proof results_are_true(known, supplied, ranked, outcome.results)
+  proof results_meet_clocks(known, supplied, ranked, outcome.results)
   proof removals_are_true(known, supplied, ranked, rejected, outcome)
   proof only_invalid_offers_are_called_so(known, supplied, ranked, rejected, outcome.removed)
   proof no_result_beats_another(ranked, outcome.results)

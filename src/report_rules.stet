@@ -1,8 +1,8 @@
 // The terms in which report.stet claims that the report is true. None of this runs.
 import time
 import ./airports { Airports }
-import ./clocks
-import ./offers { Inbox, Offer, Rejection }
+import ./clocks { LocalTime }
+import ./offers { FlightEntry, Inbox, Offer, Readings, Rejection }
 import ./ranking { Ranking }
 import ./report { EventRow, FlightRow, Quote, Removal, Result, ReturnRow }
 import ./trips { Event, Flight, Layover, Trip }
@@ -132,6 +132,40 @@ pub spec fn meets_stay(known: Airports, listed: Result) -> Bool {
     and known.by_code.get(lands.arrival.airport) is some(from)
     and known.by_code.get(leaves.departure.airport) is some(to)
     and trips.is_long_enough_stay(from, to, back.stay_minutes)
+}
+
+// Whether the flight, as it's reported, lands after it leaves, when its airport's clock shows this.
+pub spec fn lands_at(known: Airports, row: FlightRow, time_of_day: Int) -> Bool {
+  row.minutes > 0
+    and clocks.spells_minutes(row.arrival.clock, time_of_day)
+    and known.by_code.get(row.arrival.airport) is some(airport)
+    and any local: LocalTime {
+      clocks.keeps(airport.clock, local)
+        and local.wall == row.arrival.date.day_number() * 1440 + time_of_day
+        and clocks.spells_offset(row.arrival.offset, local.offset)
+    }
+}
+
+pub spec fn land_at_their_clocks(
+  known: Airports,
+  readings: Readings,
+  entries: [FlightEntry],
+  rows: [FlightRow],
+) -> Bool {
+  rows.size == entries.size and every at, entry in entries {
+    if readings.get(entry.arrives) is some(:clock(shown)) { lands_at(known, rows[at], shown) }
+  }
+}
+
+// Whether each of the result's arrivals that was only a clock is reported at that clock.
+pub spec fn meets_clocks(known: Airports, inbox: Inbox, listed: Result) -> Bool {
+  inbox.offers.get(listed.offer.number - 1) is some(:entry(_, entry))
+    and land_at_their_clocks(known, inbox.readings, entry.flights, listed.flights)
+    and if listed.back is some(back) {
+      land_at_their_clocks(known, inbox.readings, entry.back, back.flights)
+    } else {
+      true
+    }
 }
 
 pub spec fn is_quote_for(quote: Quote, offer: Offer) -> Bool {

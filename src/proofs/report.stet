@@ -141,6 +141,66 @@ proof fn results_are_true(known: Airports, inbox: Inbox, ranked: Ranking, result
   }
 }
 
+proof fn flight_lands_at_clock(
+  known: Airports,
+  readings: offers.Readings,
+  entry: offers.FlightEntry,
+  row: FlightRow,
+  trip: Trip,
+  flight: trips.Flight,
+) {
+  require identical(offers.meant_flight(known, readings, entry), some(flight))
+  require rules.shows_flight(row, trip, flight),
+    trips.can_fly(flight),
+    trips.is_in_table(known, flight.arrival)
+  claim if readings.get(entry.arrives) is some(:clock(shown)) { rules.lands_at(known, row, shown) }
+}
+
+proof fn direction_meets_clocks(
+  known: Airports,
+  readings: offers.Readings,
+  entries: [offers.FlightEntry],
+  rows: [FlightRow],
+  trip: Trip,
+) {
+  require offers.is_meant(known, readings, entries, trip)
+  require rules.shows_flights(rows, trip), trips.follows_table(known, trip)
+  claim rules.land_at_their_clocks(known, readings, entries, rows)
+
+  prove every at in 0..entries.size {
+    if readings.get(entries[at].arrives) is some(:clock(shown)) {
+      rules.lands_at(known, rows[at], shown)
+    }
+  } by {
+    flight_lands_at_clock(known, readings, entries[at], rows[at], trip, trip.flights[at])
+  }
+}
+
+proof fn result_meets_clocks(known: Airports, inbox: Inbox, listed: Result, offer: Offer) {
+  require offers.is_as_supplied(known, inbox, offer), offers.follows_table(known, offer)
+  require rules.shows_offer(listed, offer)
+  claim rules.meets_clocks(known, inbox, listed)
+
+  if inbox.offers[offer.label.number - 1] is :entry(_, entry) {
+    direction_meets_clocks(known, inbox.readings, entry.flights, listed.flights, offer.trip)
+    if listed.back is some(row) and offer.back is some(back) {
+      direction_meets_clocks(known, inbox.readings, entry.back, row.flights, back)
+    }
+  }
+}
+
+proof fn results_meet_clocks(known: Airports, inbox: Inbox, ranked: Ranking, results: [Result]) {
+  require ranks_inbox(known, inbox, ranked), rules.are_listed(results, ranked)
+  require every offer in ranked.offers { offers.follows_table(known, offer) }
+  claim every listed in results { rules.meets_clocks(known, inbox, listed) } by {
+    prove every at in 0..ranked.offers.size {
+      if rules.is_result_for(listed, ranked, at) { rules.meets_clocks(known, inbox, listed) }
+    } by {
+      result_meets_clocks(known, inbox, listed, ranked.offers[at])
+    }
+  }
+}
+
 proof fn removals_are_true(
   known: Airports,
   inbox: Inbox,
