@@ -184,6 +184,7 @@ proof fn result_meets_clocks(known: Airports, inbox: Inbox, listed: Result, offe
   if inbox.offers[offer.label.number - 1] is :entry(_, entry) {
     direction_meets_clocks(known, inbox.readings, entry.flights, listed.flights, offer.trip)
     if listed.back is some(row) and offer.back is some(back) {
+      // The return follows by the same argument.
       direction_meets_clocks(known, inbox.readings, entry.back, row.flights, back)
     }
   }
