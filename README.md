@@ -52,6 +52,8 @@ A time has these parts, in any case, and Go's `time.Parse` reads the date, the c
 
 The offset always comes from the table. Whatever a supplier writes about the zone has to agree with it, so `IST` is right in both Delhi and a Dublin summer, and `XYZ` is right nowhere.
 
+`arrives` may be a clock alone, with nothing before or after it, as in `"departs": "2027-03-10 18:30", "arrives": "06:30"`. It means the first time, strictly after the flight leaves, that the arrival airport's clock shows it. That can be on the date of leaving, a day or two later, or the day before. If the flight then comes out too quick, no later day is tried. It's in doubt, and removes its offer, if the clocks skip that time on the way, if they go back and show it twice after the flight leaves, or if the table doesn't cover that airport from leaving to landing. `departs` always needs its date.
+
 ## The airport table
 A JSON object with an entry for each airport's code, as in [examples/airports.json](examples/airports.json), whose minimums are only samples.
 
@@ -66,6 +68,7 @@ A JSON object with an entry for each airport's code, as in [examples/airports.js
 A flight's *least time* is one minute for each 20 km of the great circle between its airports, on a sphere of radius 6,371 km, rounded up to a whole minute. Each flight is judged alone, by its real minutes, and exactly the least time passes. Less makes the offer invalid, so it beats nothing and merges with nothing. Its reason reads `VS4 takes 0h01m from JFK to LHR, and needs at least 4h38m`. If either airport has no position, the flight has no least time.
 
 ## Limits
+- A flight of more than a day needs its arrival's date. With only a clock, a flight of 25 hours is read as one of an hour.
 - A wrong time that leaves the flight slow enough, or far too slow, still passes.
 - A one-letter code, as in `G 1007`, isn't understood. That one is printed as `G17`.
 - A table that begins at a clock change hides the repeated hour, so a clock should begin at least a day before the first flight.
@@ -76,7 +79,8 @@ The proofs start once the JSON has been decoded and Go has read the times. They 
 Trips compete only in their own *market*: priced in the same currency, with the same directions, each between the same two cities and leaving on the same local date. So one way never competes with a return. A trip's *counts* are its price and each direction's duration and stops, which makes three or five. One *beats* another in its market if it's no worse on every count, and better on one. A trip with a direction that ends in the city where it began is never beaten.
 
 - Each offer that's read from the file appears exactly once, as a result or as a removal.
-- A time is accepted exactly when one period of its own airport's clock fits it and all that was written about its zone. It gets that period's offset.
+- A time with a date is accepted exactly when one period of its own airport's clock fits it and all that was written about its zone. It gets that period's offset.
+- An arrival that's only a clock is accepted exactly when it isn't in doubt, as described above, and falls in the years 0 to 9999. It's the first time after its flight leaves that its airport's clock shows it. So in every result, such a flight lands after it leaves, with that clock showing the supplier's time. A departure without a date is never accepted.
 - An offer is called invalid exactly when it's malformed, an airport or a time is unknown or in doubt, or it can't be flown. So no offer makes another invalid. It can be flown if each of its directions has flights, each flight lands at another airport after it leaves and takes at least its least time, each connection meets its minimums, and any stay is as long as it needs.
 - No result has a flight that's quicker than the least time between its airports' positions in the supplied table. Working out that time from the two positions is only tested.
 - An offer is found too quick only if one of its own flights is, in the direction that's blamed. Putting that finding into the removal's words is only tested.
@@ -94,7 +98,8 @@ Trips compete only in their own *market*: priced in the same currency, with the 
 Go gives one answer for each time, with a year from 0 to 9999 and an offset of less than a day. If it didn't, the run would stop. So it would if a distance didn't come out as a finite number.
 
 ## What's only tested
-- The Go code that reads times. It's tried on every two-digit hour and minute of a clock and of an offset, and on three years of dates in each layout.
+- The Go code that reads times. It's tried on every two-digit hour and minute of a clock, with a date and alone, and of an offset, and on three years of dates in each layout.
+- That a file in which every time has its date gets the same report as it did before a clock alone was read.
 - Cutting the list into offers, decoding each one's label, price, flights and return or finding it malformed, and decoding the table, its periods and its positions.
 - The least time between two positions, which is worked out in floating point, and which the proofs take on trust. It's compared with another formula all over the globe, and tried at the poles, across the date line, at opposite places and a meter on each side of every whole minute.
 - Giving flight numbers and airport codes one spelling. The proofs take those spellings on trust, so they don't show that a printed number is the supplier's, or that two ways of writing it are merged.
