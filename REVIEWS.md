@@ -22,3 +22,22 @@ I tried each gap that README.md and NOTES.md name. These could hurt a user, and 
 - **Offers in different currencies or on different dates never compete.** So a flight at 23:55 is kept beside a cheaper and quicker one at 00:05, and the same flights are listed once in each currency.
 - **A table that begins at a clock change hides the repeated hour.** With examples/airports.json, `2026-11-01 01:30` at JFK is read as EST, since the table doesn't have the summer before. Beginning each clock a day before the first flight avoids it.
 - **A number with a one-letter code is misread.** `G 1007`, as a train might have, is taken for airline G1's flight 7, and printed as `G17`. No airline has such a code. Printing the supplier's own spelling would avoid it, but would leave `ba 0112` untidy.
+
+## 2027-01-07: a second review, after return trips and arrivals that are only a clock
+I read the code and its claims, and ran the built program on about 200 odd times, prices, flight numbers, returns and tables. I compared 60,000 offers near clock changes, at 11 airports in nine real zones, with a model of my own on Python's zoneinfo. Half had a return, and most arrivals were only a clock. Every verdict, winner, time, day marker and place in the order agreed. Each of 2,417 cuts and one-character slips in an offer stopped the run with 2, or left its neighbors whole. Links, pipes, a full disk, the years 0 and 9999, values of 10 MB, 10,000 airports and the program's own output as input all gave the right answer or a clear error.
+
+A million offers with two million different times took 15 seconds. README.md's slowest shape of returns took 6 seconds for 100,000 and 63 for 300,000, but no real market has that many different durations.
+
+### Bugs, worst first
+Both are small, and both are open. I found none in the times, the stays or the ranking.
+1. **The same flight is listed several times if its number isn't in ASCII.** Input: three offers at 500 USD for JFK `2027-03-10 18:30` to LHR `2027-03-11 06:30`, numbered `СУ 123`, `СУ 0123` and `су 123`, in Cyrillic letters. They should merge into one result, as they do with `SU`, since NOTES.md says that case and leading zeros don't count. The program listed all three, as `СУ123`, `СУ0123` and `су123`.
+2. **A price with an exponent is read only without quotes.** Input: `"price": "5E+2"`, as a decimal library may write 500. It should be a result at 500.00, as `"price": 5E+2` is, since NOTES.md says that a price is a number, in quotes or not. The program removed the offer as `malformed: price: isn't valid`.
+
+### For the owner to decide
+I tried the gaps that README.md and NOTES.md name, and leave out those that the owner has settled. The tables are examples/airports.json, changed as each says.
+- **A flight of more than a day, with only a clock, can remove real ones.** Add SYD at +11:00 with no position. LHR `2027-03-10 20:00` to SYD `08:00` takes 25 hours, but is listed as `1h00m` for 900 USD, and beats a true flight of 22h30m for 950. With a position it's removed as too quick. Positions could be required for a clock alone.
+- **A clock alone turns a slip into a long flight.** DUB `2027-03-10 10:00` to LHR `09:20` is a result of 23h20m, and heads its market if it's the cheapest. With that day's date, it's removed for not landing after it leaves. Likewise `12:00` to `1:20`, with its PM left out, is 13h20m. That's what the ticket asks. Catching it would take a longest time for a flight.
+- **A misspelled `return` makes a return trip one way, with no warning.** With `"Return": [...]`, the offer is listed as one way at the price of both directions, and competes with one-way offers, since other fields are ignored.
+- **A table that ends as the clocks go back hides the repeated hour too.** README.md warns only of one that begins then. Drop JFK's last period, and `2027-11-07 01:30`, or `01:30` alone, is taken for EDT, where the whole table removes it as doubtful. A connection after it could look an hour longer than it is. Ending each clock a day after the last flight avoids it.
+- **A clock alone in a repeated or skipped hour loses its fare,** which is NOTES.md's open question. DUB `2027-10-30 23:55` to LHR `01:15` is removed as happening twice, though the ticket's words alone would take the first.
+- **Two likely habits of suppliers cost them their offers,** each with a clear reason: a flight's `"number": 117` without quotes, and a price with a floating-point tail, such as `412.50000000000006`.
