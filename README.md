@@ -74,25 +74,33 @@ A flight's *least time* is one minute for each 20 km of the great circle between
 - A table that begins at a clock change hides the repeated hour, so a clock should begin at least a day before the first flight.
 
 ## What's proved
-The proofs start once the JSON has been decoded and Go has read the times. They end at the report's values, before those are laid out as text or JSON. They cover every run that gets that far, and don't rule out a crash. Most are stated on `Report.of`, in [src/report.stet](src/report.stet).
+The proofs start once the offers and the table have been decoded and Go has read the times, so they take each airport's clock as it was read. They end before the report is laid out as text or JSON, and don't rule out a crash. For a removal, they cover its kind and the offer that it lost to, which are `kind` and `in_favor_of` in the JSON. The sentence that gives its reason is only tested, along with the offer numbers, prices and times in it. Most claims are on `Report.of`, in [src/report.stet](src/report.stet).
 
-Trips compete only in their own *market*: priced in the same currency, with the same directions, each between the same two cities and leaving on the same local date. So one way never competes with a return. A trip's *counts* are its price and each direction's duration and stops, which makes three or five. One *beats* another in its market if it's no worse on every count, and better on one. A trip with a direction that ends in the city where it began is never beaten.
+Times:
+- A time with a date is accepted exactly when one period of its own airport's clock fits both the time and any zone written with it. It gets that period's offset.
+- An arrival that's only a clock is read as the first time after its flight leaves that its airport's clock shows it. So in every result, that flight lands after it leaves, with the clock showing the supplier's time.
+- Such an arrival is refused exactly when it's in doubt, as described under "The offers", or falls outside the years 0 to 9999. A departure without a date is always refused.
+- No two periods of an airport's clock overlap in a table that's accepted.
 
+Invalid offers:
+- An offer is called invalid exactly when it's malformed, an airport or a time is unknown or in doubt, or it can't be flown. The other offers have no say in that.
+- It can be flown if each direction has flights, each flight lands at another airport after it leaves and takes at least its least time, and each connection and any stay is long enough.
+- An offer is found too quick only if one of its own flights is, in the direction that's blamed.
+
+Results:
 - Each offer that's read from the file appears exactly once, as a result or as a removal.
-- A time with a date is accepted exactly when one period of its own airport's clock fits it and all that was written about its zone. It gets that period's offset.
-- An arrival that's only a clock is accepted exactly when it isn't in doubt, as described above, and falls in the years 0 to 9999. It's the first time after its flight leaves that its airport's clock shows it. So in every result, such a flight lands after it leaves, with that clock showing the supplier's time. A departure without a date is never accepted.
-- An offer is called invalid exactly when it's malformed, an airport or a time is unknown or in doubt, or it can't be flown. So no offer makes another invalid. It can be flown if each of its directions has flights, each flight lands at another airport after it leaves and takes at least its least time, each connection meets its minimums, and any stay is as long as it needs.
-- No result has a flight that's quicker than the least time between its airports' positions in the supplied table. Working out that time from the two positions is only tested.
-- An offer is found too quick only if one of its own flights is, in the direction that's blamed. Putting that finding into the removal's words is only tested.
-- A result has its own offer's label, price, flights, airports, dates, clocks and offsets, and a return exactly when its offer has one. Each day marker is the number of days from its own direction's first local date to that time's.
+- A result has its own offer's supplier, id, price, flights, airports, dates, clocks and offsets, and a return exactly when its offer has one. Each day marker counts the local days since its own direction left.
 - Flight, layover and stay minutes are the real minutes between those times. In each direction, flights and layovers add up exactly to its duration.
-- No result has a connection, in either direction, that's shorter than either airport's minimum in the supplied table, or than the transfer between them.
-- No result's stay is shorter than either airport's minimum, any transfer from the first to the second, or the least time between their positions.
+- No result has a flight that's quicker than its least time. Working out a least time from two positions is only tested.
+- No result has a connection, in either direction, that's shorter than either airport's minimum, or than the transfer between them.
+- No result's stay is shorter than either airport's minimum, any transfer from the first to the second, or the least time between them.
 - A wait is marked overnight exactly when four of its hours, by the local clock, lie between 22:00 and 06:00 of one night. It's marked as a change of airport exactly when the two airports differ.
-- A valid offer is dropped only by merging it into another with the same flights in each direction that costs no more, or because a result beats it. The removal names that other offer.
+
+Trips compete only in their own *market*: they're in the same currency, and each direction joins the same two cities and leaves on the same local date. One way never competes with a return. A trip's *counts* are its price and each direction's duration and stops. One trip *beats* another in its market if it's no worse on every count, and better on one. A trip with a direction that ends in the city where it began is never beaten.
+- A valid offer is dropped only because a result beats it, or because it's merged into an offer for the same flights that costs no more. `in_favor_of` is that other offer. An offer that others were merged into can itself be beaten.
 - For every valid offer, some result in its market is no worse on every count.
-- No result beats another. The same flights, divided in the same place, are a result at most once in each currency, at their lowest price.
-- No table is accepted in which two periods of an airport's clock overlap.
+- No result beats another.
+- Of the valid offers in one currency with the same outbound flights and the same return flights, at most one is a result, and none of the others is cheaper. Telling that two spellings are one flight number is only tested.
 
 ## What's checked at run time
 Go gives one answer for each time, with a year from 0 to 9999 and an offset of less than a day. If it didn't, the run would stop. So it would if a distance didn't come out as a finite number.
