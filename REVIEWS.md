@@ -41,3 +41,21 @@ I tried the gaps that README.md and NOTES.md name, and leave out those that the 
 - **A table that ends as the clocks go back hides the repeated hour too.** README.md warns only of one that begins then. Drop JFK's last period, and `2027-11-07 01:30`, or `01:30` alone, is taken for EDT, where the whole table removes it as doubtful. A connection after it could look an hour longer than it is. Ending each clock a day after the last flight avoids it.
 - **A clock alone in a repeated or skipped hour loses its fare,** which is NOTES.md's open question. DUB `2027-10-30 23:55` to LHR `01:15` is removed as happening twice, though the ticket's words alone would take the first.
 - **Two likely habits of suppliers cost them their offers,** each with a clear reason: a flight's `"number": 117` without quotes, and a price with a floating-point tail, such as `412.50000000000006`.
+
+## 2027-01-07: a third review, of what the second left out
+The code hasn't changed since the second review, so its two bugs are still open. I compared the text of the results and every reason with a model of my own, on 50,000 offers full of ties, changes of airport, overnight waits, and connections and stays at their minimums. All agreed, and the JSON had the same results, prices and reasons. I built a table of 518 real zones from tzdata, and wrote 100,000 flights in mixed layouts. No result had a wrong time, and only bug 1 made one invalid.
+
+I also tried about 70 slips in the table, about 90 odd prices, repeated fields and damaged lists, and control characters in names. Pipes that stall for two minutes, closed descriptors, an empty environment, 40 runs at once, and a Go process that's missing, paused or killed all gave the right answer or stopped with an error. A file of 600 MB, clocks of 1,000 periods and a million transfers each took under 3 seconds.
+
+### Bugs, worst first
+Both are open. Neither is silent.
+1. **A time is refused if its zone's abbreviation is a number and follows the offset.** tzdata gives such an abbreviation to 199 of the 518 zones, Dubai among them. Input: examples/airports.json with DXB's abbreviation set to `+04`, and a flight from DXB at `2027-03-10 10:00 +0400 (+04)` to DEL at `2027-03-10 15:00`. It should be a result of 3h30m, as it is with just `+04` or `+0400`, since README.md gives the form `-0500 (EST)` and both parts agree with the table. The program removed it as not `a real date and time in a known layout`. So it did `2027-03-10 10:00:00 +0400 +04`, which is how Go itself prints that time, though it reads `-0500 EST`. A supplier who writes either form loses every fare at those airports.
+2. **One bad offer stops the whole run, though it's clear where it ends.** Input: a good offer, and then `{'price': 400, 'flights': []}`, as Python prints one. The good offer should be a result and the other removed. NOTES.md says that an offer's end is clear if its brackets pair up, and between two commas it has at most one name and one string, list or object. The program printed no results, and exited with 2. So it did for just `flights` without its quotes, though `price` without them costs only its offer. And so it did where no quote, bracket or comma is out of place: for a byte-order mark or a no-break space just before an offer's `{`, and for `Service Unavailable` in place of an offer, though `Unavailable` is only removed.
+
+### For the owner to decide
+The first three give a wrong answer with no warning. The table is examples/airports.json.
+- **A next-day marker after a dated time is taken for an offset.** At LHR in summer, `2027-06-10 12:00+1` is noon on the 10th at +01:00, though the report's own `+1` would mean the 11th. After DUB `2027-06-10 07:00` to LHR `08:20`, leaving then for JFK `15:00` shows a wait of 3h40m instead of 27h40m, and beats a true trip of 14h00m. It happens only where the offset equals the marker. A one-digit offset could be made to need `GMT` or `UTC` before it.
+- **A point between thousands makes a fare a thousand times cheaper.** `"price": "1.234"` in EUR is listed at 1.234 EUR, and beats a true fare of 600. Three decimal places could be kept for the currencies that have them.
+- **When suppliers disagree about one flight, the quicker story wins.** Two offers for BA112 from JFK at `2027-03-10 18:30` land at LHR at 06:30, and a third, at the lower of their prices, says 05:30. Only the third is listed. That's README.md's limit on wrong times, but here the file itself shows the conflict, so it could be flagged.
+- **An offer that isn't JSON is removed without its supplier or id.** With `"price": NaN`, the removal has only the offer's place in the file, so the site can't tell from the report whose it was.
+- **A name in Shift JIS can cost its offer, or the run.** Some of its characters end in a backslash's byte. A supplier called `ソラシド` loses its offer, and `旅行代理表` stops the run with 2. NOTES.md says that bytes that aren't UTF-8 cost nothing in a name, which is too broad.
