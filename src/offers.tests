@@ -18,6 +18,65 @@ test "a price may be in quotes" {
   expect checked([good.replace("412.5", `"412.50"`)]).valid.map(offer => offer.price) == [412.5]
 }
 
+fn priced(price: Str, currency: Str) -> Text {
+  good.replace("412.5", price).replace("usd", currency)
+}
+
+type Fare = Int where 1 <= it <= 999_999_999
+type Magnitude = Int where 0 <= it <= 6
+
+test "a fare is never read as another amount, however its supplier groups its digits" (
+  drawn: Fare,
+  magnitude: Magnitude,
+) {
+  fare = drawn * 10.pow(magnitude)
+  var offers = List<Text>()
+  for (group, point) in [("", "."), ("", ","), (",", "."), (".", ","), (" ", ","), ("'", ".")] {
+    whole = fare.with_commas().replace(",", group)
+    for written in [whole, "{whole}{point}00"] {
+      offers.extend([priced(written, "EUR"), priced("\"{written}\"", "EUR")])
+    }
+  }
+
+  read = checked(offers).valid.map(offer => offer.price.units)
+  expect read.size >= 4 and read.all(units => units == fare * 1000)
+}
+
+const point_in_doubt = Problem.malformed("price: its point could mark thousands")
+
+test "a price's point is in doubt only after one to three digits and before exactly three" {
+  (whole, places, quote) = (each(1..=5), each(1..=5), each("", `"`))
+  written = "{"98765"[..whole]}.{"50000"[..places]}"
+  batch = checked([priced("{quote}{written}{quote}", "usd")])
+  if whole <= 3 and places == 3 {
+    expect batch.rejected.map(rejection => rejection.problem) == [point_in_doubt]
+  } else {
+    expect batch.valid.map(offer => some(offer.price)) == [Amount.read("{"98765"[..whole]}.5")]
+  }
+}
+
+test "a price's point is in doubt whatever its digits are, and however they're escaped" {
+  price = each("0.500", "0.000", `"001.234"`, `"1\u002e234"`)
+  expect problem_after("412.5", price) == point_in_doubt
+}
+
+test "an exponent leaves no doubt about the point, but is read only without quotes" {
+  (written, price) = each(("1.234e3", 1234), ("1.2e2", 120), ("5E+2", 500))
+  expect checked([priced(written, "usd")]).valid.map(offer => offer.price.units) == [price * 1000]
+  expect problem_after("412.5", "\"{written}\"") == :malformed("price: isn't valid")
+}
+
+test "only six currencies have three decimal places, in any case" {
+  (capitals, small) = ("ABCDEFGHIJKLMNOPQRSTUVWXYZ", "abcdefghijklmnopqrstuvwxyz")
+  (first, rest) = each((capitals, capitals), (small, small), (capitals, small))
+  offers = List.filled_by(26 * 26 * 26, at => {
+    priced("145.255", [first[at / 676], rest[at / 26 % 26], rest[at % 26]].utf8_lossy())
+  })
+
+  expect checked(offers).valid.map(offer => "{offer.currency} {offer.price}")
+    == ["BHD", "JOD", "KWD", "LYD", "OMR", "TND"].map(currency => "{currency} 145.255")
+}
+
 test "a repeat in a field that's ignored doesn't cost the offer" {
   (before, after) = each(
     (`"price"`, `"meta": {"a": 1, "a": 1}, "price"`),

@@ -23,6 +23,14 @@ table BackRoute | codes: Str        | least_wait: Int? {
   loops         | "LGW DUB DUB LHR" | 45
 }
 
+table PriceStyle | layout: Str {
+  whole          | "N"
+  cents          | "N.00"
+  quoted         | `"N.0"`
+  exponent       | "N.000e0"
+  thousands      | "N.000"
+}
+
 type Style = bare | offset | abbreviation | unknown_zone | timetable
 type Choice = Int where 0 <= it <= 2
 type Pace = Int where 0 <= it <= 4
@@ -38,6 +46,7 @@ data Draft {
   price: Choice,
   style: Style,
   back: BackDraft? = none,
+  price_style: PriceStyle = :whole,
 }
 
 data BackDraft { route: BackRoute, stay: Stay, pace: Pace, wait: Wait, style: Style }
@@ -145,7 +154,8 @@ fn Direction.json(self) -> Text {
 
 fn Draft.json(self) -> Text {
   back = @directions().get(1).map(direction => ", \"return\": {direction.json()}") else ""
-  `{"currency": "USD", "price": ` + "{@price + 1}, \"flights\": {@out().json()}{back}}"
+  price = @price_style.layout.replace("N", "{@price + 1}")
+  `{"currency": "USD", "price": ` + "{price}, \"flights\": {@out().json()}{back}}"
 }
 
 // The great circles between the sample's positions, rounded up.
@@ -180,6 +190,7 @@ table min_connection(code: Str) -> Int {
 }
 
 fn Draft.is_valid(self, has_positions: Bool) -> Bool {
+  if @price_style == :thousands { return false }
   if not @directions().all(direction => direction.is_valid(has_positions)) { return false }
   [out, back] = @directions() else return true
   (from, to, stay) = (out.codes()[out.last()], back.codes()[0], back.start - out.end())
@@ -421,6 +432,13 @@ fn Pairing.draft(self) -> Draft {
 
 test "return trips in one market agree with the model" (pairings: List<Pairing>) {
   expect_as_modeled(pairings.map(pairing => pairing.draft()), has_positions: true)
+}
+
+test "a price whose point could mark thousands beats and merges with nothing" (
+  pairings: List<(Pairing, PriceStyle)>,
+) {
+  drafts = pairings.map(((pairing, price_style)) => Draft { ..pairing.draft(), price_style })
+  expect_as_modeled(drafts, has_positions: true)
 }
 
 test "each kind of stay, by itself, agrees with the model" {
