@@ -18,6 +18,7 @@
 10. No result's stay is shorter than it needs.
 11. A flight whose arrival is only a clock lands after it leaves, with its arrival airport's clock showing that time.
 12. Reading clocks without dates makes no difference to a file in which every time has its date.
+13. A price whose point could mark thousands is never in a result, and beats and merges with nothing.
 
 ## Other rules
 The owner has decided these:
@@ -43,6 +44,7 @@ These were chosen where the spec is silent:
 - An abbreviation that the table doesn't give for that airport and date removes the offer, even beside a right offset. `Z`, `UT`, `UTC` and `GMT` mean +00:00.
 - A time is removed if it has seconds, a wrong weekday, a two-digit year or a date such as 03/10/2027.
 - So is one that contradicts itself, as `0:30 PM` does, or whose offset is out of range, as `-04:60` and `+24:00` are.
+- A price whose point could mark thousands gets that reason whatever else is wrong with the offer's fields, and even if it's `0.000`.
 - A price is a number, in quotes or not, above zero and with at most three decimal places. Currencies aren't converted, so the same flights in two currencies are two results.
 - Flights are the same if their numbers, airports and instants are. Case, spaces, hyphens and leading zeros in a number don't count. A number needn't have an airline's code, but `117` isn't `BA117`. Codeshares have different numbers, so they compete instead of merging.
 - Merged offers appear under the cheapest, or the first in the file if they tie, and among the removals too.

@@ -37,6 +37,8 @@ It exits with 0 however many offers it removes, with 2 if the command line, the 
 ## The offers
 A JSON list, as in [examples/offers.json](examples/offers.json). Each offer has a `price`, a `currency`, its `flights` in order, and optionally a `return`, a `supplier` and an `id`. Each flight has a `number`, the airports `from` and `to`, and the local times `departs` and `arrives`. Other fields are ignored.
 
+A price that's written as one to three digits, a point and exactly three more, in quotes or not, removes its offer, since `1.234` could mean 1,234. The exceptions are BHD, JOD, KWD, LYD, OMR and TND, in any case, whose fares have three decimal places.
+
 `return` is a list of flights like `flights`, which is then the outbound, and the price covers both. Missing, `null` or `[]` means one way. Each direction is checked by itself, and has its own duration, stops and waits. The return may leave from any airport and end at any.
 
 The *stay* is the real minutes from the outbound's landing to the return's leaving. It needs the largest of both airports' minimum connections, the transfer from the first to the second if the table has one, and the least time between them if both have positions. Exactly that passes.
@@ -68,6 +70,7 @@ A JSON object with an entry for each airport's code, as in [examples/airports.js
 A flight's *least time* is one minute for each 20 km of the great circle between its airports, on a sphere of radius 6,371 km, rounded up to a whole minute. Each flight is judged alone, by its real minutes, and exactly the least time passes. Less makes the offer invalid, so it beats nothing and merges with nothing. Its reason reads `VS4 takes 0h01m from JFK to LHR, and needs at least 4h38m`. If either airport has no position, the flight has no least time.
 
 ## Limits
+- `498.500` USD is refused too, as its point could mark thousands. `498.5` and `498.50` are read.
 - A flight of more than a day needs its arrival's date. With only a clock, a flight of 25 hours is read as one of an hour.
 - A wrong time that leaves the flight slow enough, or far too slow, still passes.
 - A one-letter code, as in `G 1007`, isn't understood. That one is printed as `G17`.

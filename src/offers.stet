@@ -71,12 +71,36 @@ pub data FlightEntry is Json {
 
 pub type Readings = Map<Text, Reading>
 
-// A name only labels an offer, so one that's missing or of another type isn't a reason to lose it.
-fn read_name(node: json.Node) -> Text? {
+// Returns a text, or a number as it's written, or none if it's missing or of another type.
+fn as_written(node: json.Node) -> Text? {
   match node.value() {
     :text(written) | :number(written) => written
     else => none
   }
+}
+
+fn has_three_decimal_places(currency: Str) -> Bool {
+  currency.upper_ascii() is "BHD" | "JOD" | "KWD" | "LYD" | "OMR" | "TND"
+}
+
+// Whether the price is like 1.234, which much of Europe writes for 1,234. It takes the text, since
+// 1.200 and 1.2 are the same once they're decoded.
+fn could_mark_thousands(price: Str, currency: Str) -> Bool {
+  (whole, some(places)) = price.cut('.') else return false
+  1 <= whole.size <= 3
+    and places.size == 3
+    and (whole + places).bytes.all(byte => byte.is_digit())
+    and not has_three_decimal_places(currency)
+}
+
+fn read_entry(offer: json.Node) -> OfferEntry {
+  price = offer.at("price")
+  if as_written(price) is some(written)
+      and could_mark_thousands(written, offer.at("currency").as_text() else "") {
+    fail price.error("its point could mark thousands")
+  }
+
+  offer.decode<OfferEntry>()
 }
 
 pub type Decoded = entry(Label, OfferEntry) | rejected(Rejection)
@@ -107,9 +131,11 @@ fn decode(number: Int, text: Str) -> Decoded {
   var label = Label { number, supplier: none, id: none }
   {
     document = json.parse_with(text, ignoring_other_fields)
-    label.supplier = read_name(document.at("supplier"))
-    label.id = read_name(document.at("id"))
-    :entry(label, document.root().decode<OfferEntry>())
+
+    // A name only labels an offer, so one that's missing or of another type doesn't cost it.
+    label.supplier = as_written(document.at("supplier"))
+    label.id = as_written(document.at("id"))
+    :entry(label, read_entry(document.root()))
   } catch e {
     :rejected(Rejection { label, problem: :malformed(json_errors.describe(e)) })
   }
