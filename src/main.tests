@@ -1009,3 +1009,52 @@ test "a price whose point could mark thousands is removed, and the true fare sta
     """
   expect_report(offers, expected)
 }
+
+test "a next-day marker isn't taken for an offset, and the true trip stays" with scenarios {
+  first = "EI152, DUB, 06-10 07:00, LHR, 06-10 08:20"
+  offers = [
+    offer_json(400, [first, "BA175, LHR, 06-10 12:00+1, JFK, 15:00"]),
+    offer_json(450, [first, "BA177, LHR, 06-10 13:00, JFK, 16:00"]),
+  ]
+  expected = """
+    DUB to NYC on 2027-06-10, in USD
+      450.00 USD, 14h00m, 1 stop  DUB 07:00 -> JFK 16:00  #2
+        1h20m EI152 DUB 07:00 -> LHR 08:20
+        4h40m wait at LHR
+        8h00m BA177 LHR 13:00 -> JFK 16:00
+
+    Removed
+      #1: "2027-06-10 12:00+1" isn't a real date and time in a known layout
+
+    2 offers: 1 kept, 1 invalid, 0 merged, 0 beaten
+    """
+  expect_report(offers, expected)
+}
+
+test "an offset of one digit needs GMT or UTC directly before it" with scenarios {
+  offers = [
+    offer_json(500, ["BA175, LHR, 06-10 12:00+01, JFK, 06-10 15:00"]),
+    offer_json(510, ["BA175, LHR, 06-10 12:00 +1:00, JFK, 06-10 15:00"]),
+    offer_json(520, ["BA175, LHR, 06-10 12:00 GMT+1, JFK, 06-10 15:00 utc-4"]),
+    offer_json(400, ["BA175, LHR, 06-10 12:00 +1 BST, JFK, 06-10 15:00"]),
+    offer_json(400, ["BA175, LHR, 06-10 12:00+2, JFK, 06-10 15:00"]),
+    offer_json(400, ["BA175, LHR, 06-10 12:00, JFK, 06-10 15:00 -4"]),
+  ]
+  expected = """
+    LON to NYC on 2027-06-10, in USD
+      500.00 USD, 8h00m, nonstop  LHR 12:00 -> JFK 15:00  #1
+        8h00m BA175 LHR 12:00 -> JFK 15:00
+        also 510.00 from #2
+        also 520.00 from #3
+
+    Removed
+      #2: #1 has the same flights for 500.00 instead of 510.00 USD
+      #3: #1 has the same flights for 500.00 instead of 520.00 USD
+      #4: "2027-06-10 12:00 +1 BST" isn't a real date and time in a known layout
+      #5: "2027-06-10 12:00+2" isn't a real date and time in a known layout
+      #6: "2027-06-10 15:00 -4" isn't a real date and time in a known layout
+
+    6 offers: 1 kept, 3 invalid, 2 merged, 0 beaten
+    """
+  expect_report(offers, expected)
+}
