@@ -31,7 +31,7 @@ table PriceStyle | layout: Str {
   thousands      | "N.000"
 }
 
-type Style = bare | offset | abbreviation | unknown_zone | timetable
+type Style = bare | offset | abbreviation | unknown_zone | timetable | gmt_hours | like_marker
 type Choice = Int where 0 <= it <= 2
 type Pace = Int where 0 <= it <= 4
 type Wait = Int where 0 <= it <= 3
@@ -126,12 +126,15 @@ fn Direction.day_of_month(self, at: Int) -> Int {
 // A timetable gives an arrival's clock alone. No flight here lasts a day, so it means the same.
 fn Direction.written(self, at: Int) -> Text {
   if @style == :timetable and at % 2 == 1 { return @local(at)[11..] }
-  (_, offset, abbreviation) = zone_at(@codes()[at], @instants()[at])
+  (ahead, offset, abbreviation) = zone_at(@codes()[at], @instants()[at])
+  one_digit = if ahead < 0 { "{ahead}" } else { "+{ahead}" }
   @local(at) + match @style {
     :bare | :timetable => ""
     :offset => offset
     :abbreviation => " {abbreviation}"
     :unknown_zone => " XST"
+    :gmt_hours => " GMT{one_digit}"
+    :like_marker => one_digit
   }
 }
 
@@ -179,7 +182,8 @@ fn Direction.is_too_quick(self) -> Bool {
 
 fn Direction.is_valid(self, has_positions: Bool) -> Bool {
   if has_positions and @is_too_quick() { return false }
-  @style != :unknown_zone and @least_wait is some(least) and @wait_minutes() >= least
+  if @style is :unknown_zone | :like_marker { return false }
+  @least_wait is some(least) and @wait_minutes() >= least
 }
 
 table min_connection(code: Str) -> Int {

@@ -175,6 +175,34 @@ test "an offset is read only if its hours and minutes are in range" {
   expect_readings(cases)
 }
 
+test "a time with a day marker is never read, whatever is before and after the marker" {
+  date = each("2027-03-10T", "Wed, 10 Mar 2027 ", "Thu, 10 Mar 2027 ", "")
+  clock = each("19:05", "7:05 PM", "19:05:00", "19:05:00.000", "19:05:30")
+  var cases = List<(Text, Written?)>()
+  for before in ["", " ", "\u{a0}", "Z", " UT", " GMT ", " BST", "+01:00", " +0100 "] {
+    for after in ["", " ", "Z", " UTC", "BST", " (BST)", " day", ":", " +01", " (+01)"] {
+      for marker in ["+", "-"].flat_map(sign => List.filled_by(10, days => "{sign}{days}")) {
+        cases.push(("{date}{clock}{before}{marker}{after}", none))
+      }
+    }
+  }
+
+  expect_readings(cases)
+}
+
+test "an offset of one digit is read if it can't be a day marker" {
+  (sign, direction) = each(("+", 1), ("-", -1))
+  var cases = List<(Text, Written?)>()
+  for layout in ["GMT<s><h>", " gmt<s><h>", " UTC<s><h>", "<s>0<h>", "<s><h>:00"] {
+    for hours in 0..10 {
+      zone = layout.replace("<s>", sign).replace("<h>", "{hours}")
+      cases.push(("2027-03-10 19:05{zone}", Written { wall, offset: direction * hours * 60 }))
+    }
+  }
+
+  expect_readings(cases)
+}
+
 test "a date is read only if it's in the calendar, in every layout" {
   layout = each(
     "<Y>-<M>-<D>",
