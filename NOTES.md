@@ -18,7 +18,7 @@
 10. No result's stay is shorter than it needs.
 11. A flight whose arrival is only a clock lands after it leaves, with its arrival airport's clock showing that time.
 12. Reading clocks without dates makes no difference to a file in which every time has its date.
-13. A price whose point could mark thousands is never in a result, and beats and merges with nothing.
+13. A price whose point could mark thousands, or a time whose offset could be a day marker, is never in a result, and beats and merges with nothing.
 
 ## Other rules
 The owner has decided these:

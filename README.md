@@ -54,6 +54,8 @@ A time has these parts, in any case, and Go's `time.Parse` reads the date, the c
 
 The offset always comes from the table. Whatever a supplier writes about the zone has to agree with it, so `IST` is right in both Delhi and a Dublin summer, and `XYZ` is right nowhere.
 
+An offset that's only a sign and one digit needs `GMT` or `UTC` directly before it, since `12:00+1` could mean the next day. Without that, the time is in no known layout. `+01` and `+1:00` are read.
+
 `arrives` may be a clock alone, with nothing before or after it, as in `"departs": "2027-03-10 18:30", "arrives": "06:30"`. It means the first time, strictly after the flight leaves, that the arrival airport's clock shows it. That can be on the date of leaving, a day or two later, or the day before. If the flight then comes out too quick, no later day is tried. It's in doubt, and removes its offer, if the clocks skip that time on the way, if they go back and show it twice after the flight leaves, or if the table doesn't cover that airport from leaving to landing. `departs` always needs its date.
 
 ## The airport table

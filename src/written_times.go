@@ -19,7 +19,7 @@ var clockAlone = regexp.MustCompile(`^` + clockShape + `$`)
 var shape = regexp.MustCompile(`^(?:(?P<weekday>MON|TUE|WED|THU|FRI|SAT|SUN),? )?` +
 	`(?P<date>.+?)(?:T|,? )` +
 	`(?P<clock>` + clockShape + `)` +
-	`(?: ?(?:UTC|GMT)?(?P<offset>[+-][\d:]+))?` +
+	`(?: ?(?P<base>UTC|GMT)?(?P<offset>[+-][\d:]+))?` +
 	`(?: ?(?P<name>[A-Z]+|\([A-Z]+\)))?$`)
 
 // No layout is like 03/10/2027, which is in March for some suppliers and in October for others.
@@ -39,6 +39,9 @@ var hasSeconds = regexp.MustCompile(`:\d\d:.*[1-9]`)
 
 // time.Parse allows 24 hours and 60 minutes, and so takes "-04:60" for "-05:00".
 var offsetInRange = regexp.MustCompile(`^[+-]([01]\d|2[0-3])(:?[0-5]\d)?$`)
+
+// The "+1" in "12:00+1" may mean the next day, as it does in our own report.
+var dayMarker = regexp.MustCompile(`^[+-]\d$`)
 
 var offsetLayouts = []string{"-07:00", "-0700", "-07"}
 
@@ -62,7 +65,8 @@ func read(text string) Reading {
 
 	date, isDate := parseAny(dateLayouts, part("date"))
 	timeOfDay, isClock := parseClock(part("clock"))
-	if !isDate || !isClock {
+	couldMarkDay := part("base") == "" && dayMarker.MatchString(part("offset"))
+	if !isDate || !isClock || couldMarkDay {
 		return ReadingFlawed{FlawUnknownLayout}
 	}
 	if hasSeconds.MatchString(part("clock")) {

@@ -68,6 +68,7 @@ test "what would take a guess isn't read" {
     "2027-03-10 19:05 -24:60",
     "2027-03-10 19:05 +25:00",
     "2027-03-10 19:05 +:",
+    "2027-03-10 19:05+1:",
     "2027-03-10 19:05 EST-5",
   )
   expect read(text) == :flawed(:unknown_layout)
@@ -180,7 +181,7 @@ test "a time with a day marker is never read, whatever is before and after the m
   clock = each("19:05", "7:05 PM", "19:05:00", "19:05:00.000", "19:05:30")
   var cases = List<(Text, Written?)>()
   for before in ["", " ", "\u{a0}", "Z", " UT", " GMT ", " BST", "+01:00", " +0100 "] {
-    for after in ["", " ", "Z", " UTC", "BST", " (BST)", " day", ":", " +01", " (+01)"] {
+    for after in ["", " ", "Z", " UTC", "BST", " (BST)", " day", " +01", " (+01)"] {
       for marker in ["+", "-"].flat_map(sign => List.filled_by(10, days => "{sign}{days}")) {
         cases.push(("{date}{clock}{before}{marker}{after}", none))
       }
