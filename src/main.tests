@@ -1058,3 +1058,31 @@ test "an offset of one digit needs GMT or UTC directly before it" with scenarios
     """
   expect_report(offers, expected)
 }
+
+test "a zone's abbreviation may be a number, if it gives the same offset" with scenarios {
+  airports = `{"KTM": {"min_connection": 60,`
+    + ` "clock": [{"offset": "+05:45", "abbreviation": "+0545"}]},`
+    + table_json[1..]
+  offers = [
+    offer_json(300, ["FZ573, DXB, 03-10 10:00 +0400 (+04), KTM, 03-10 16:00"]),
+    offer_json(310, ["FZ573, DXB, 03-10 10:00:00 +0400 +04, KTM, 03-10 16:00:00 +0545 +0545"]),
+    offer_json(200, ["FZ573, DXB, 03-10 10:00 +0400 (+05), KTM, 03-10 16:00"]),
+    offer_json(200, ["FZ573, DXB, 03-10 10:00 +0500 (+05), KTM, 03-10 16:00"]),
+    offer_json(200, ["FZ573, DXB, 03-10 10:00 +0400 (+4), KTM, 03-10 16:00"]),
+  ]
+  expected = """
+    DXB to KTM on 2027-03-10, in USD
+      300.00 USD, 4h15m, nonstop  DXB 10:00 -> KTM 16:00  #1
+        4h15m FZ573 DXB 10:00 -> KTM 16:00
+        also 310.00 from #2
+
+    Removed
+      #2: #1 has the same flights for 300.00 instead of 310.00 USD
+      #3: "2027-03-10 10:00 +0400 (+05)" isn't a real date and time in a known layout
+      #4: "2027-03-10 10:00 +0500 (+05)" doesn't match the zone at DXB, which is then +04:00 GST
+      #5: "2027-03-10 10:00 +0400 (+4)" isn't a real date and time in a known layout
+
+    5 offers: 1 kept, 3 invalid, 1 merged, 0 beaten
+    """
+  expect_report(offers, expected, airports)
+}
