@@ -31,7 +31,16 @@ table PriceStyle | layout: Str {
   thousands      | "N.000"
 }
 
-type Style = bare | offset | abbreviation | unknown_zone | timetable | gmt_hours | like_marker
+type Style =
+  | bare
+  | offset
+  | abbreviation
+  | unknown_zone
+  | timetable
+  | gmt_hours
+  | like_marker
+  | numeric_name
+
 type Choice = Int where 0 <= it <= 2
 type Pace = Int where 0 <= it <= 4
 type Wait = Int where 0 <= it <= 3
@@ -135,6 +144,7 @@ fn Direction.written(self, at: Int) -> Text {
     :unknown_zone => " XST"
     :gmt_hours => " GMT{one_digit}"
     :like_marker => one_digit
+    :numeric_name => if ahead == 0 { " +0000 +00" } else { " {offset} ({offset[..3]})" }
   }
 }
 

@@ -204,6 +204,57 @@ test "an offset of one digit is read if it can't be a day marker" {
   expect_readings(cases)
 }
 
+// Writes an offset as in "+0545", or as tzdata abbreviates it, which leaves out minutes of 00.
+fn digits_of(offset: Int, is_abbreviated: Bool = false) -> Text {
+  hours = "{if offset < 0 { "-" } else { "+" }}{(offset.abs() / 60).zero_pad(2)}"
+  if is_abbreviated and offset % 60 == 0 { hours } else { hours + (offset.abs() % 60).zero_pad(2) }
+}
+
+test "a number after an offset is read exactly when it gives that offset, in every zone" {
+  (open, close) = each(("", ""), ("(", ")"))
+  is_abbreviated = each(true, false)
+  offsets = List.filled_by(26 * 4 + 1, quarter => quarter * 15 - 12 * 60)
+  var cases = List<(Text, Written?)>()
+  for offset in offsets {
+    for other in offsets {
+      zone = "{digits_of(offset)} {open}{digits_of(other, is_abbreviated)}{close}"
+      meant = if other == offset { Written { wall, offset } } else { none }
+      cases.push(("2027-03-10 19:05:00 {zone}", meant))
+    }
+  }
+
+  expect_readings(cases)
+}
+
+test "a time is read as if a number that repeats its offset weren't there" {
+  start = each("2027-03-10T19:05", "Thu, 10 Mar 2027 7:05 PM", "2027-03-10 19:05:30", "19:05")
+  offset = each("+04", " +04:00", " +4:00", " GMT+4")
+  name = each("", " GST", " (GST)", " UTC")
+  expect read("{start}{offset} {each("+04", "(+0400)")}{name}") == read("{start}{offset}{name}")
+}
+
+test "any other number after a zone is in no known layout" {
+  zone = each(
+    "+0400 +4",
+    "+0400 +040",
+    "+0400 +04:00",
+    "+0400 04",
+    "+0400+04",
+    "+0400(+04)",
+    "+0400 (+04",
+    "+0400 +04)",
+    "+0400 +04 +04",
+    "+0400 +05",
+    "+0400 +0360",
+    "+0360 +04",
+    "+2400 +24",
+    "(+04)",
+    "GST +04",
+    "+0400 GST (+04)",
+  )
+  expect read("2027-03-10 {each("19:05", "19:05:30")} {zone}") == :flawed(:unknown_layout)
+}
+
 test "a date is read only if it's in the calendar, in every layout" {
   layout = each(
     "<Y>-<M>-<D>",
