@@ -41,7 +41,8 @@ These were chosen where the spec is silent:
 - For an arrival that's only a clock, the table has to cover its airport from the flight's leaving to its landing, or the first showing isn't known. Otherwise it's outside the table's dates, as is one that falls outside the years 0 to 9999.
 - If a flight leaves at or after the first showing of a repeated time, and before the second, that clock alone means the second.
 - A departure such as `18:30:15` is removed for having no date, and not for its seconds.
-- An abbreviation that the table doesn't give for that airport and date removes the offer, even beside a right offset. `Z`, `UT`, `UTC` and `GMT` mean +00:00.
+- An abbreviation in letters that the table doesn't give for that airport and date removes the offer, even beside a right offset. `Z`, `UT`, `UTC` and `GMT` mean +00:00.
+- An abbreviation in letters may follow a number that repeats the offset, as in `+0400 +04 GST`, but not come before it.
 - A time is removed if it has seconds, a wrong weekday, a two-digit year or a date such as 03/10/2027.
 - So is one that contradicts itself, as `0:30 PM` does, or whose offset is out of range, as `-04:60` and `+24:00` are.
 - A price whose point could mark thousands gets that reason whatever else is wrong with the offer's fields, and even if it's `0.000`.

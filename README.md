@@ -50,11 +50,13 @@ A time has these parts, in any case, and Go's `time.Parse` reads the date, the c
 | A weekday, optionally | `Wed,` |
 | A date | `2027-03-10`, `2027/03/10`, `10 Mar 2027`, `10-Mar-2027`, `10MAR2027`, `March 10, 2027` |
 | A clock, after a space or a `T` | `19:05`, `19:05:00`, `7:05 PM` |
-| A zone, optionally | `Z`, `-05:00`, `+0530`, `GMT+3`, `EST`, `-0500 (EST)` |
+| A zone, optionally | `Z`, `-05:00`, `+0530`, `GMT+3`, `EST`, `-0500 (EST)`, `+0400 (+04)` |
 
 The offset always comes from the table. Whatever a supplier writes about the zone has to agree with it, so `IST` is right in both Delhi and a Dublin summer, and `XYZ` is right nowhere.
 
 An offset that's only a sign and one digit needs `GMT` or `UTC` directly before it, since `12:00+1` could mean the next day. Without that, the time is in no known layout. `+01` and `+1:00` are read.
+
+Some zones' abbreviations are numbers, so an offset may be followed by a space, a sign and two or four digits, in round brackets or not. If they give the same offset, the time is read as if they weren't there, whatever abbreviation the table has. Otherwise it's in no known layout.
 
 `arrives` may be a clock alone, with nothing before or after it, as in `"departs": "2027-03-10 18:30", "arrives": "06:30"`. It means the first time, strictly after the flight leaves, that the arrival airport's clock shows it. That can be on the date of leaving, a day or two later, or the day before. If the flight then comes out too quick, no later day is tried. It's in doubt, and removes its offer, if the clocks skip that time on the way, if they go back and show it twice after the flight leaves, or if the table doesn't cover that airport from leaving to landing. `departs` always needs its date.
 

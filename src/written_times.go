@@ -14,12 +14,16 @@ import (
 
 const clockShape = `\d\d?:\d\d(?::\d\d(?:\.\d+)?)?(?: ?[AP]M\b)?`
 
+// A zone with no letters of its own is abbreviated by its offset, as Dubai's is by "+04".
+const numericNameShape = `[+-]\d\d(?:\d\d)?`
+
 var clockAlone = regexp.MustCompile(`^` + clockShape + `$`)
 
 var shape = regexp.MustCompile(`^(?:(?P<weekday>MON|TUE|WED|THU|FRI|SAT|SUN),? )?` +
 	`(?P<date>.+?)(?:T|,? )` +
 	`(?P<clock>` + clockShape + `)` +
-	`(?: ?(?P<base>UTC|GMT)?(?P<offset>[+-][\d:]+))?` +
+	`(?: ?(?P<base>UTC|GMT)?(?P<offset>[+-][\d:]+)` +
+	`(?: (?P<numericName>` + numericNameShape + `|\(` + numericNameShape + `\)))?)?` +
 	`(?: ?(?P<name>[A-Z]+|\([A-Z]+\)))?$`)
 
 // No layout is like 03/10/2027, which is in March for some suppliers and in October for others.
@@ -67,6 +71,10 @@ func read(text string) Reading {
 	timeOfDay, isClock := parseClock(part("clock"))
 	couldMarkDay := part("base") == "" && dayMarker.MatchString(part("offset"))
 	if !isDate || !isClock || couldMarkDay {
+		return ReadingFlawed{FlawUnknownLayout}
+	}
+	numericName := strings.Trim(part("numericName"), "()")
+	if numericName != "" && !isSameOffset(numericName, part("offset")) {
 		return ReadingFlawed{FlawUnknownLayout}
 	}
 	if hasSeconds.MatchString(part("clock")) {
@@ -121,6 +129,12 @@ func parseOffset(text string) (minutes int, ok bool) {
 	parsed, ok := parseAny(offsetLayouts, text)
 	_, seconds := parsed.Zone()
 	return seconds / 60, ok && offsetInRange.MatchString(text)
+}
+
+func isSameOffset(a, b string) bool {
+	aMinutes, isA := parseOffset(a)
+	bMinutes, isB := parseOffset(b)
+	return isA && isB && aMinutes == bMinutes
 }
 
 func parseAny(layouts []string, text string) (parsed time.Time, ok bool) {
