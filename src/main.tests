@@ -1086,3 +1086,33 @@ test "a zone's abbreviation may be a number, if it gives the same offset" with s
     """
   expect_report(offers, expected, airports)
 }
+
+test "a flight with a number in Cyrillic is listed once" with scenarios {
+  offers = [
+    (520, "СУ 123"),
+    (510, "СУ 0123"),
+    (500, "су 123"),
+    (500, "SU 123"),
+    (500, "5н 0010"),
+  ].map(((price, number)) => offer_json(price, [ba112.replace("BA112", number)]))
+  expected = """
+    NYC to LON on 2027-03-10, in USD
+      500.00 USD, 7h00m, nonstop  JFK 18:30 -> LHR 06:30+1  #3
+        7h00m СУ123 JFK 18:30 -> LHR 06:30+1
+        also 510.00 from #2
+        also 520.00 from #1
+
+      500.00 USD, 7h00m, nonstop  JFK 18:30 -> LHR 06:30+1  #4
+        7h00m SU123 JFK 18:30 -> LHR 06:30+1
+
+      500.00 USD, 7h00m, nonstop  JFK 18:30 -> LHR 06:30+1  #5
+        7h00m 5Н10 JFK 18:30 -> LHR 06:30+1
+
+    Removed
+      #1: #3 has the same flights for 500.00 instead of 520.00 USD
+      #2: #3 has the same flights for 500.00 instead of 510.00 USD
+
+    5 offers: 3 kept, 0 invalid, 2 merged, 0 beaten
+    """
+  expect_report(offers, expected)
+}
