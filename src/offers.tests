@@ -145,7 +145,15 @@ test "a flight number has one spelling" {
     ("BA", "BA"),
     ("07", "7"),
     ("1007AB", "1007AB"),
-    ("aé01", "Aé01"),
+    ("aé01", "AÉ1"),
+    ("ae\u{301}01", "AÉ1"),
+    ("aß 01", "ASS1"),
+    ("İ7 0123", "İ7123"),
+    ("ทีจี 0910", "ทีจี910"),
+    ("Аэрофлот 0123", "АЭРОФЛОТ123"),
+    ("BA 0117б", "BA117Б"),
+    ("012б", "12Б"),
+    ("BA 0117†", "BA117†"),
   )
   expect normal_flight_number(written) == normal
 }
@@ -159,7 +167,7 @@ test "a normal flight number stays as it is" (written: Text) {
 test "a flight number loses only its leading zeros, so different ones keep different spellings" {
   width = each(1, 4)
   var spellings = Set<Text>()
-  for airline in ["", "BA", "BAW", "U2", "G0", "9W", "0B"] {
+  for airline in ["", "BA", "BAW", "U2", "G0", "9W", "0B", "СУ", "Ю0", "5Н", "АФЛ"] {
     for number in 0..10_000 {
       for suffix in ["", "A"] {
         spelling = normal_flight_number("{airline} {number.zero_pad(width)}{suffix}")
@@ -180,6 +188,36 @@ fn chars_with(property: Str) -> List<Char> {
   }
 
   chars
+}
+
+test "a flight number has one spelling in any case" (written: Text) {
+  normal = normal_flight_number(written)
+  expect normal_flight_number(unicode.upper(written)) == normal
+  expect normal_flight_number(unicode.lower(written)) == normal
+}
+
+// Unicode has a few fillers among its letters, which can't be seen.
+fn letters_with(property: Str) -> List<Char> {
+  chars_with(property).filter(char => unicode.is_letter(char) and not is_separator(char))
+}
+
+test "every letter in Unicode counts as one, and is printed as its capital" {
+  for letter in letters_with("Alphabetic") {
+    capital = unicode.nfc(unicode.upper(unicode.lower("{letter}")))
+    expect normal_flight_number("{letter}a 0120") == "{capital}A120"
+    expect normal_flight_number("ba{letter} 0120") == unicode.nfc("BA{capital}120")
+  }
+}
+
+test "a code with a letter of any alphabet has one spelling, whatever its case and zeros" {
+  layout = each("<L><L>", "<L><L><L>", "<L>7", "<L>0", "5<L>")
+  for letter in letters_with("Uppercase") {
+    code = layout.replace("<L>", "{letter}")
+    if letter == 'ẞ' and code.bytes.any(byte => byte.is_digit()) { continue }  // It becomes SS.
+    spellings = ["{code}120", "{code} 0120", unicode.lower("{code}-00120")]
+    expect Set.of(spellings.map(written => normal_flight_number(written))).size == 1
+    expect normal_flight_number("{code} 1020") != normal_flight_number("{code} 120")
+  }
 }
 
 test "no space, dash or invisible character in Unicode counts in a flight number" {

@@ -148,12 +148,13 @@ fn Direction.written(self, at: Int) -> Text {
   }
 }
 
+// Suppliers who write times differently may also spell a flight's number differently.
 fn Direction.json(self) -> Text {
   var flights = List<Text>()
   for at in 0..@codes().size by 2 {
     flights.push(
       json.object()
-        .put("number", "XX{at}")
+        .put("number", "{["СУ", "су 0", "Су-00"][Int(@style) % 3]}{at}")
         .put("from", @codes()[at])
         .put("departs", @written(at))
         .put("to", @codes()[at + 1])
@@ -293,7 +294,7 @@ fn Direction.printed_legs(self, indent: Str) -> Text {
   for at in 0..@codes().size - 1 {
     text.add("{indent}{hours(@instants()[at + 1] - @instants()[at])} ")
     if at % 2 == 0 {
-      text.add("XX{at} {@printed_event(at)} -> {@printed_event(at + 1)}\n")
+      text.add("СУ{at} {@printed_event(at)} -> {@printed_event(at + 1)}\n")
       continue
     }
 
