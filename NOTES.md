@@ -10,7 +10,7 @@
 2. In each direction, flight and layover minutes add up exactly to its duration.
 3. No result has a connection shorter than the airport's minimum, in either direction.
 4. A valid, distinct trip is dropped only when a retained one is no worse on price, duration and stops. For a return trip, that's a result in its market that's no worse on all five counts: price, and each direction's duration and stops.
-5. No result is beaten by another, and the same flights are listed once, at their lowest price. The same flights divided elsewhere between outbound and return are another trip.
+5. No result is beaten by another, and the same flights are listed once, at their lowest price, whatever the case and leading zeros of their numbers. The same flights divided elsewhere between outbound and return are another trip.
 6. A next-day marker gives the local date on which I really leave or land, counted from the first local date of its own direction.
 7. Every offer is either a result or removed with a reason. One supplier's bad offer doesn't cost me the others.
 8. No result has a flight that's quicker than its least time.
@@ -48,6 +48,7 @@ These were chosen where the spec is silent:
 - A price whose point could mark thousands gets that reason whatever else is wrong with the offer's fields, and even if it's `0.000`.
 - A price is a number, in quotes or not, above zero and with at most three decimal places. Currencies aren't converted, so the same flights in two currencies are two results.
 - Flights are the same if their numbers, airports and instants are. Case, spaces, hyphens and leading zeros in a number don't count. A number needn't have an airline's code, but `117` isn't `BA117`. Codeshares have different numbers, so they compete instead of merging.
+- An airline's code may have any number of letters, so `Aeroflot 0123` is `AEROFLOT123`. Capitals are Unicode's, so `ß` is `SS`, and an accent is the same whether it's part of its letter or follows it.
 - Merged offers appear under the cheapest, or the first in the file if they tie, and among the removals too.
 - A trip's stops are its connections. A change of airport is one stop.
 - Bytes that aren't UTF-8 are read as U+FFFD. In a supplier's name or an id that costs nothing, and a flight number with one removes its offer.

@@ -39,6 +39,8 @@ A JSON list, as in [examples/offers.json](examples/offers.json). Each offer has 
 
 A price that's written as one to three digits, a point and exactly three more, in quotes or not, removes its offer, since `1.234` could mean 1,234. The exceptions are BHD, JOD, KWD, LYD, OMR and TND, in any case, whose fares have three decimal places.
 
+A flight's number is printed in capitals, without spaces, hyphens or leading zeros. A letter of any alphabet counts, so `су 0123` is `СУ123`, which is another flight than `SU123`.
+
 `return` is a list of flights like `flights`, which is then the outbound, and the price covers both. Missing, `null` or `[]` means one way. Each direction is checked by itself, and has its own duration, stops and waits. The return may leave from any airport and end at any.
 
 The *stay* is the real minutes from the outbound's landing to the return's leaving. It needs the largest of both airports' minimum connections, the transfer from the first to the second if the table has one, and the least time between them if both have positions. Exactly that passes.
@@ -78,6 +80,7 @@ A flight's *least time* is one minute for each 20 km of the great circle between
 - A flight of more than a day needs its arrival's date. With only a clock, a flight of 25 hours is read as one of an hour.
 - A wrong time that leaves the flight slow enough, or far too slow, still passes.
 - A one-letter code, as in `G 1007`, isn't understood. That one is printed as `G17`.
+- Only 0 to 9 are digits in a flight's number. One with no airline's code keeps its leading zeros if it ends in several letters, as `007AB` does.
 - A table that begins at a clock change hides the repeated hour, so a clock should begin at least a day before the first flight.
 
 ## What's proved

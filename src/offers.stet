@@ -183,26 +183,46 @@ pub fn Inbox.read(texts: [Text]) -> Inbox {
   Inbox { offers, readings }
 }
 
-// An airline's code is three letters, or two characters of which one is a letter. A number may come
-// with no code, as "1007" and "12A" do. Returns none if it's unclear where the number begins.
-fn airline_code_size(compact: [u8]) -> Size? {
-  if compact.size < 2 { return none }
-  if compact.first_items(3).count(byte => byte.is_letter()) == 3 { return 3 }
-  if compact[..2].any(byte => byte.is_letter()) { return 2 }
-  if compact[..compact.size - 1].all(byte => byte.is_digit()) { 0 } else { none }
+// Counts the characters in the letters at the start, along with their accents and vowel signs.
+fn leading_letters(chars: [Char]) -> Size {
+  end = chars.find_where(char => {
+    not unicode.is_letter(char) and unicode.category(char) is not (:nonspacing_mark | :spacing_mark)
+  })
+
+  end else chars.size
 }
+
+// An airline's code is letters, as in "BA" and "BAW", or has a digit, as in "U2" and "9W". A number
+// may come with no code, as "1007" and "12A" do. Returns none if it's unclear where it begins.
+fn airline_code_size(compact: [Char]) -> Size? {
+  if compact.size < 2 { return none }
+  letters = leading_letters(compact)
+  if compact[..letters].count(char => unicode.is_letter(char)) >= 2 { return letters }
+  if 0 < letters < compact.size { return letters + 1 }
+  if unicode.is_letter(compact[1]) { return 1 + leading_letters(compact[1..]) }
+  if compact[..compact.size - 1].all(char => char.is_digit()) { 0 } else { none }
+}
+
+// Folding first gives one capital to a letter that has two, as θ has in Θ and ϴ. It can part a
+// letter from its accent, so they're joined again.
+fn capitals(text: Str) -> Text { unicode.nfc(unicode.upper(unicode.fold_full(text))) }
 
 // Gives "ba 0117" and "BA-117" the one spelling "BA117", so that their offers can be merged.
 fn normal_flight_number(written: Str) -> Text {
-  compact = unicode.split_where(written, is_separator).join("").upper_ascii()
-  code_size = airline_code_size(compact) else return compact
-  if not compact.is_ascii() or compact.size <= code_size { return compact }
+  compact = capitals(unicode.split_where(written, is_separator).join(""))
+  chars = compact.char_list()
+  code_size = airline_code_size(chars) else return compact
   var start = code_size
-  while compact[start] == '0' and compact.get(start + 1) is some(next) and next.is_digit() {
+  while start + 1 < chars.size and chars[start] == '0' and chars[start + 1].is_digit() {
     start += 1
   }
 
-  "{compact[..code_size]}{compact[start..]}"
+  var normal = ""
+  for at, char in chars {
+    if at < code_size or at >= start { normal.push_char(char) }
+  }
+
+  normal
 }
 
 fn normal_code(written: Str) -> Text { unicode.trim_where(written, is_unseen).upper_ascii() }

@@ -150,6 +150,7 @@ test "a flight number has one spelling" {
     ("aß 01", "ASS1"),
     ("İ7 0123", "İ7123"),
     ("ทีจี 0910", "ทีจี910"),
+    ("ที7 0910", "ที7910"),
     ("Аэрофлот 0123", "АЭРОФЛОТ123"),
     ("BA 0117б", "BA117Б"),
     ("012б", "12Б"),
@@ -213,7 +214,7 @@ test "a code with a letter of any alphabet has one spelling, whatever its case a
   layout = each("<L><L>", "<L><L><L>", "<L>7", "<L>0", "5<L>")
   for letter in letters_with("Uppercase") {
     code = layout.replace("<L>", "{letter}")
-    if letter == 'ẞ' and code.bytes.any(byte => byte.is_digit()) { continue }  // It becomes SS.
+    if code is "ẞ7" | "ẞ0" { continue }  // The letter becomes SS, which is a whole code.
     spellings = ["{code}120", "{code} 0120", unicode.lower("{code}-00120")]
     expect Set.of(spellings.map(written => normal_flight_number(written))).size == 1
     expect normal_flight_number("{code} 1020") != normal_flight_number("{code} 120")
