@@ -101,3 +101,102 @@ test "bytes that aren't punctuation, anywhere in an offer, cost only that offer"
       == [before, damaged.utf8_lossy(), after]
   }
 }
+
+const good = `{"id": "A", "price": 5, "flights": [{"at": "Wed, 10:00"}, {"to": {}}], "return": []}`
+
+table Quote | mark: Str {
+  double    | `"`
+  single    | "'"
+  curly     | "”"
+  bare      | ""
+}
+
+table Joint | mark: Str {
+  colon     | ": "
+  equals    | "="
+  arrow     | " => "
+  space     | " "
+}
+
+table Stray       | bytes: [u8] {
+  nothing         | ""
+  no_break_space  | "\u{a0}"
+  byte_order_mark | "\u{feff}"
+  indentation     | "\u{a0} \u{2003}\n\u{200b}"
+  latin_1_space   | [0xa0]
+}
+
+table Message | words: Str {
+  plain       | "Service Unavailable"
+  status      | "503 Service\nUnavailable"
+  russian     | "Сервис недоступен"
+  clock       | "Error: retry at 10:00"
+  quoted      | `Supplier "Acme" is down`
+  errno       | "[Errno 111] Connection refused"
+  page        | `<h1 class="error">Bad Gateway</h1>`
+  member      | `"error": "timeout"`
+  body        | `Error: {"code": 503, "retry": [1, 2]}`
+}
+
+// What a supplier may send in an offer's place. Each has a clear end.
+type Sent = offer(before: Stray, Quote, Joint, after: Stray) | message(Message)
+
+fn Sent.bytes(self) -> List<u8> {
+  match self {
+    :offer(before, quote, joint, after) => {
+      offer = good.replace(": ", joint.mark).replace(`"`, quote.mark)
+      concat([before.bytes, offer, after.bytes])
+    }
+    :message(message) => copy message.words.bytes
+  }
+}
+
+fn list_of(items: [List<u8>]) -> List<u8> { concat(["[", items.join(",\n ".bytes), "]"]) }
+
+test "whatever suppliers send with a clear end is cut into just what each one sent" (
+  sent: List<Sent>,
+) {
+  items = sent.map(item => item.bytes())
+  expect split(list_of(items)) == items.map(item => item.utf8_lossy())
+}
+
+test "no offer is taken for part of a neighbor when the comma between them is missing" (
+  neighbor: Sent,
+  stray: Stray,
+) {
+  for (first, second) in [
+    (neighbor.bytes(), copy good.bytes),
+    (copy good.bytes, neighbor.bytes()),
+  ] {
+    expect split(list_of([concat([first, stray.bytes, second])])) fails json.Error { .. }
+  }
+}
+
+// An unpaired [ is left out, since with a later ] it makes the offer an item of a true list.
+table Scrap | mark: Str {
+  word      | "x"
+  number    | "1"
+  space     | " "
+  unseen    | "\u{feff}"
+  colon     | ":"
+  comma     | ","
+  quote     | `"`
+  string    | `"a"`
+  backslash | `\`
+  open      | "\{"
+  close     | "}"
+  list      | "[]"
+  list_end  | "]"
+}
+
+test "no scraps on each side of a good offer silently swallow it" {
+  (start, end) = (each("", "\{", "\{a: 1"), each("", "}"))
+  middle = "{each("", "\u{feff}")}{good}"
+  scraps = Scrap.all.flat_map(first => Scrap.all.map(second => "{first.mark}{second.mark}"))
+  for left in scraps {
+    for right in scraps {
+      items = split("[{start}{left}, {middle}, {right}{end}]") catch _ { continue }
+      expect items.has(middle)
+    }
+  }
+}
