@@ -12,7 +12,7 @@
 4. A valid, distinct trip is dropped only when a retained one is no worse on price, duration and stops. For a return trip, that's a result in its market that's no worse on all five counts: price, and each direction's duration and stops.
 5. No result is beaten by another, and the same flights are listed once, at their lowest price, whatever the case and leading zeros of their numbers. The same flights divided elsewhere between outbound and return are another trip.
 6. A next-day marker gives the local date on which I really leave or land, counted from the first local date of its own direction.
-7. Every offer is either a result or removed with a reason. One supplier's bad offer doesn't cost me the others.
+7. Every offer is either a result or removed with a reason. A bad offer whose end is clear never costs me another offer.
 8. No result has a flight that's quicker than its least time.
 9. An offer is removed as too quick only if one of its own flights is.
 10. No result's stay is shorter than it needs.
@@ -31,7 +31,7 @@ The owner has decided these:
 - Markets are in order of date, origin, destination and currency. Where those tie, one way comes first, and then returns by their date, origin and destination. Within a market, results go by price, outbound duration, outbound stops, return duration, return stops and the file's order.
 - A zone that disagrees with the table removes the offer, even if it gives the true instant, as `10:00Z` at New York may.
 - Overnight goes by the local clock, also on the night that it changes. Hours that the clocks skip count, and those they repeat count once, so on that night a wait of 3h00m can be overnight, and one of 4h59m not.
-- A list in which it's unclear where an offer ends stops the run with 2. It's clear if the offer's brackets pair up, and between two commas it has at most one name and one string, list or object, as with `"price": 1,310.50`. Two neighbors that are both damaged can look like one such offer, and then share one removal.
+- A list in which it's unclear where an offer ends stops the run with 2. It's clear if the offer's brackets pair up, and between two commas it has at most one name and one string, list or object, as with `"price": 1,310.50`. A name needn't have its quotes. Two neighbors that are both damaged can look like one such offer, and then share one removal.
 - `0:30 AM` is read.
 - An arrival that's only a clock means the first time, strictly after the flight leaves, that its airport's clock shows it. If that's too quick, no later day is tried. A reason quotes it as it was written.
 - A departure without a date is in no known layout, and nor is a clock without a date that has anything after it.
@@ -53,6 +53,8 @@ These were chosen where the spec is silent:
 - A trip's stops are its connections. A change of airport is one stop.
 - Bytes that aren't UTF-8 are read as U+FFFD. In a supplier's name or an id that costs nothing, and a flight number with one removes its offer.
 - A value that isn't JSON, such as `NaN`, `310 USD` or a string with a raw tab, removes only its offer, whose reason counts bytes or lines from the offer's start.
+- Words in an offer's place are one bad offer as far as the next comma, as `[Errno 111] Connection refused` and `Error: {"code": 503}` are. But two JSON values, as in `1 2`, lack a comma and stop the run. So does a word beside an object, unless it names the object with a colon.
+- A space or an invisible character that JSON doesn't allow, or a byte that isn't UTF-8, removes the offer that it's beside. A byte-order mark at an offer's start is skipped, so that offer is read.
 - A `supplier` or an `id` may be text or a number, and is shown as it's written. One of another type is left out.
 - An offer that repeats its price, its currency, its flights, its return or a field of a flight that's read is removed. Of a repeated `supplier` or `id`, the last is shown.
 - An offer with several faults is given one reason. A direction is called too quick only if it has no other fault, and then for the first such flight.

@@ -32,7 +32,7 @@ The first prints [examples/report.txt](examples/report.txt), which includes:
 
 `#3` is the offer's place in the file. `+1` counts local days from the day that its own direction leaves, and can be `-1` across the date line. `--json` prints the same as one object, with `results` and `removed`. There a result's fields describe the outbound, and a return result ends with `return`, which has `date`, `from`, `to`, `stay_minutes`, `minutes`, `stops`, `flights` and `layovers`.
 
-It exits with 0 however many offers it removes, with 2 if the command line, the table or the list of offers can't be read, and with 3 if output was lost. A bad byte or value in an offer costs at most that offer. But a quote, bracket or comma that's missing or out of place can leave it unclear where the offer ends, and then the list can't be read.
+It exits with 0 however many offers it removes, with 2 if the command line, the table or the list of offers can't be read, and with 3 if output was lost. A bad byte or value in an offer, a name without its double quotes, or an error message in an offer's place costs at most that offer. But a quote, bracket or comma that's missing or out of place can leave it unclear where the offer ends, and then the list can't be read.
 
 ## The offers
 A JSON list, as in [examples/offers.json](examples/offers.json). Each offer has a `price`, a `currency`, its `flights` in order, and optionally a `return`, a `supplier` and an `id`. Each flight has a `number`, the airports `from` and `to`, and the local times `departs` and `arrives`. Other fields are ignored.

@@ -131,7 +131,9 @@ fn is_one_value(marks: Str) -> Bool {
     and is_one_value("{marks[..start]}v{marks[end + 1..]}")
 }
 
-// Whether it would be a JSON list if each string, word and offer in it were a good one.
+// Whether it would be a JSON list if each string, word and offer in it were a good one. An offer
+// may have a stray byte beside it, or a colon before it. One damaged byte can't make an error
+// message or a name without quotes, so offer_list.tests draws those.
 fn has_sound_punctuation(input: [u8]) -> Bool {
   var tokens = List<Text>(), at = 0
   while at < input.size {
@@ -148,13 +150,15 @@ fn has_sound_punctuation(input: [u8]) -> Bool {
       tokens.push(input[start..at].utf8_lossy())
     } else {
       while input.get(at) is some(byte) and not "[]\{},: \t\r\n\"".bytes.has(byte) { at += 1 }
-      tokens.push("true")
+      is_stray = input[start..at].all(byte => byte >= 0x80 or byte is 0x0b | 0x0c)
+      tokens.push(if is_stray { "stray" } else { "true" })
     }
   }
 
   var list = "", offer = "", depth = 0
   for token in tokens {
     if token is "[" | "\{" { depth += 1 }
+    if token.is_blank() or (depth == 1 and token == "stray") { continue }
     if depth < 2 {
       list.add(token)
     } else if token is `"s"` | "[" | "]" | "\{" | "}" | "," {
@@ -168,7 +172,7 @@ fn has_sound_punctuation(input: [u8]) -> Bool {
     }
   }
 
-  json.try_decode<List<json.RawJson>>(list) is not none
+  json.try_decode<List<json.RawJson>>(list.replace(":null", "null")) is not none
 }
 
 // Stet's own damage to inputs leaves out tests that call Go.
