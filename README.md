@@ -77,11 +77,14 @@ A flight's *least time* is one minute for each 20 km of the great circle between
 
 ## Limits
 - `498.500` USD is refused too, as its point could mark thousands. `498.5` and `498.50` are read.
+- A price may have an exponent only without quotes, so `5E+2` is read and `"5E+2"` isn't.
 - A flight of more than a day needs its arrival's date. With only a clock, a flight of 25 hours is read as one of an hour.
 - A wrong time that leaves the flight slow enough, or far too slow, still passes.
 - A one-letter code, as in `G 1007`, isn't understood. That one is printed as `G17`.
 - Only 0 to 9 are digits in a flight's number. One with no airline's code keeps its leading zeros if it ends in several letters, as `007AB` does.
-- A table that begins at a clock change hides the repeated hour, so a clock should begin at least a day before the first flight.
+- A table that begins or ends as the clocks go back hides the repeated hour, so a clock should begin at least a day before the first flight, and end at least a day after the last.
+- Offers should be UTF-8, since a name in Shift JIS can cost its offer or the run.
+- A misspelled `return` is ignored like any other field, so the offer is listed as one way, at the price of both directions.
 
 ## What's proved
 The proofs start once the offers and the table have been decoded and Go has read the times, so they take each airport's clock as it was read. They end before the report is laid out as text or JSON, and don't rule out a crash. For a removal, they cover its kind and the offer that it lost to, which are `kind` and `in_favor_of` in the JSON. The sentence that gives its reason is only tested, along with the offer numbers, prices and times in it. Most claims are on `Report.of`, in [src/report.stet](src/report.stet).
@@ -116,11 +119,12 @@ Trips compete only in their own *market*: they're in the same currency, and each
 Go gives one answer for each time, with a year from 0 to 9999 and an offset of less than a day. If it didn't, the run would stop. So it would if a distance didn't come out as a finite number.
 
 ## What's only tested
-- The Go code that reads times. It's tried on every two-digit hour and minute of a clock, with a date and alone, and of an offset, and on three years of dates in each layout.
+- The Go code that reads times. It's tried on every two-digit hour and minute of a clock, with a date and alone, and of an offset, and on three years of dates in each layout. So is refusing a day marker, and a number after an offset that doesn't repeat it.
 - That a file in which every time has its date gets the same report as it did before a clock alone was read.
 - Cutting the list into offers, decoding each one's label, price, flights and return or finding it malformed, and decoding the table, its periods and its positions.
+- Finding that a price's point could mark thousands. That makes its offer malformed, and it's proved that such an offer is never a result, and beats and merges with nothing.
 - The least time between two positions, which is worked out in floating point, and which the proofs take on trust. It's compared with another formula all over the globe, and tried at the poles, across the date line, at opposite places and a meter on each side of every whole minute.
-- Giving flight numbers and airport codes one spelling. The proofs take those spellings on trust, so they don't show that a printed number is the supplier's, or that two ways of writing it are merged.
+- Giving flight numbers and airport codes one spelling. The proofs take those spellings on trust, so they don't show that a printed number is the supplier's, or that two ways of writing it are merged. Every letter in Unicode is tried in an airline's code.
 - Which reason an invalid offer gets, beyond what's said above, and the wording of every reason.
 - The order of the results and the removals, which of two equally cheap offers is kept, which of several winners is named, and that a result lists each offer merged into it.
 - Both layouts, and the exit codes. The results' text is compared with a slow model on generated offers. Only the marker's text, such as `+1`, is proved to read back as its number.

@@ -29,12 +29,12 @@ I read the code and its claims, and ran the built program on about 200 odd times
 A million offers with two million different times took 15 seconds. README.md's slowest shape of returns took 6 seconds for 100,000 and 63 for 300,000, but no real market has that many different durations.
 
 ### Bugs, worst first
-Both are small, and both are open. I found none in the times, the stays or the ranking.
+Both are small. The first is now fixed, and the owner has made the second a limit in README.md. I found none in the times, the stays or the ranking.
 1. **The same flight is listed several times if its number isn't in ASCII.** Input: three offers at 500 USD for JFK `2027-03-10 18:30` to LHR `2027-03-11 06:30`, numbered `СУ 123`, `СУ 0123` and `су 123`, in Cyrillic letters. They should merge into one result, as they do with `SU`, since NOTES.md says that case and leading zeros don't count. The program listed all three, as `СУ123`, `СУ0123` and `су123`.
 2. **A price with an exponent is read only without quotes.** Input: `"price": "5E+2"`, as a decimal library may write 500. It should be a result at 500.00, as `"price": 5E+2` is, since NOTES.md says that a price is a number, in quotes or not. The program removed the offer as `malformed: price: isn't valid`.
 
 ### For the owner to decide
-I tried the gaps that README.md and NOTES.md name, and leave out those that the owner has settled. The tables are examples/airports.json, changed as each says.
+I tried the gaps that README.md and NOTES.md name, and leave out those that the owner has settled. The tables are examples/airports.json, changed as each says. The owner has since settled that these all stay as built.
 - **A flight of more than a day, with only a clock, can remove real ones.** Add SYD at +11:00 with no position. LHR `2027-03-10 20:00` to SYD `08:00` takes 25 hours, but is listed as `1h00m` for 900 USD, and beats a true flight of 22h30m for 950. With a position it's removed as too quick. Positions could be required for a clock alone.
 - **A clock alone turns a slip into a long flight.** DUB `2027-03-10 10:00` to LHR `09:20` is a result of 23h20m, and heads its market if it's the cheapest. With that day's date, it's removed for not landing after it leaves. Likewise `12:00` to `1:20`, with its PM left out, is 13h20m. That's what the ticket asks. Catching it would take a longest time for a flight.
 - **A misspelled `return` makes a return trip one way, with no warning.** With `"Return": [...]`, the offer is listed as one way at the price of both directions, and competes with one-way offers, since other fields are ignored.
@@ -43,17 +43,17 @@ I tried the gaps that README.md and NOTES.md name, and leave out those that the 
 - **Two likely habits of suppliers cost them their offers,** each with a clear reason: a flight's `"number": 117` without quotes, and a price with a floating-point tail, such as `412.50000000000006`.
 
 ## 2027-01-07: a third review, of what the second left out
-The code hasn't changed since the second review, so its two bugs are still open. I compared the text of the results and every reason with a model of my own, on 50,000 offers full of ties, changes of airport, overnight waits, and connections and stays at their minimums. All agreed, and the JSON had the same results, prices and reasons. I built a table of 518 real zones from tzdata, and wrote 100,000 flights in mixed layouts. No result had a wrong time, and only bug 1 made one invalid.
+The code hasn't changed since the second review, so its two bugs were still open. I compared the text of the results and every reason with a model of my own, on 50,000 offers full of ties, changes of airport, overnight waits, and connections and stays at their minimums. All agreed, and the JSON had the same results, prices and reasons. I built a table of 518 real zones from tzdata, and wrote 100,000 flights in mixed layouts. No result had a wrong time, and only bug 1 made one invalid.
 
 I also tried about 70 slips in the table, about 90 odd prices, repeated fields and damaged lists, and control characters in names. Pipes that stall for two minutes, closed descriptors, an empty environment, 40 runs at once, and a Go process that's missing, paused or killed all gave the right answer or stopped with an error. A file of 600 MB, clocks of 1,000 periods and a million transfers each took under 3 seconds.
 
 ### Bugs, worst first
-Both are open. Neither is silent.
+Both are now fixed. Neither was silent.
 1. **A time is refused if its zone's abbreviation is a number and follows the offset.** tzdata gives such an abbreviation to 199 of the 518 zones, Dubai among them. Input: examples/airports.json with DXB's abbreviation set to `+04`, and a flight from DXB at `2027-03-10 10:00 +0400 (+04)` to DEL at `2027-03-10 15:00`. It should be a result of 3h30m, as it is with just `+04` or `+0400`, since README.md gives the form `-0500 (EST)` and both parts agree with the table. The program removed it as not `a real date and time in a known layout`. So it did `2027-03-10 10:00:00 +0400 +04`, which is how Go itself prints that time, though it reads `-0500 EST`. A supplier who writes either form loses every fare at those airports.
 2. **One bad offer stops the whole run, though it's clear where it ends.** Input: a good offer, and then `{'price': 400, 'flights': []}`, as Python prints one. The good offer should be a result and the other removed. NOTES.md says that an offer's end is clear if its brackets pair up, and between two commas it has at most one name and one string, list or object. The program printed no results, and exited with 2. So it did for just `flights` without its quotes, though `price` without them costs only its offer. And so it did where no quote, bracket or comma is out of place: for a byte-order mark or a no-break space just before an offer's `{`, and for `Service Unavailable` in place of an offer, though `Unavailable` is only removed.
 
 ### For the owner to decide
-The first three give a wrong answer with no warning. The table is examples/airports.json.
+The first three give a wrong answer with no warning. The table is examples/airports.json. The first two are now fixed, and the owner has settled that the rest stay as built.
 - **A next-day marker after a dated time is taken for an offset.** At LHR in summer, `2027-06-10 12:00+1` is noon on the 10th at +01:00, though the report's own `+1` would mean the 11th. After DUB `2027-06-10 07:00` to LHR `08:20`, leaving then for JFK `15:00` shows a wait of 3h40m instead of 27h40m, and beats a true trip of 14h00m. It happens only where the offset equals the marker. A one-digit offset could be made to need `GMT` or `UTC` before it.
 - **A point between thousands makes a fare a thousand times cheaper.** `"price": "1.234"` in EUR is listed at 1.234 EUR, and beats a true fare of 600. Three decimal places could be kept for the currencies that have them.
 - **When suppliers disagree about one flight, the quicker story wins.** Two offers for BA112 from JFK at `2027-03-10 18:30` land at LHR at 06:30, and a third, at the lower of their prices, says 05:30. Only the third is listed. That's README.md's limit on wrong times, but here the file itself shows the conflict, so it could be flagged.
