@@ -27,7 +27,10 @@ def offer(price, flights):
 
 
 def expect(offers, summary):
-    source = json.dumps(offers, ensure_ascii=False).encode("latin-1")
+    expect_of_source(json.dumps(offers, ensure_ascii=False).encode("latin-1"), summary)
+
+
+def expect_of_source(source, summary):
     ran = subprocess.run([os.environ["PROGRAM"], "--airports", TABLE], input=source,
                          stdout=subprocess.PIPE, check=True, timeout=120)
     last_line = ran.stdout.decode().splitlines()[-1]
@@ -59,6 +62,24 @@ expect([nonstop(100, i, LEAST - 1) for i in range(COUNT - 1)] + [nonstop(200, 1,
 expect([{**nonstop(float("nan") if i % 2 else 100, i, 200), "supplier": "Café"}
         for i in range(2 * half)],
        f"{half:,} kept, {half:,} invalid, 0 merged, 0 beaten")
+
+# Each flight is offered twice in Cyrillic, and then with each fault that should cost only its offer.
+careless = []
+groups = COUNT // 8
+for i in range(groups):
+    leg = flight(f"СУ{i}", "DXB", i, "DEL", 200)
+    twin = {**leg, "number": f"су 0{i}", "departs": leg["departs"] + " +0400 (+04)"}
+    marked = {**leg, "departs": leg["departs"] + "+4"}
+    good = offer(100, [leg])
+    careless += map(json.dumps, [good, offer(100, [twin]), offer(1, [marked]), offer("1.234", [leg])])
+    careless += [repr(good), json.dumps(good).replace('"flights"', "flights"),
+                 "Service Unavailable", "\N{NO-BREAK SPACE}" + json.dumps(good)]
+expect_of_source(f"[{', '.join(careless)}]".encode(),
+                 f"{groups:,} kept, {6 * groups:,} invalid, {groups:,} merged, 0 beaten")
+
+# One bad offer has all the words.
+expect_of_source(f"[{'Error: unavailable ' * COUNT}, {json.dumps(nonstop(100, 1, 200))}]".encode(),
+                 "1 kept, 1 invalid, 0 merged, 0 beaten")
 
 # One trip has all the flights.
 ends = ["DXB", "DEL"]
