@@ -472,6 +472,13 @@ pub spec fn have_distinct_numbers(offers: [Offer]) -> Bool {
   }
 }
 
+// Apart from check_all, this is found without looking into how an offer is checked.
+proof fn one_more_is_as_supplied(known: Airports, inbox: Inbox, offers: List<Offer>, offer: Offer) {
+  require every done in offers { is_as_supplied(known, inbox, done) }
+  require is_as_supplied(known, inbox, offer)
+  claim every done in offers + [offer] { is_as_supplied(known, inbox, done) }
+}
+
 pub fn check_all(airports: Airports, inbox: Inbox) -> Batch {
   // Each offer is valid or rejected, once.
   claim result.valid.size + result.rejected.size == inbox.offers.size
@@ -517,8 +524,7 @@ pub fn check_all(airports: Airports, inbox: Inbox) -> Batch {
           continue
         }
 
-        // Said of the one offer, this spares the invariant a long search.
-        prove is_as_supplied(airports, inbox, valid)
+        proof one_more_is_as_supplied(airports, inbox, batch.valid, valid)
         batch.valid.push(valid)
       }
     }
