@@ -84,6 +84,7 @@ A flight's *least time* is one minute for each 20 km of the great circle between
 - Only 0 to 9 are digits in a flight's number. One with no airline's code keeps its leading zeros if it ends in several letters, as `007AB` does.
 - A table that begins or ends as the clocks go back hides the repeated hour, so a clock should begin at least a day before the first flight, and end at least a day after the last.
 - Offers should be UTF-8, since a name in Shift JIS can cost its offer or the run.
+- A stray `[` in one offer's place and a stray `]` in a later one's make a list of the offers between them, which is removed as one.
 - A misspelled `return` is ignored like any other field, so the offer is listed as one way, at the price of both directions.
 
 ## What's proved
