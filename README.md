@@ -131,4 +131,4 @@ Go gives one answer for each time, with a year from 0 to 9999 and an offset of l
 - Both layouts, and the exit codes. The results' text is compared with a slow model on generated offers. Only the marker's text, such as `+1`, is proved to read back as its number.
 - Speed. A file of 100,000 offers, or of 300 outbounds paired with 300 returns, takes a second or two. The slowest tried, 100,000 return trips in one market that are each quicker out and slower back than the last, takes about five.
 
-NOTES.md has the owner's decisions and the choices made where the spec is silent. REVIEWS.md has past reviews.
+NOTES.md has the owner's decisions and the choices made where the spec is silent.
