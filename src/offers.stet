@@ -16,8 +16,9 @@ pub type Price = Amount where it > 0
 // `number` is the offer's place in the file, from 1. Suppliers' own ids may clash or be missing.
 pub data Label is Json { number: Int, supplier: Text?, id: Text? }
 
-// If there's a return, which is `back`, then `trip` is the outbound and the price covers both.
-pub data Offer { label: Label, price: Price, currency: Text, trip: Trip, back: Trip? }
+// An offer has one direction or two: the outbound, `out`, and any return, `back`. Its price covers
+// both. Each type that's made from an offer has its directions under the same two names.
+pub data Offer { label: Label, price: Price, currency: Text, out: Trip, back: Trip? }
 
 // Why an offer isn't a valid trip.
 pub type Problem =
@@ -55,11 +56,14 @@ fn is_flight_number(text: Str) -> Bool {
 pub data OfferEntry {
   price: Price,
   currency: Currency,
-  flights: List<FlightEntry>,
+  out: List<FlightEntry>,
   back: List<FlightEntry> = [],  // It's empty for one way.
 }
 
-OfferEntry is Json { back as "return" }
+OfferEntry is Json {
+  out as "flights"
+  back as "return"
+}
 
 pub data FlightEntry is Json {
   number: FlightNumber,
@@ -160,7 +164,7 @@ fn read_times(offers: [Decoded]) -> Readings {
   var distinct = Set<Text>()
   for offer in offers {
     :entry(_, entry) = offer else continue
-    add_times(edit distinct, entry.flights)
+    add_times(edit distinct, entry.out)
     add_times(edit distinct, entry.back)
   }
 
@@ -271,10 +275,10 @@ pub spec fn can_be_flown(known: Airports, readings: Readings, entries: [FlightEn
 pub spec fn can_be_taken(known: Airports, readings: Readings, entry: OfferEntry) -> Bool {
   opaque
 
-  can_be_flown(known, readings, entry.flights)
+  can_be_flown(known, readings, entry.out)
     and (entry.back.size == 0
       or (can_be_flown(known, readings, entry.back)
-        and meant_flight(known, readings, entry.flights[entry.flights.size - 1]) is some(inbound)
+        and meant_flight(known, readings, entry.out[entry.out.size - 1]) is some(inbound)
         and meant_flight(known, readings, entry.back[0]) is some(onward)
         and trips.can_stay(inbound, onward)))
 }
@@ -311,7 +315,7 @@ spec fn is_fair_about_speed(
 ) -> Bool {
   match problem {
     :impossible(why) if why is :too_quick(_, _, _, _, _) =>
-      has_flight_to_blame(known, readings, entry.flights, why)
+      has_flight_to_blame(known, readings, entry.out, why)
     :on_return(:impossible(why)) if why is :too_quick(_, _, _, _, _) =>
       has_flight_to_blame(known, readings, entry.back, why)
     else => true
@@ -398,7 +402,7 @@ pub spec fn is_made_from(
 
   offer.price == entry.price
     and offer.currency == entry.currency.upper_ascii()
-    and is_meant(known, readings, entry.flights, offer.trip)
+    and is_meant(known, readings, entry.out, offer.out)
     and if offer.back is some(back) {
       is_meant(known, readings, entry.back, back)
     } else {
@@ -408,8 +412,8 @@ pub spec fn is_made_from(
 
 // Whether both directions keep to the table's clocks, and the stay to its minimums.
 pub spec fn follows_table(known: Airports, offer: Offer) -> Bool {
-  flights = offer.trip.flights
-  trips.follows_table(known, offer.trip)
+  flights = offer.out.flights
+  trips.follows_table(known, offer.out)
     and if offer.back is some(back) {
       trips.follows_table(known, back)
         and trips.can_stay(flights[flights.size - 1], back.flights[0])
@@ -428,14 +432,14 @@ fn check_offer(airports: Airports, readings: Readings, label: Label, entry: Offe
   claim if succeeds { follows_table(airports, result) }
   claim if fails problem { is_fair_about_speed(airports, readings, entry, problem) }
 
-  trip = check_trip(airports, readings, entry.flights)
+  out = check_trip(airports, readings, entry.out)
   back = if entry.back.is_empty() {
     none
   } else {
-    some(check_return(airports, readings, trip, entry.back))
+    some(check_return(airports, readings, out, entry.back))
   }
 
-  Offer { label, price: entry.price, currency: entry.currency.upper_ascii(), trip, back }
+  Offer { label, price: entry.price, currency: entry.currency.upper_ascii(), out, back }
 }
 
 // Whether the offer with this number is well formed and can be taken.

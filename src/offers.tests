@@ -11,7 +11,7 @@ test "a careless offer is read" {
   [offer] = checked([good]).valid else panic("it's valid")
   expect offer.label == Label { number: 1, supplier: "Acme", id: "7" }
   expect (offer.price, offer.currency) == (412.5, "USD")
-  expect offer.trip.flights == [flight("JFK 03-10 18:30", "LHR 03-11 06:30", "BA112")]
+  expect offer.out.flights == [flight("JFK 03-10 18:30", "LHR 03-11 06:30", "BA112")]
 }
 
 test "a price may be in quotes" {
@@ -250,7 +250,7 @@ test "a name that isn't text or a number doesn't cost the offer" {
 test "a time that several offers share is read on each airport's own clock" {
   from_delhi = good.replace("jfk", "DEL").replace(" EST", "")
   batch = checked([good.replace(" EST", ""), from_delhi, good.replace("jfk", "DEL")])
-  expect batch.valid.map(offer => offer.trip.departure().time.offset) == [-300, 330]
+  expect batch.valid.map(offer => offer.out.departure().time.offset) == [-300, 330]
   expect batch.rejected.map(rejection => rejection.label.number) == [3]
 }
 
@@ -261,7 +261,7 @@ fn with_return(value: Str) -> Text { good.replace(`"price"`, "\"return\": {value
 
 test "a return is read as the outbound is" {
   [offer] = checked([with_return(home)]).valid else panic("it's valid")
-  expect offer.trip == checked([good]).valid[0].trip
+  expect offer.out == checked([good]).valid[0].out
   expect offer.back?.flights == [flight("LHR 03-17 11:00", "JFK 03-17 15:00", "BA117")]
 }
 
@@ -327,6 +327,6 @@ expect problem_after("2027-03-11T06:30:00Z", "06:30:15")
 test "a clock that several arrivals share is dated from each one's own departure" {
   bare = good.replace("2027-03-11T06:30:00Z", "06:30")
   batch = checked([bare, bare.replace("10 Mar", "12 Mar")])
-  expect batch.valid.map(offer => "{offer.trip.arrival().time.date()}")
+  expect batch.valid.map(offer => "{offer.out.arrival().time.date()}")
     == ["2027-03-11", "2027-03-13"]
 }

@@ -57,7 +57,7 @@ spec fn share_route(x: Trip, y: Trip) -> Bool {
 }
 
 pub spec fn share_market(a: Offer, b: Offer) -> Bool {
-  a.currency == b.currency and share_route(a.trip, b.trip) and match (a.back, b.back) {
+  a.currency == b.currency and share_route(a.out, b.out) and match (a.back, b.back) {
     (some(x), some(y)) => share_route(x, y)
     (none, none) => true
     else => false
@@ -66,7 +66,7 @@ pub spec fn share_market(a: Offer, b: Offer) -> Bool {
 
 // Whether either direction ends in the city where it began.
 pub spec fn has_loop(offer: Offer) -> Bool {
-  origin(offer.trip) == destination(offer.trip)
+  origin(offer.out) == destination(offer.out)
     or (offer.back is some(back) and origin(back) == destination(back))
 }
 
@@ -78,7 +78,7 @@ spec fn is_no_slower(x: Trip, y: Trip) -> Bool {
 pub spec fn is_no_worse(a: Offer, b: Offer) -> Bool {
   share_market(a, b)
     and a.price <= b.price
-    and is_no_slower(a.trip, b.trip)
+    and is_no_slower(a.out, b.out)
     and if a.back is some(x) and b.back is some(y) { is_no_slower(x, y) } else { true }
 }
 
@@ -88,7 +88,7 @@ pub spec fn is_better(a: Offer, b: Offer) -> Bool {
 
 // Prices in different currencies can't be compared, so those offers stay apart.
 pub spec fn same_flights(a: Offer, b: Offer) -> Bool {
-  a.currency == b.currency and same_trip(a.trip, b.trip) and match (a.back, b.back) {
+  a.currency == b.currency and same_trip(a.out, b.out) and match (a.back, b.back) {
     (some(x), some(y)) => same_trip(x, y)
     (none, none) => true
     else => false
@@ -109,7 +109,7 @@ spec fn same_event(a: Event, b: Event) -> Bool {
 }
 
 data FlightKey { number: Text, from: Text, departs: Int, to: Text, arrives: Int }
-data OfferKey { currency: Text, flights: List<FlightKey>, back: List<FlightKey>? }
+data OfferKey { currency: Text, out: List<FlightKey>, back: List<FlightKey>? }
 
 fn flight_key(flight: Flight) -> FlightKey {
   FlightKey {
@@ -125,7 +125,7 @@ fn trip_key(trip: Trip) -> List<FlightKey> { trip.flights.map(flight => flight_k
 
 fn offer_key(offer: Offer) -> OfferKey {
   back = offer.back.map(trip => trip_key(trip))
-  OfferKey { currency: offer.currency, flights: trip_key(offer.trip), back }
+  OfferKey { currency: offer.currency, out: trip_key(offer.out), back }
 }
 
 proof fn keys_match_flights(a: Offer, b: Offer) {
@@ -180,7 +180,7 @@ pub fn Market.is_before(self, other: Market) -> Bool {
 }
 
 pub fn market(offer: Offer) -> Market {
-  Route { date, from, to } = route(offer.trip)
+  Route { date, from, to } = route(offer.out)
   Market { date, from, to, currency: offer.currency, back: offer.back.map(trip => route(trip)) }
 }
 
@@ -201,8 +201,8 @@ data Counts is Ordered {
 fn counts(offer: Offer) -> Counts {
   Counts {
     price: offer.price,
-    minutes: offer.trip.minutes,
-    stops: offer.trip.stops(),
+    minutes: offer.out.minutes,
+    stops: offer.out.stops(),
     back_minutes: if offer.back is some(back) { back.minutes } else { 0 },
     back_stops: if offer.back is some(back) { back.stops() } else { 0 },
   }

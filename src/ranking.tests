@@ -3,8 +3,8 @@ import ./offers { Label, Price }
 import ./trips { Trip }
 
 fn offer(price: Price, flights: [Flight], currency: Str = "USD") -> Offer {
-  trip = Trip.of(flights) catch _ { panic("a test has an impossible trip") }
-  Offer { label: Label { number: 0, supplier: none, id: none }, price, currency, trip, back: none }
+  out = Trip.of(flights) catch _ { panic("a test has an impossible trip") }
+  Offer { label: Label { number: 0, supplier: none, id: none }, price, currency, out, back: none }
 }
 
 fn nonstop(number: Str = "BA1") -> List<Flight> {

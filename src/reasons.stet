@@ -47,7 +47,7 @@ pub fn counts_text(
 
 fn offer_counts(offer: Offer) -> Text {
   back = offer.back.map(trip => (trip.minutes, Int(trip.stops())))
-  counts_text(offer.price, offer.currency, offer.trip.minutes, offer.trip.stops(), back)
+  counts_text(offer.price, offer.currency, offer.out.minutes, offer.out.stops(), back)
 }
 
 pub fn merged(offer: Offer, cheapest: Offer) -> Text {

@@ -104,7 +104,7 @@ fn result_of(offer: Offer, take other_offers: List<Quote>) -> Result {
     if offers.follows_table(known, offer) { rules.meets_minimums(known, result) }
   }
 
-  trip = offer.trip
+  trip = offer.out
   listed = Result {
     offer: offer.label,
     market: ranking.market(offer),

@@ -49,7 +49,7 @@ pub spec fn shows_return(row: ReturnRow, outbound: Trip, back: Trip) -> Bool {
 pub spec fn is_in_market_of(listed: Result, offer: Offer) -> Bool {
   market = listed.market
   market.currency == offer.currency
-    and is_route_of(market.date, market.from, market.to, offer.trip)
+    and is_route_of(market.date, market.from, market.to, offer.out)
     and match (market.back, offer.back) {
       (some(route), some(back)) => is_route_of(route.date, route.from, route.to, back)
       (none, none) => true
@@ -59,7 +59,7 @@ pub spec fn is_in_market_of(listed: Result, offer: Offer) -> Bool {
 
 // Whether all that the result says about the offer is the offer's own.
 pub spec fn shows_offer(listed: Result, offer: Offer) -> Bool {
-  trip = offer.trip
+  trip = offer.out
   listed.offer == offer.label
     and is_in_market_of(listed, offer)
     and listed.price == offer.price
@@ -160,7 +160,7 @@ pub spec fn land_at_their_clocks(
 // Whether each of the result's arrivals that was only a clock is reported at that clock.
 pub spec fn meets_clocks(known: Airports, inbox: Inbox, listed: Result) -> Bool {
   inbox.offers.get(listed.offer.number - 1) is some(:entry(_, entry))
-    and land_at_their_clocks(known, inbox.readings, entry.flights, listed.flights)
+    and land_at_their_clocks(known, inbox.readings, entry.out, listed.flights)
     and if listed.back is some(back) {
       land_at_their_clocks(known, inbox.readings, entry.back, back.flights)
     } else {
@@ -242,8 +242,8 @@ pub spec fn count_numbered(results: [Result], removed: [Removal], number: Int) -
 pub spec fn stands_in_for(listed: Result, offer: Offer) -> Bool {
   is_in_market_of(listed, offer)
     and listed.price <= offer.price
-    and listed.minutes <= offer.trip.minutes
-    and listed.stops <= offer.trip.flights.size - 1
+    and listed.minutes <= offer.out.minutes
+    and listed.stops <= offer.out.flights.size - 1
     and if offer.back is some(back) {
       listed.back is some(row)
         and row.minutes <= back.minutes

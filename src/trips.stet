@@ -24,7 +24,7 @@ pub type Impossible =
 // A return that leaves too soon. `minutes` is negative if it leaves before the outbound lands.
 pub data ShortStay { minutes: Int, needed: Int }
 
-// Each layover follows the flight that has the same index.
+// One direction of an offer. Each layover follows the flight that has the same index.
 pub type Trip {
   pub readonly flights: List<Flight>,
   pub readonly layovers: List<Layover>,

@@ -38,7 +38,7 @@ proof fn number_names_one_offer(known: Airports, inbox: Inbox, a: Offer, b: Offe
   require offers.is_as_supplied(known, inbox, a), offers.is_as_supplied(known, inbox, b)
   require a.label.number == b.label.number
   claim a.label == b.label and a.price == b.price and a.currency == b.currency
-  claim identical(a.trip.flights, b.trip.flights)
+  claim identical(a.out.flights, b.out.flights)
   claim (a.back is none) == (b.back is none)
   claim if a.back is some(x) and b.back is some(y) { identical(x.flights, y.flights) }
 }
@@ -90,7 +90,7 @@ proof fn result_adds_up(listed: Result, offer: Offer) {
   require rules.shows_offer(listed, offer)
   claim rules.adds_up(listed)
 
-  direction_adds_up(listed.flights, offer.trip)
+  direction_adds_up(listed.flights, offer.out)
   if listed.back is some(row) and offer.back is some(back) { direction_adds_up(row.flights, back) }
 }
 
@@ -101,7 +101,7 @@ proof fn result_is_sound(known: Airports, listed: Result, offer: Offer) {
   claim rules.meets_stay(known, listed)
 
   result_adds_up(listed, offer)
-  direction_is_sound(known, listed.flights, offer.trip)
+  direction_is_sound(known, listed.flights, offer.out)
   if listed.back is some(row) and offer.back is some(back) {
     direction_is_sound(known, row.flights, back)
   }
@@ -182,7 +182,7 @@ proof fn result_meets_clocks(known: Airports, inbox: Inbox, listed: Result, offe
   claim rules.meets_clocks(known, inbox, listed)
 
   if inbox.offers[offer.label.number - 1] is :entry(_, entry) {
-    direction_meets_clocks(known, inbox.readings, entry.flights, listed.flights, offer.trip)
+    direction_meets_clocks(known, inbox.readings, entry.out, listed.flights, offer.out)
     if listed.back is some(row) and offer.back is some(back) {
       // The return follows by the same argument.
       direction_meets_clocks(known, inbox.readings, entry.back, row.flights, back)
