@@ -1,10 +1,10 @@
 // flightfilter --airports TABLE [--json] [OFFERS]
 import cli
 import io
-import json
 import system
 import ./airports { Airports }
 import ./json_errors
+import ./json_report
 import ./offer_list
 import ./offers { Inbox }
 import ./report { Report }
@@ -37,7 +37,7 @@ fn read_offers(file: cli.FileOrDash?) -> List<Text> {
 fn run(options: Options) {
   known = read_airports(options.airports)
   outcome = Report.of(known, Inbox.read(read_offers(options.offers)))
-  output = if options.json { "{json.encode(outcome)}\n" } else { text_report.render(outcome) }
+  output = if options.json { json_report.render(outcome) } else { text_report.render(outcome) }
   io.with_stdout(printer => printer(output)) catch e {
     fail Failure.write_failed("the output is incomplete: {e.text()}")
   }

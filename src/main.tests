@@ -1,4 +1,5 @@
 // These tests run the real main and the real Go code, on a simulated machine.
+import json
 import server/scenarios { CommandResult, run_command, start_command, write_file }
 import ./helpers { table_json }
 

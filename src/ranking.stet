@@ -154,7 +154,7 @@ fn first_appearances(keys: [OfferKey]) -> List<Size> {
 }
 
 // The local date on which a direction leaves, and its two cities.
-pub data Route is Ordered { date: time.Date, from: Text, to: Text }
+pub data Route is Json, Ordered { date: time.Date, from: Text, to: Text }
 
 pub fn route(trip: Trip) -> Route {
   Route {

@@ -11,30 +11,23 @@ import ./reasons
 import ./report_rules as rules
 import ./trips { Event, Layover, Trip }
 
-pub data Report is Json { results: List<Result>, removed: List<Removal> }
+pub data Report { results: List<Result>, removed: List<Removal> }
 
-// If there's a return, then the fields that describe a trip describe the outbound.
 pub data Result {
   offer: Label,
   market: Market,
   price: Price,
-  minutes: Int,
-  stops: Int,
-  flights: List<FlightRow>,
-  layovers: List<Layover>,
+  out: DirectionRow,
+  back: Return?,
   other_offers: List<Quote>,
-  back: ReturnRow?,
 }
 
-Result is Json { back as "return" }
+pub data Return { stay_minutes: Int, direction: DirectionRow }
 
-pub data ReturnRow is Json {
-  date: time.Date,
-  from: Text,
-  to: Text,
-  stay_minutes: Int,
+// An outbound or a return. Its date and cities are in its result's market.
+pub data DirectionRow is Json {
   minutes: Int,
-  stops: Int,
+  stops: Size,
   flights: List<FlightRow>,
   layovers: List<Layover>,
 }
@@ -79,19 +72,14 @@ fn flight_rows(trip: Trip) -> List<FlightRow> {
   })
 }
 
-fn return_row(outbound: Trip, back: Trip) -> ReturnRow {
-  claim rules.shows_return(result, outbound, back)
+fn direction_row(trip: Trip) -> DirectionRow {
+  claim rules.shows_direction(result, trip)
 
-  ranking.Route { date, from, to } = ranking.route(back)
-  ReturnRow {
-    date,
-    from,
-    to,
-    stay_minutes: outbound.stay_before(back),
-    minutes: back.minutes,
-    stops: back.stops(),
-    flights: flight_rows(back),
-    layovers: back.layovers,
+  DirectionRow {
+    minutes: trip.minutes,
+    stops: trip.stops(),
+    flights: flight_rows(trip),
+    layovers: trip.layovers,
   }
 }
 
@@ -104,17 +92,15 @@ fn result_of(offer: Offer, take other_offers: List<Quote>) -> Result {
     if offers.follows_table(known, offer) { rules.meets_minimums(known, result) }
   }
 
-  trip = offer.out
   listed = Result {
     offer: offer.label,
     market: ranking.market(offer),
     price: offer.price,
-    minutes: trip.minutes,
-    stops: trip.stops(),
-    flights: flight_rows(trip),
-    layovers: trip.layovers,
+    out: direction_row(offer.out),
+    back: offer.back.map(trip => {
+      Return { stay_minutes: offer.out.stay_before(trip), direction: direction_row(trip) }
+    }),
     other_offers,
-    back: offer.back.map(back => return_row(trip, back)),
   }
 
   proof result_adds_up(listed, offer)

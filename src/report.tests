@@ -1,6 +1,7 @@
 // Compares the whole report with a slow model. The model begins from the true instants, writes them
 // as a supplier might, and shares no code with the program.
 import ./helpers { minutes, table_json }
+import ./json_report
 import ./text_report
 
 table Route    | codes: Str                | least_wait: Int? {
@@ -356,24 +357,33 @@ fn expected_results(drafts: [Draft], has_positions: Bool) -> Text {
   text
 }
 
-fn Direction.expect_shown(
-  self,
-  length: Int,
-  stops: Int,
-  flights: [FlightRow],
-  layovers: [Layover],
-) {
-  expect (length, stops) == (@length(), @stops())
-  expect layovers == List.filled_by(@stops(), stop => Layover {
+fn Direction.expect_shown(self, row: DirectionRow) {
+  expect (row.minutes, Int(row.stops)) == (@length(), @stops())
+  expect row.layovers == List.filled_by(@stops(), stop => Layover {
     minutes: @wait_minutes(),
     changes_airport: @changes_airport(2 * stop + 1),
     is_overnight: @is_overnight(2 * stop + 1),
   })
 
-  for at, event in flights.flat_map(flight => [flight.departure, flight.arrival]) {
+  for at, event in row.flights.flat_map(flight => [flight.departure, flight.arrival]) {
     expect "{event.airport} {event.date}T{event.clock}" == "{@codes()[at]} {@local(at)}"
     expect event.day_marker == @day_of_month(at) - @day_of_month(0)
   }
+}
+
+// The JSON has a direction's date and cities in `route`, and the rest of it in `fields`.
+fn Direction.expect_in_json(self, route: json.Node, fields: json.Node) {
+  expect (route.at("date").text(), route.at("from").text(), route.at("to").text()) == @market()
+  @expect_shown(fields.decode<DirectionRow>())
+}
+
+fn Draft.expect_in_json(self, listed: json.Node) {
+  expect listed.at("price").decode<Price>().units == (@price + 1) * 1000
+  @out().expect_in_json(listed.at("market"), listed)
+  expect (listed.get("return") is none) == (@back is none)
+  [out, back] = @directions() else return
+  back.expect_in_json(listed.at("return"), listed.at("return"))
+  expect listed.at("return").at("stay_minutes").int() == back.start - out.end()
 }
 
 fn expect_as_modeled(drafts: [Draft], has_positions: Bool) {
@@ -399,19 +409,21 @@ fn expect_as_modeled(drafts: [Draft], has_positions: Bool) {
     if removal.kind == :beaten { expect kept.has(other) and drafts[other - 1].beats(draft) }
   }
 
-  for listed in outcome.results {
+  in_json = json.parse(json_report.render(outcome))
+  for at, listed in outcome.results {
     draft = drafts[listed.offer.number - 1]
+    draft.expect_in_json(in_json.at("results").item(at))
     expect expected_removal(drafts, listed.offer.number - 1, has_positions) is none
     expect listed.price.units == (draft.price + 1) * 1000
     expect listed.other_offers.size + 1
       == drafts.count(other => other.is_valid(has_positions) and other.has_flights_of(draft))
-    draft.out().expect_shown(listed.minutes, listed.stops, listed.flights, listed.layovers)
+    draft.out().expect_shown(listed.out)
     expect (listed.back is none) == (draft.back is none)
-    row = listed.back else continue
+    shown = listed.back else continue
     back = draft.directions()[1]
-    back.expect_shown(row.minutes, row.stops, row.flights, row.layovers)
-    expect ("{row.date}", row.from, row.to) == back.market()
-    expect row.stay_minutes == back.start - draft.out().end()
+    back.expect_shown(shown.direction)
+    expect listed.market.back.map(route => ("{route.date}", route.from, route.to)) == back.market()
+    expect shown.stay_minutes == back.start - draft.out().end()
   }
 }
 

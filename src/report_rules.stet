@@ -4,8 +4,8 @@ import ./airports { Airports }
 import ./clocks { LocalTime }
 import ./offers { FlightEntry, Inbox, Offer, Readings, Rejection }
 import ./ranking { Ranking }
-import ./report { EventRow, FlightRow, Quote, Removal, Result, ReturnRow }
-import ./trips { Event, Flight, Layover, Trip }
+import ./report { DirectionRow, EventRow, FlightRow, Quote, Removal, Result }
+import ./trips { Event, Flight, Trip }
 
 // Whether the row has the event's own airport, date, clock and offset, and its marker counts the
 // days from the trip's first to that date.
@@ -35,15 +35,17 @@ spec fn is_route_of(date: time.Date, from: Text, to: Text, trip: Trip) -> Bool {
     and to == ranking.destination(trip)
 }
 
-// Whether all that the row says is the return's own, and its stay is the real time between them.
-pub spec fn shows_return(row: ReturnRow, outbound: Trip, back: Trip) -> Bool {
-  lands = outbound.flights[outbound.flights.size - 1].arrival
-  is_route_of(row.date, row.from, row.to, back)
-    and row.stay_minutes == trips.elapsed(lands, back.flights[0].departure)
-    and row.minutes == back.minutes
-    and row.stops == back.flights.size - 1
-    and row.layovers == back.layovers
-    and shows_flights(row.flights, back)
+// Whether all that the row says is the direction's own.
+pub spec fn shows_direction(row: DirectionRow, trip: Trip) -> Bool {
+  row.minutes == trip.minutes
+    and row.stops == trip.flights.size - 1
+    and row.layovers == trip.layovers
+    and shows_flights(row.flights, trip)
+}
+
+// The real minutes from the outbound's landing to the return's leaving.
+spec fn stay_between(out: Trip, back: Trip) -> Int {
+  trips.elapsed(out.flights[out.flights.size - 1].arrival, back.flights[0].departure)
 }
 
 pub spec fn is_in_market_of(listed: Result, offer: Offer) -> Bool {
@@ -59,38 +61,35 @@ pub spec fn is_in_market_of(listed: Result, offer: Offer) -> Bool {
 
 // Whether all that the result says about the offer is the offer's own.
 pub spec fn shows_offer(listed: Result, offer: Offer) -> Bool {
-  trip = offer.out
   listed.offer == offer.label
     and is_in_market_of(listed, offer)
     and listed.price == offer.price
-    and listed.minutes == trip.minutes
-    and listed.stops == trip.flights.size - 1
-    and listed.layovers == trip.layovers
-    and shows_flights(listed.flights, trip)
+    and shows_direction(listed.out, offer.out)
     and match (listed.back, offer.back) {
-      (some(row), some(back)) => shows_return(row, trip, back)
+      (some(back), some(trip)) =>
+        shows_direction(back.direction, trip) and back.stay_minutes == stay_between(offer.out, trip)
       (none, none) => true
       else => false
     }
 }
 
-pub spec fn total_minutes(flights: [FlightRow], layovers: [Layover]) -> Int {
-  flights.sum(row => row.minutes) + layovers.sum(wait => wait.minutes)
+// The outbound, and then any return.
+pub spec fn directions(listed: Result) -> [DirectionRow] {
+  if listed.back is some(back) { [listed.out, back.direction] } else { [listed.out] }
+}
+
+pub spec fn total_minutes(row: DirectionRow) -> Int {
+  row.flights.sum(flight => flight.minutes) + row.layovers.sum(wait => wait.minutes)
 }
 
 pub spec fn adds_up(listed: Result) -> Bool {
-  total_minutes(listed.flights, listed.layovers) == listed.minutes
-    and if listed.back is some(back) {
-      total_minutes(back.flights, back.layovers) == back.minutes
-    } else {
-      true
-    }
+  every row in directions(listed) { total_minutes(row) == row.minutes }
 }
 
 // Whether each wait, as it's reported, meets what the table asks at the airports beside it.
-pub spec fn are_long_enough(known: Airports, flights: [FlightRow], layovers: [Layover]) -> Bool {
-  flights.size == layovers.size + 1 and every at, wait in layovers {
-    (lands, leaves) = (flights[at].arrival.airport, flights[at + 1].departure.airport)
+pub spec fn has_long_enough_waits(known: Airports, row: DirectionRow) -> Bool {
+  row.flights.size == row.layovers.size + 1 and every at, wait in row.layovers {
+    (lands, leaves) = (row.flights[at].arrival.airport, row.flights[at + 1].departure.airport)
     known.by_code.get(lands) is some(from)
       and known.by_code.get(leaves) is some(to)
       and wait.minutes >= from.min_connection
@@ -101,34 +100,28 @@ pub spec fn are_long_enough(known: Airports, flights: [FlightRow], layovers: [La
 }
 
 pub spec fn meets_minimums(known: Airports, listed: Result) -> Bool {
-  are_long_enough(known, listed.flights, listed.layovers)
-    and if listed.back is some(back) {
-      are_long_enough(known, back.flights, back.layovers)
-    } else {
-      true
-    }
+  every row in directions(listed) { has_long_enough_waits(known, row) }
 }
 
 // Whether each flight, as it's reported, takes at least the least time between the table's
 // airports.
-pub spec fn are_slow_enough(known: Airports, flights: [FlightRow]) -> Bool {
-  every row in flights {
-    known.by_code.get(row.departure.airport) is some(from)
-      and known.by_code.get(row.arrival.airport) is some(to)
-      and not trips.is_too_quick(from, to, row.minutes)
+pub spec fn has_slow_enough_flights(known: Airports, row: DirectionRow) -> Bool {
+  every flight in row.flights {
+    known.by_code.get(flight.departure.airport) is some(from)
+      and known.by_code.get(flight.arrival.airport) is some(to)
+      and not trips.is_too_quick(from, to, flight.minutes)
   }
 }
 
 pub spec fn meets_least_times(known: Airports, listed: Result) -> Bool {
-  are_slow_enough(known, listed.flights)
-    and if listed.back is some(back) { are_slow_enough(known, back.flights) } else { true }
+  every row in directions(listed) { has_slow_enough_flights(known, row) }
 }
 
 // Whether the stay, as it's reported, meets what the table asks of the airports beside it.
 pub spec fn meets_stay(known: Airports, listed: Result) -> Bool {
   back = listed.back else return true
-  listed.flights.last() is some(lands)
-    and back.flights.first() is some(leaves)
+  listed.out.flights.last() is some(lands)
+    and back.direction.flights.first() is some(leaves)
     and known.by_code.get(lands.arrival.airport) is some(from)
     and known.by_code.get(leaves.departure.airport) is some(to)
     and trips.is_long_enough_stay(from, to, back.stay_minutes)
@@ -160,9 +153,9 @@ pub spec fn land_at_their_clocks(
 // Whether each of the result's arrivals that was only a clock is reported at that clock.
 pub spec fn meets_clocks(known: Airports, inbox: Inbox, listed: Result) -> Bool {
   inbox.offers.get(listed.offer.number - 1) is some(:entry(_, entry))
-    and land_at_their_clocks(known, inbox.readings, entry.out, listed.flights)
+    and land_at_their_clocks(known, inbox.readings, entry.out, listed.out.flights)
     and if listed.back is some(back) {
-      land_at_their_clocks(known, inbox.readings, entry.back, back.flights)
+      land_at_their_clocks(known, inbox.readings, entry.back, back.direction.flights)
     } else {
       true
     }
@@ -238,37 +231,34 @@ pub spec fn count_numbered(results: [Result], removed: [Removal], number: Int) -
     + removed.count(removal => removal.offer.number == number)
 }
 
+spec fn is_no_slower(row: DirectionRow, minutes: Int, stops: Int) -> Bool {
+  row.minutes <= minutes and row.stops <= stops
+}
+
 // Whether a traveler who wanted the offer would be no worse off with the result.
 pub spec fn stands_in_for(listed: Result, offer: Offer) -> Bool {
   is_in_market_of(listed, offer)
     and listed.price <= offer.price
-    and listed.minutes <= offer.out.minutes
-    and listed.stops <= offer.out.flights.size - 1
-    and if offer.back is some(back) {
-      listed.back is some(row)
-        and row.minutes <= back.minutes
-        and row.stops <= back.flights.size - 1
-    } else {
-      listed.back is none
+    and is_no_slower(listed.out, offer.out.minutes, offer.out.flights.size - 1)
+    and match (listed.back, offer.back) {
+      (some(back), some(trip)) => is_no_slower(back.direction, trip.minutes, trip.flights.size - 1)
+      (none, none) => true
+      else => false
     }
 }
 
 spec fn is_no_worse(a: Result, b: Result) -> Bool {
-  a.price <= b.price
-    and a.minutes <= b.minutes
-    and a.stops <= b.stops
-    and if a.back is some(x) and b.back is some(y) {
-      x.minutes <= y.minutes and x.stops <= y.stops
-    } else {
-      true
-    }
+  (ours, theirs) = (directions(a), directions(b))
+  a.price <= b.price and every at in 0..min(ours.size, theirs.size) {
+    is_no_slower(ours[at], theirs[at].minutes, theirs[at].stops)
+  }
 }
 
 // Whether a reader of the report would see that one result beats the other.
 pub spec fn beats(a: Result, b: Result) -> Bool {
   a.market == b.market
     and a.market.from != a.market.to
-    and not (a.back is some(back) and back.from == back.to)
+    and not (a.market.back is some(route) and route.from == route.to)
     and is_no_worse(a, b)
     and not is_no_worse(b, a)
 }

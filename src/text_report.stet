@@ -3,7 +3,7 @@ import printf
 import ./clocks { minutes_per_day }
 import ./ranking { Market }
 import ./reasons { counts_text, duration_text, label_text, price_text }
-import ./report { EventRow, FlightRow, RemovalKind, Report, Result }
+import ./report { DirectionRow, EventRow, FlightRow, RemovalKind, Report, Result }
 import ./trips { Layover }
 
 fn marker_text(days: Int) -> Text {
@@ -40,34 +40,40 @@ fn stay_text(minutes: Int) -> Text {
   if days == 0 { rest } else { "{days}d {rest}" }
 }
 
-fn trip_span(flights: [FlightRow]) -> Text { span_text(flights[0], flights[flights.size - 1]) }
+fn direction_span(direction: DirectionRow) -> Text {
+  span_text(direction.flights[0], direction.flights[direction.flights.size - 1])
+}
 
-fn add_legs(edit lines: List<Text>, indent: Str, flights: [FlightRow], layovers: [Layover]) {
-  for at, flight in flights {
+fn add_legs(edit lines: List<Text>, indent: Str, direction: DirectionRow) {
+  for at, flight in direction.flights {
     lines.push(
       "{indent}{duration_text(flight.minutes)} {flight.number} {span_text(flight, flight)}"
     )
-    if layovers.get(at) is some(layover) {
-      lines.push("{indent}{layover_text(layover, flight, flights[at + 1])}")
+    if direction.layovers.get(at) is some(layover) {
+      lines.push("{indent}{layover_text(layover, flight, direction.flights[at + 1])}")
     }
   }
 }
 
+// Adds a direction of a return trip, under its name.
+fn add_direction(edit lines: List<Text>, name: Str, direction: DirectionRow) {
+  lines.push("    {name} {direction_span(direction)}")
+  add_legs(edit lines, "      ", direction)
+}
+
 fn result_lines(listed: Result) -> List<Text> {
-  back_counts = listed.back.map(back => (back.minutes, back.stops))
-  counts =
-    counts_text(listed.price, listed.market.currency, listed.minutes, listed.stops, back_counts)
+  out = listed.out
+  back_counts = listed.back.map(back => (back.direction.minutes, Int(back.direction.stops)))
+  counts = counts_text(listed.price, listed.market.currency, out.minutes, out.stops, back_counts)
   var lines = List<Text>()
   if listed.back is some(back) {
     lines.push("  {counts}  {label_text(listed.offer)}")
-    lines.push("    out {trip_span(listed.flights)}")
-    add_legs(edit lines, "      ", listed.flights, listed.layovers)
+    add_direction(edit lines, "out", listed.out)
     lines.push("    stay {stay_text(back.stay_minutes)}")
-    lines.push("    back {trip_span(back.flights)}")
-    add_legs(edit lines, "      ", back.flights, back.layovers)
+    add_direction(edit lines, "back", back.direction)
   } else {
-    lines.push("  {counts}  {trip_span(listed.flights)}  {label_text(listed.offer)}")
-    add_legs(edit lines, "    ", listed.flights, listed.layovers)
+    lines.push("  {counts}  {direction_span(listed.out)}  {label_text(listed.offer)}")
+    add_legs(edit lines, "    ", listed.out)
   }
 
   for quote in listed.other_offers {

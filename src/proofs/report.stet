@@ -75,23 +75,25 @@ proof fn listed_offer_is_sole_and_cheapest(
   }
 }
 
-proof fn direction_is_sound(known: Airports, rows: [FlightRow], trip: Trip) {
-  require rules.shows_flights(rows, trip), trips.follows_table(known, trip)
-  claim rules.are_long_enough(known, rows, trip.layovers)
-  claim rules.are_slow_enough(known, rows)
+proof fn direction_is_sound(known: Airports, row: DirectionRow, trip: Trip) {
+  require rules.shows_direction(row, trip), trips.follows_table(known, trip)
+  claim rules.has_long_enough_waits(known, row)
+  claim rules.has_slow_enough_flights(known, row)
 }
 
-proof fn direction_adds_up(rows: [FlightRow], trip: Trip) {
-  require rules.shows_flights(rows, trip)
-  claim rules.total_minutes(rows, trip.layovers) == trip.minutes
+proof fn direction_adds_up(row: DirectionRow, trip: Trip) {
+  require rules.shows_direction(row, trip)
+  claim rules.total_minutes(row) == row.minutes
 }
 
 proof fn result_adds_up(listed: Result, offer: Offer) {
   require rules.shows_offer(listed, offer)
   claim rules.adds_up(listed)
 
-  direction_adds_up(listed.flights, offer.out)
-  if listed.back is some(row) and offer.back is some(back) { direction_adds_up(row.flights, back) }
+  direction_adds_up(listed.out, offer.out)
+  if listed.back is some(back) and offer.back is some(trip) {
+    direction_adds_up(back.direction, trip)
+  }
 }
 
 proof fn result_is_sound(known: Airports, listed: Result, offer: Offer) {
@@ -101,9 +103,9 @@ proof fn result_is_sound(known: Airports, listed: Result, offer: Offer) {
   claim rules.meets_stay(known, listed)
 
   result_adds_up(listed, offer)
-  direction_is_sound(known, listed.flights, offer.out)
-  if listed.back is some(row) and offer.back is some(back) {
-    direction_is_sound(known, row.flights, back)
+  direction_is_sound(known, listed.out, offer.out)
+  if listed.back is some(back) and offer.back is some(trip) {
+    direction_is_sound(known, back.direction, trip)
   }
 }
 
@@ -182,10 +184,10 @@ proof fn result_meets_clocks(known: Airports, inbox: Inbox, listed: Result, offe
   claim rules.meets_clocks(known, inbox, listed)
 
   if inbox.offers[offer.label.number - 1] is :entry(_, entry) {
-    direction_meets_clocks(known, inbox.readings, entry.out, listed.flights, offer.out)
-    if listed.back is some(row) and offer.back is some(back) {
+    direction_meets_clocks(known, inbox.readings, entry.out, listed.out.flights, offer.out)
+    if listed.back is some(back) and offer.back is some(trip) {
       // The return follows by the same argument.
-      direction_meets_clocks(known, inbox.readings, entry.back, row.flights, back)
+      direction_meets_clocks(known, inbox.readings, entry.back, back.direction.flights, trip)
     }
   }
 }
