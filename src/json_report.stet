@@ -3,14 +3,14 @@
 import format { Flat }
 import json { Json }
 import ./offers { Label, Price }
-import ./ranking { Market, Route }
+import ./ranking { Route }
 import ./report { DirectionRow, Quote, Removal, Report, Result, Return }
 
 data ReportObject is Json { results: List<ResultObject>, removed: List<Removal> }
 
 data ResultObject {
   offer: Label,
-  market: Market,
+  market: MarketObject,
   price: Price,
   out: Flat<DirectionRow>,
   other_offers: List<Quote>,
@@ -19,18 +19,31 @@ data ResultObject {
 
 ResultObject is Json { back as "return" }
 
+data MarketObject is Json { out: Flat<Route>, currency: Text }
+
 data ReturnObject is Json { route: Flat<Route>, stay_minutes: Int, direction: Flat<DirectionRow> }
 
-fn return_object(market: Market, take back: Return) -> ReturnObject {
-  route = market.back else panic("a return's market has its route")
-  Return { stay_minutes, direction } = take back
-  ReturnObject { route: Flat(route), stay_minutes, direction: Flat(direction) }
+fn return_object(take back: Return?, take route: Route?) -> ReturnObject? {
+  Return { stay_minutes, direction } = try back
+  ReturnObject {
+    route: Flat(route else panic("a return's market has its route")),
+    stay_minutes,
+    direction: Flat(direction),
+  }
 }
 
 fn result_object(take listed: Result) -> ResultObject {
-  Result { offer, market, price, out, back, other_offers } = take listed
-  returning = if take back is some(way) { some(return_object(market, way)) } else { none }
-  ResultObject { offer, market, price, out: Flat(out), other_offers, back: returning }
+  ResultObject {
+    offer: take listed.offer,
+    market: MarketObject {
+      out: Flat(take listed.market.out),
+      currency: take listed.market.currency,
+    },
+    price: listed.price,
+    out: Flat(take listed.out),
+    other_offers: take listed.other_offers,
+    back: return_object(take listed.back, take listed.market.back),
+  }
 }
 
 // It takes the report, so that the flights are moved and not copied.

@@ -4,7 +4,7 @@ import time
 import ./airports { Airports }
 import ./fronts { Front, Leader }
 import ./offers { Amount, Offer }
-import ./trips { Event, Flight, Trip }
+import ./trips { DirectionCounts, Event, Flight, Trip }
 
 // `into` and `winner` are indexes in the same Ranking.
 pub type Verdict = listed | merged(into: Size) | beaten(winner: Size)
@@ -156,7 +156,7 @@ fn first_appearances(keys: [OfferKey]) -> List<Size> {
 // The local date on which a direction leaves, and its two cities.
 pub data Route is Json, Ordered { date: time.Date, from: Text, to: Text }
 
-pub fn route(trip: Trip) -> Route {
+fn route(trip: Trip) -> Route {
   Route {
     date: trip.departure().time.date(),
     from: trip.departure().airport.city,
@@ -164,48 +164,39 @@ pub fn route(trip: Trip) -> Route {
   }
 }
 
-// Trips compete only with others in their market. The fields but `back` are the outbound's.
-pub data Market { date: time.Date, from: Text, to: Text, currency: Text, back: Route? = none }
+fn Route.is_loop(self) -> Bool { @from == @to }
 
-Market is Json { skip back }  // A result gives it with the rest of its return.
+// Trips compete only with others in their market.
+pub data Market { out: Route, back: Route?, currency: Text }
 
 // The order of the report. Where the outbounds and currencies tie, one way comes first.
 pub fn Market.is_before(self, other: Market) -> Bool {
-  ours = (@date, @from[..], @to[..], @currency[..])
-  theirs = (other.date, other.from[..], other.to[..], other.currency[..])
-  if ours != theirs { return ours < theirs }
+  if @out != other.out { return @out < other.out }
+  if @currency != other.currency { return @currency < other.currency }
   other_back = other.back else return false
   back = @back else return true
   back < other_back
 }
 
 pub fn market(offer: Offer) -> Market {
-  Route { date, from, to } = route(offer.out)
-  Market { date, from, to, currency: offer.currency, back: offer.back.map(trip => route(trip)) }
+  back = offer.back.map(trip => route(trip))
+  Market { out: route(offer.out), back, currency: offer.currency }
 }
 
 // Trips that end where they began may visit different places, so they don't compete.
 fn Market.has_contest(self) -> Bool {
-  @from != @to and if @back is some(back) { back.from != back.to } else { true }
+  not @out.is_loop() and not (@back is some(back) and back.is_loop())
 }
 
-// What offers compete on, in the order that sorts a market. For one way, the last two are 0.
-data Counts is Ordered {
-  price: Amount,
-  minutes: Int,
-  stops: Size,
-  back_minutes: Int,
-  back_stops: Size,
-}
+// What offers compete on, in the order that sorts a market.
+data Counts is Ordered { price: Amount, out: DirectionCounts, back: DirectionCounts }
+
+// A market's offers all have a return or all lack one, so those that lack one tie on it.
+const no_return = DirectionCounts { minutes: 0, stops: 0 }
 
 fn counts(offer: Offer) -> Counts {
-  Counts {
-    price: offer.price,
-    minutes: offer.out.minutes,
-    stops: offer.out.stops(),
-    back_minutes: if offer.back is some(back) { back.minutes } else { 0 },
-    back_stops: if offer.back is some(back) { back.stops() } else { 0 },
-  }
+  back = if offer.back is some(trip) { trip.counts() } else { no_return }
+  Counts { price: offer.price, out: offer.out.counts(), back }
 }
 
 data Score { market: Market, counts: Counts }
@@ -215,10 +206,8 @@ fn score(offer: Offer) -> Score { Score { market: market(offer), counts: counts(
 fn Score.beats(self, other: Score) -> Bool {
   (ours, theirs) = (@counts, other.counts)
   ours.price <= theirs.price
-    and ours.minutes <= theirs.minutes
-    and ours.stops <= theirs.stops
-    and ours.back_minutes <= theirs.back_minutes
-    and ours.back_stops <= theirs.back_stops
+    and ours.out.is_no_worse_than(theirs.out)
+    and ours.back.is_no_worse_than(theirs.back)
     and ours != theirs
     and @market == other.market
     and @market.has_contest()
@@ -229,10 +218,10 @@ fn Score.beats(self, other: Score) -> Bool {
 // others needn't be looked at.
 type Leaders = Map<(Market, Int), Map<Int, Front>>
 
-fn Score.leader_key(self) -> (Market, Int) { (@market, @counts.stops) }
+fn Score.leader_key(self) -> (Market, Int) { (@market, @counts.out.stops) }
 
 fn Score.as_leader(self, index: Size) -> Leader {
-  Leader { index, out: @counts.minutes, back: @counts.back_minutes }
+  Leader { index, out: @counts.out.minutes, back: @counts.back.minutes }
 }
 
 // Whether each leader is in the front for its own market and stops, with its own minutes.
@@ -242,7 +231,7 @@ spec fn are_well_filed(scores: [Score], leaders: Leaders) -> Bool {
       every leader in front.leaders {
         leader.index < scores.size
           and scores[leader.index].leader_key() == key
-          and scores[leader.index].counts.back_stops == back_stops
+          and scores[leader.index].counts.back.stops == back_stops
           and scores[leader.index].as_leader(leader.index) == leader
       }
     }
@@ -252,16 +241,16 @@ spec fn are_well_filed(scores: [Score], leaders: Leaders) -> Bool {
 spec fn is_leader(scores: [Score], leaders: Leaders, at: Int) -> Bool {
   0 <= at < scores.size
     and leaders.get(scores[at].leader_key()) is some(by_back_stops)
-    and by_back_stops.get(scores[at].counts.back_stops) is some(front)
+    and by_back_stops.get(scores[at].counts.back.stops) is some(front)
     and front.leaders.has(scores[at].as_leader(at))
 }
 
 // Whether `a` belongs in the same front as `b`, and is as quick in both directions.
 spec fn covers(a: Score, b: Score) -> Bool {
   a.leader_key() == b.leader_key()
-    and a.counts.back_stops == b.counts.back_stops
-    and a.counts.minutes <= b.counts.minutes
-    and a.counts.back_minutes <= b.counts.back_minutes
+    and a.counts.back.stops == b.counts.back.stops
+    and a.counts.out.minutes <= b.counts.out.minutes
+    and a.counts.back.minutes <= b.counts.back.minutes
 }
 
 fn find_winner(scores: [Score], leaders: Leaders, candidate: Score) -> Size? {
@@ -280,10 +269,10 @@ fn find_winner(scores: [Score], leaders: Leaders, candidate: Score) -> Size? {
     }
   }
 
-  for stops in 0..candidate.counts.stops + 1 {
+  for stops in 0..candidate.counts.out.stops + 1 {
     // No leader with fewer outbound stops beats the candidate.
     invariant every at in 0..scores.size {
-      if is_leader(scores, leaders, at) and scores[at].counts.stops < stops {
+      if is_leader(scores, leaders, at) and scores[at].counts.out.stops < stops {
         not scores[at].beats(candidate)
       }
     }
@@ -295,7 +284,7 @@ fn find_winner(scores: [Score], leaders: Leaders, candidate: Score) -> Size? {
           or every leader in done.leaders { not scores[leader.index].beats(candidate) }
       }
 
-      leader = front.quickest_back(candidate.counts.minutes) else continue
+      leader = front.quickest_back(candidate.counts.out.minutes) else continue
       if scores[leader.index].beats(candidate) { return leader.index }
     }
   }
@@ -324,7 +313,7 @@ fn add_leader(scores: [Score], edit leaders: Leaders, index: Size) {
 
   listed = scores[index]
   edit by_back_stops = leaders.get_or_insert(listed.leader_key(), Map())
-  edit front = by_back_stops.get_or_insert(listed.counts.back_stops, Front.new())
+  edit front = by_back_stops.get_or_insert(listed.counts.back.stops, Front.new())
   front.add(listed.as_leader(index))
 }
 

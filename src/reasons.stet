@@ -2,7 +2,7 @@
 import json
 import ./clocks { Doubt }
 import ./offers { Label, Offer, Price, Problem }
-import ./trips { Impossible, ShortStay }
+import ./trips { DirectionCounts, Impossible, ShortStay }
 import ./written_times { Flaw }
 
 // Writes an offer's label as in "#3 Acme A-17".
@@ -26,28 +26,33 @@ pub fn duration_text(minutes: Int) -> Text {
 }
 
 // Writes one direction's counts, as in "8h00m, nonstop".
-fn direction_text(minutes: Int, stops: Int) -> Text {
-  stops_text = if stops == 0 { "nonstop" } else { stops.with_noun("stop", "stops") }
-  "{duration_text(minutes)}, {stops_text}"
+fn direction_text(counts: DirectionCounts) -> Text {
+  stops = if counts.stops == 0 { "nonstop" } else { counts.stops.with_noun("stop", "stops") }
+  "{duration_text(counts.minutes)}, {stops}"
 }
 
 // Writes the counts on which trips compete, as in "412.50 USD, 8h00m, nonstop", or with a return,
-// "820.00 USD; out 7h00m, nonstop; back 8h00m, nonstop". `back` has its minutes and stops.
+// "820.00 USD; out 7h00m, nonstop; back 8h00m, nonstop".
 pub fn counts_text(
   price: Price,
   currency: Str,
-  minutes: Int,
-  stops: Int,
-  back: (Int, Int)? = none,
+  out: DirectionCounts,
+  back: DirectionCounts?,
 ) -> Text {
-  (cost, out) = ("{price_text(price)} {currency}", direction_text(minutes, stops))
-  (back_minutes, back_stops) = back else return "{cost}, {out}"
-  "{cost}; out {out}; back {direction_text(back_minutes, back_stops)}"
+  cost = "{price_text(price)} {currency}"
+  match back {
+    none => "{cost}, {direction_text(out)}"
+    some(counts) => "{cost}; out {direction_text(out)}; back {direction_text(counts)}"
+  }
 }
 
 fn offer_counts(offer: Offer) -> Text {
-  back = offer.back.map(trip => (trip.minutes, Int(trip.stops())))
-  counts_text(offer.price, offer.currency, offer.out.minutes, offer.out.stops(), back)
+  counts_text(
+    offer.price,
+    offer.currency,
+    offer.out.counts(),
+    offer.back.map(trip => trip.counts()),
+  )
 }
 
 pub fn merged(offer: Offer, cheapest: Offer) -> Text {

@@ -2,9 +2,14 @@ import ./clocks { Period }
 
 expect label_text(Label { number: 3, supplier: "Acme", id: "A-17" }) == "#3 Acme A-17"
 expect label_text(Label { number: 3, supplier: none, id: none }) == "#3"
-expect counts_text(400, "USD", 65, 0) == "400.00 USD, 1h05m, nonstop"
-expect counts_text(99.125, "KWD", 1500, 1) == "99.125 KWD, 25h00m, 1 stop"
-expect counts_text(0.5, "EUR", 59, 2) == "0.50 EUR, 0h59m, 2 stops"
+
+fn one_way_text(price: Price, currency: Str, minutes: Int, stops: Size) -> Text {
+  counts_text(price, currency, DirectionCounts { minutes, stops }, back: none)
+}
+
+expect one_way_text(400, "USD", 65, 0) == "400.00 USD, 1h05m, nonstop"
+expect one_way_text(99.125, "KWD", 1500, 1) == "99.125 KWD, 25h00m, 1 stop"
+expect one_way_text(0.5, "EUR", 59, 2) == "0.50 EUR, 0h59m, 2 stops"
 
 test "a printed price is exact" (price: Price) {
   expect offers.Amount.read(price_text(price)) == price

@@ -9,7 +9,7 @@ import ./offers { Batch, Inbox, Label, Offer, Price, Rejection }
 import ./ranking { Market, Ranking }
 import ./reasons
 import ./report_rules as rules
-import ./trips { Event, Layover, Trip }
+import ./trips { DirectionCounts, Event, Layover, Trip }
 
 pub data Report { results: List<Result>, removed: List<Removal> }
 
@@ -30,6 +30,10 @@ pub data DirectionRow is Json {
   stops: Size,
   flights: List<FlightRow>,
   layovers: List<Layover>,
+}
+
+pub fn DirectionRow.counts(self) -> DirectionCounts {
+  DirectionCounts { minutes: @minutes, stops: @stops }
 }
 
 pub data FlightRow is Json { number: Text, departure: EventRow, arrival: EventRow, minutes: Int }

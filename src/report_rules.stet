@@ -1,9 +1,8 @@
 // The terms in which report.stet claims that the report is true. None of this runs.
-import time
 import ./airports { Airports }
 import ./clocks { LocalTime }
 import ./offers { FlightEntry, Inbox, Offer, Readings, Rejection }
-import ./ranking { Ranking }
+import ./ranking { Ranking, Route }
 import ./report { DirectionRow, EventRow, FlightRow, Quote, Removal, Result }
 import ./trips { Event, Flight, Trip }
 
@@ -29,10 +28,10 @@ pub spec fn shows_flights(rows: [FlightRow], trip: Trip) -> Bool {
     and every at, row in rows { shows_flight(row, trip, trip.flights[at]) }
 }
 
-spec fn is_route_of(date: time.Date, from: Text, to: Text, trip: Trip) -> Bool {
-  date.day_number() == ranking.first_day(trip)
-    and from == ranking.origin(trip)
-    and to == ranking.destination(trip)
+spec fn is_route_of(route: Route, trip: Trip) -> Bool {
+  route.date.day_number() == ranking.first_day(trip)
+    and route.from == ranking.origin(trip)
+    and route.to == ranking.destination(trip)
 }
 
 // Whether all that the row says is the direction's own.
@@ -51,9 +50,9 @@ spec fn stay_between(out: Trip, back: Trip) -> Int {
 pub spec fn is_in_market_of(listed: Result, offer: Offer) -> Bool {
   market = listed.market
   market.currency == offer.currency
-    and is_route_of(market.date, market.from, market.to, offer.out)
+    and is_route_of(market.out, offer.out)
     and match (market.back, offer.back) {
-      (some(route), some(back)) => is_route_of(route.date, route.from, route.to, back)
+      (some(route), some(trip)) => is_route_of(route, trip)
       (none, none) => true
       else => false
     }
@@ -257,8 +256,8 @@ spec fn is_no_worse(a: Result, b: Result) -> Bool {
 // Whether a reader of the report would see that one result beats the other.
 pub spec fn beats(a: Result, b: Result) -> Bool {
   a.market == b.market
-    and a.market.from != a.market.to
-    and not (a.market.back is some(route) and route.from == route.to)
+    and a.market.out.from != a.market.out.to
+    and not (a.market.back is some(back) and back.from == back.to)
     and is_no_worse(a, b)
     and not is_no_worse(b, a)
 }

@@ -1,7 +1,7 @@
 // Lays out a report for people to read.
 import printf
 import ./clocks { minutes_per_day }
-import ./ranking { Market }
+import ./ranking { Market, Route }
 import ./reasons { counts_text, duration_text, label_text, price_text }
 import ./report { DirectionRow, EventRow, FlightRow, RemovalKind, Report, Result }
 import ./trips { Layover }
@@ -62,9 +62,8 @@ fn add_direction(edit lines: List<Text>, name: Str, direction: DirectionRow) {
 }
 
 fn result_lines(listed: Result) -> List<Text> {
-  out = listed.out
-  back_counts = listed.back.map(back => (back.direction.minutes, Int(back.direction.stops)))
-  counts = counts_text(listed.price, listed.market.currency, out.minutes, out.stops, back_counts)
+  back_counts = listed.back.map(back => back.direction.counts())
+  counts = counts_text(listed.price, listed.market.currency, listed.out.counts(), back_counts)
   var lines = List<Text>()
   if listed.back is some(back) {
     lines.push("  {counts}  {label_text(listed.offer)}")
@@ -83,9 +82,11 @@ fn result_lines(listed: Result) -> List<Text> {
   lines
 }
 
+fn route_text(route: Route) -> Text { "{route.from} to {route.to} on {route.date}" }
+
 fn heading(market: Market) -> Text {
-  back = market.back.map(route => ", back {route.from} to {route.to} on {route.date}") else ""
-  "{market.from} to {market.to} on {market.date}{back}, in {market.currency}"
+  back = market.back.map(route => ", back {route_text(route)}") else ""
+  "{route_text(market.out)}{back}, in {market.currency}"
 }
 
 fn summary(outcome: Report) -> Text {

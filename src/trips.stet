@@ -12,6 +12,13 @@ pub data Flight { number: Text, departure: Event, arrival: Event }
 
 pub data Layover is Json { minutes: Int, changes_airport: Bool, is_overnight: Bool }
 
+// What one direction competes on.
+pub data DirectionCounts is Ordered { minutes: Int, stops: Size }
+
+pub fn DirectionCounts.is_no_worse_than(self, other: DirectionCounts) -> Bool {
+  @minutes <= other.minutes and @stops <= other.stops
+}
+
 // Why flights don't make a trip. Airports are given by their codes.
 pub type Impossible =
   | no_flights
@@ -234,6 +241,10 @@ pub fn Trip.departure(self) -> read Event { @flights[0].departure }
 pub fn Trip.arrival(self) -> read Event { @flights[@flights.size - 1].arrival }
 
 pub fn Trip.stops(self) -> Size { @layovers.size }
+
+pub fn Trip.counts(self) -> DirectionCounts {
+  DirectionCounts { minutes: @minutes, stops: @stops() }
+}
 
 // Returns the real minutes from this trip's landing to the return's leaving.
 pub fn Trip.stay_before(self, back: Trip) -> Int {
