@@ -3,10 +3,10 @@ import cli
 import io
 import system
 import ./airports { Airports }
+import ./decoding { Inbox }
 import ./json_errors
 import ./json_report
 import ./offer_list
-import ./offers { Inbox }
 import ./report { Report }
 import ./text_report
 

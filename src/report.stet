@@ -5,7 +5,8 @@ import json { Json }
 import time
 import ./airports { Airports }
 import ./clocks
-import ./offers { Batch, Inbox, Label, Offer, Price, Rejection }
+import ./decoding { FlightEntry, Inbox, Readings }
+import ./offers { Batch, Label, Offer, Price, Rejection }
 import ./ranking { Market, Ranking }
 import ./reasons
 import ./report_rules as rules

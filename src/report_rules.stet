@@ -1,7 +1,8 @@
 // The terms in which report.stet claims that the report is true. None of this runs.
 import ./airports { Airports }
 import ./clocks { LocalTime }
-import ./offers { FlightEntry, Inbox, Offer, Readings, Rejection }
+import ./decoding { FlightEntry, Inbox, Readings }
+import ./offers { Offer, Rejection }
 import ./ranking { Ranking, Route }
 import ./report { DirectionRow, EventRow, FlightRow, Quote, Removal, Result }
 import ./trips { Event, Flight, Trip }

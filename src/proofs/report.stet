@@ -145,8 +145,8 @@ proof fn results_are_true(known: Airports, inbox: Inbox, ranked: Ranking, result
 
 proof fn flight_lands_at_clock(
   known: Airports,
-  readings: offers.Readings,
-  entry: offers.FlightEntry,
+  readings: Readings,
+  entry: FlightEntry,
   row: FlightRow,
   trip: Trip,
   flight: trips.Flight,
@@ -160,8 +160,8 @@ proof fn flight_lands_at_clock(
 
 proof fn direction_meets_clocks(
   known: Airports,
-  readings: offers.Readings,
-  entries: [offers.FlightEntry],
+  readings: Readings,
+  entries: [FlightEntry],
   rows: [FlightRow],
   trip: Trip,
 ) {
