@@ -1,4 +1,5 @@
-import ./offers { Amount, Problem, checked, good, home, problem_after, with_return }
+import ./checking { checked, good, home, problem_after, with_return }
+import ./offers { Amount, Problem }
 
 test "a price may be in quotes" {
   expect checked([good.replace("412.5", `"412.50"`)]).valid.map(offer => offer.price) == [412.5]

@@ -3,6 +3,7 @@ import json { Json }
 import time
 import ./airports { Airports }
 import ./fronts { Front, Leader }
+import ./offer_rules
 import ./offers { Amount, Offer }
 import ./trips { DirectionCounts, Event, Flight, Trip }
 
@@ -407,7 +408,7 @@ pub proof fn same_flights_are_merged_into_result(ranking: Ranking, at: Size, oth
 // more often, in either direction.
 pub proof fn nobody_is_worse_off(known: Airports, ranking: Ranking, at: Size) {
   require at < ranking.offers.size
-  require every offer in ranking.offers { offers.follows_table(known, offer) }
+  require every offer in ranking.offers { offer_rules.follows_table(known, offer) }
   claim any kept in 0..ranking.offers.size {
     ranking.verdicts[kept] is :listed and can_replace(ranking.offers[kept], ranking.offers[at])
   }
@@ -428,6 +429,8 @@ pub spec fn can_replace(a: Offer, b: Offer) -> Bool {
 // Merging looks only at codes and instants. It's the table that gives a code one city, and an
 // instant one local date.
 proof fn same_flights_share_market(known: Airports, a: Offer, b: Offer) {
-  require offers.follows_table(known, a), offers.follows_table(known, b), same_flights(a, b)
+  require offer_rules.follows_table(known, a),
+    offer_rules.follows_table(known, b),
+    same_flights(a, b)
   claim share_market(a, b)
 }

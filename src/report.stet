@@ -4,9 +4,11 @@ part proofs/report
 import json { Json }
 import time
 import ./airports { Airports }
+import ./checking { Batch }
 import ./clocks
 import ./decoding { FlightEntry, Inbox, Readings }
-import ./offers { Batch, Label, Offer, Price, Rejection }
+import ./offer_rules
+import ./offers { Label, Offer, Price, Rejection }
 import ./ranking { Market, Ranking }
 import ./reasons
 import ./report_rules as rules
@@ -94,7 +96,7 @@ fn result_of(offer: Offer, take other_offers: List<Quote>) -> Result {
   // The minutes still add up, and the connections are still long enough, as they're reported.
   claim rules.adds_up(result)
   claim every known: Airports {
-    if offers.follows_table(known, offer) { rules.meets_minimums(known, result) }
+    if offer_rules.follows_table(known, offer) { rules.meets_minimums(known, result) }
   }
 
   listed = Result {
@@ -110,9 +112,9 @@ fn result_of(offer: Offer, take other_offers: List<Quote>) -> Result {
 
   proof result_adds_up(listed, offer)
   prove every known: Airports {
-    if offers.follows_table(known, offer) { rules.meets_minimums(known, listed) }
+    if offer_rules.follows_table(known, offer) { rules.meets_minimums(known, listed) }
   } by {
-    if offers.follows_table(known, offer) { result_is_sound(known, listed, offer) }
+    if offer_rules.follows_table(known, offer) { result_is_sound(known, listed, offer) }
   }
 
   listed
@@ -207,7 +209,7 @@ pub fn Report.of(known: Airports, take inbox: Inbox) -> Report {
   // once, at their lowest price.
   claim every listed in result.results {
     any offer: Offer {
-      offers.is_as_supplied(known, supplied, offer)
+      offer_rules.is_as_supplied(known, supplied, offer)
         and rules.shows_offer(listed, offer)
         and rules.is_sole_and_cheapest(known, supplied, offer, result.results)
     }
@@ -229,7 +231,7 @@ pub fn Report.of(known: Airports, take inbox: Inbox) -> Report {
 
   // An offer is called invalid exactly when it is.
   claim every removal in result.removed {
-    (removal.kind == :invalid) == not offers.is_valid(known, supplied, removal.offer.number)
+    (removal.kind == :invalid) == not offer_rules.is_valid(known, supplied, removal.offer.number)
   }
 
   // Any other removal names the same flights at no higher price, or a result that beats it.
@@ -239,10 +241,10 @@ pub fn Report.of(known: Airports, take inbox: Inbox) -> Report {
 
   // Whichever valid offer I'd have taken, some result is no worse.
   claim every number in 1..=supplied.offers.size {
-    if offers.is_valid(known, supplied, number) {
+    if offer_rules.is_valid(known, supplied, number) {
       any offer: Offer {
         offer.label.number == number
-          and offers.is_as_supplied(known, supplied, offer)
+          and offer_rules.is_as_supplied(known, supplied, offer)
           and any listed in result.results { rules.stands_in_for(listed, offer) }
       }
     }
@@ -253,7 +255,7 @@ pub fn Report.of(known: Airports, take inbox: Inbox) -> Report {
     every b in result.results { not rules.beats(a, b) }
   }
 
-  Batch { valid, rejected } = offers.check_all(known, inbox)
+  Batch { valid, rejected } = checking.check_all(known, inbox)
   drop(inbox)  // Keeping it would add half again to the peak memory.
   spec batch = Batch { valid, rejected }
   ranked = Ranking.of(valid)

@@ -2,6 +2,7 @@
 import ./airports { Airports }
 import ./clocks { LocalTime }
 import ./decoding { FlightEntry, Inbox, Readings }
+import ./offer_rules
 import ./offers { Offer, Rejection }
 import ./ranking { Ranking, Route }
 import ./report { DirectionRow, EventRow, FlightRow, Quote, Removal, Result }
@@ -285,8 +286,8 @@ pub spec fn names_true_winner(
 ) -> Bool {
   any loser: Offer {
     any winner: Offer {
-      offers.is_as_supplied(known, inbox, loser)
-        and offers.is_as_supplied(known, inbox, winner)
+      offer_rules.is_as_supplied(known, inbox, loser)
+        and offer_rules.is_as_supplied(known, inbox, winner)
         and is_true_of(removal, loser, winner, results)
     }
   }
@@ -300,7 +301,7 @@ pub spec fn is_sole_and_cheapest(
   results: [Result],
 ) -> Bool {
   every other: Offer {
-    if offers.is_as_supplied(known, inbox, other) and ranking.same_flights(offer, other) {
+    if offer_rules.is_as_supplied(known, inbox, other) and ranking.same_flights(offer, other) {
       offer.price <= other.price
         and (other.label == offer.label or every listed in results { listed.offer != other.label })
     }

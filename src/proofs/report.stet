@@ -3,9 +3,9 @@ part of report
 
 // Whether the ranked offers are just the inbox's valid ones.
 spec fn ranks_inbox(known: Airports, inbox: Inbox, ranked: Ranking) -> Bool {
-  (every offer in ranked.offers { offers.is_as_supplied(known, inbox, offer) })
+  (every offer in ranked.offers { offer_rules.is_as_supplied(known, inbox, offer) })
     and every number in 1..=inbox.offers.size {
-      if offers.is_valid(known, inbox, number) {
+      if offer_rules.is_valid(known, inbox, number) {
         any offer in ranked.offers { offer.label.number == number }
       }
     }
@@ -13,20 +13,23 @@ spec fn ranks_inbox(known: Airports, inbox: Inbox, ranked: Ranking) -> Bool {
 
 proof fn sorting_keeps_offers(known: Airports, inbox: Inbox, valid: [Offer], sorted: [Offer]) {
   require is_permutation(sorted, valid)
-  require every offer in valid { offers.is_as_supplied(known, inbox, offer) }
-  claim every offer in sorted { offers.is_as_supplied(known, inbox, offer) }
+  require every offer in valid { offer_rules.is_as_supplied(known, inbox, offer) }
+  claim every offer in sorted { offer_rules.is_as_supplied(known, inbox, offer) }
 }
 
 proof fn valid_offers_are_ranked(known: Airports, inbox: Inbox, batch: Batch, ranked: Ranking) {
   require every number in 1..=inbox.offers.size { batch.count_numbered(number) == 1 }
-  require every offer in batch.valid { offers.is_as_supplied(known, inbox, offer) }
-  require every rejection in batch.rejected { offers.is_invalid(known, inbox, rejection.label) }
+  require every offer in batch.valid { offer_rules.is_as_supplied(known, inbox, offer) }
+  require every rejection in batch.rejected {
+    offer_rules.is_invalid(known, inbox, rejection.label)
+  }
+
   require is_permutation(ranked.offers, batch.valid)
   claim ranks_inbox(known, inbox, ranked)
 
   sorting_keeps_offers(known, inbox, batch.valid, ranked.offers)
   prove every number in 1..=inbox.offers.size {
-    if offers.is_valid(known, inbox, number) {
+    if offer_rules.is_valid(known, inbox, number) {
       any offer in ranked.offers { offer.label.number == number }
     }
   } by {
@@ -35,7 +38,7 @@ proof fn valid_offers_are_ranked(known: Airports, inbox: Inbox, batch: Batch, ra
 }
 
 proof fn number_names_one_offer(known: Airports, inbox: Inbox, a: Offer, b: Offer) {
-  require offers.is_as_supplied(known, inbox, a), offers.is_as_supplied(known, inbox, b)
+  require offer_rules.is_as_supplied(known, inbox, a), offer_rules.is_as_supplied(known, inbox, b)
   require a.label.number == b.label.number
   claim a.label == b.label and a.price == b.price and a.currency == b.currency
   claim identical(a.out.flights, b.out.flights)
@@ -56,7 +59,7 @@ proof fn listed_offer_is_sole_and_cheapest(
 
   offer = ranked.offers[at]
   prove every other: Offer {
-    if offers.is_as_supplied(known, inbox, other) and ranking.same_flights(offer, other) {
+    if offer_rules.is_as_supplied(known, inbox, other) and ranking.same_flights(offer, other) {
       every twin in 0..ranked.offers.size {
         if ranked.offers[twin].label.number == other.label.number {
           offer.price <= other.price and (twin == at or ranked.verdicts[twin] is :merged(_))
@@ -97,7 +100,7 @@ proof fn result_adds_up(listed: Result, offer: Offer) {
 }
 
 proof fn result_is_sound(known: Airports, listed: Result, offer: Offer) {
-  require rules.shows_offer(listed, offer), offers.follows_table(known, offer)
+  require rules.shows_offer(listed, offer), offer_rules.follows_table(known, offer)
   claim rules.adds_up(listed) and rules.meets_minimums(known, listed)
   claim rules.meets_least_times(known, listed)
   claim rules.meets_stay(known, listed)
@@ -111,10 +114,10 @@ proof fn result_is_sound(known: Airports, listed: Result, offer: Offer) {
 
 proof fn results_are_true(known: Airports, inbox: Inbox, ranked: Ranking, results: [Result]) {
   require ranks_inbox(known, inbox, ranked), rules.are_listed(results, ranked)
-  require every offer in ranked.offers { offers.follows_table(known, offer) }
+  require every offer in ranked.offers { offer_rules.follows_table(known, offer) }
   claim every listed in results {
     any offer: Offer {
-      offers.is_as_supplied(known, inbox, offer)
+      offer_rules.is_as_supplied(known, inbox, offer)
         and rules.shows_offer(listed, offer)
         and rules.is_sole_and_cheapest(known, inbox, offer, results)
     }
@@ -151,7 +154,7 @@ proof fn flight_lands_at_clock(
   trip: Trip,
   flight: trips.Flight,
 ) {
-  require identical(offers.meant_flight(known, readings, entry), some(flight))
+  require identical(offer_rules.meant_flight(known, readings, entry), some(flight))
   require rules.shows_flight(row, trip, flight),
     trips.can_fly(flight),
     trips.is_in_table(known, flight.arrival)
@@ -165,7 +168,7 @@ proof fn direction_meets_clocks(
   rows: [FlightRow],
   trip: Trip,
 ) {
-  require offers.is_meant(known, readings, entries, trip)
+  require offer_rules.is_meant(known, readings, entries, trip)
   require rules.shows_flights(rows, trip), trips.follows_table(known, trip)
   claim rules.land_at_their_clocks(known, readings, entries, rows)
 
@@ -179,7 +182,7 @@ proof fn direction_meets_clocks(
 }
 
 proof fn result_meets_clocks(known: Airports, inbox: Inbox, listed: Result, offer: Offer) {
-  require offers.is_as_supplied(known, inbox, offer), offers.follows_table(known, offer)
+  require offer_rules.is_as_supplied(known, inbox, offer), offer_rules.follows_table(known, offer)
   require rules.shows_offer(listed, offer)
   claim rules.meets_clocks(known, inbox, listed)
 
@@ -194,7 +197,7 @@ proof fn result_meets_clocks(known: Airports, inbox: Inbox, listed: Result, offe
 
 proof fn results_meet_clocks(known: Airports, inbox: Inbox, ranked: Ranking, results: [Result]) {
   require ranks_inbox(known, inbox, ranked), rules.are_listed(results, ranked)
-  require every offer in ranked.offers { offers.follows_table(known, offer) }
+  require every offer in ranked.offers { offer_rules.follows_table(known, offer) }
   claim every listed in results { rules.meets_clocks(known, inbox, listed) } by {
     prove every at in 0..ranked.offers.size {
       if rules.is_result_for(listed, ranked, at) { rules.meets_clocks(known, inbox, listed) }
@@ -211,7 +214,7 @@ proof fn removals_are_true(
   rejected: [Rejection],
   outcome: Report,
 ) {
-  require ranks_inbox(known, inbox, ranked), offers.have_distinct_numbers(ranked.offers)
+  require ranks_inbox(known, inbox, ranked), offer_rules.have_distinct_numbers(ranked.offers)
   require rules.shows_all_listed(outcome.results, ranked)
   require rules.are_rejected_or_lost(outcome.removed, ranked, rejected)
 
@@ -226,9 +229,9 @@ proof fn rejected_number_is_invalid(
   rejected: [Rejection],
   number: Int,
 ) {
-  require every rejection in rejected { offers.is_invalid(known, inbox, rejection.label) }
+  require every rejection in rejected { offer_rules.is_invalid(known, inbox, rejection.label) }
   require any rejection in rejected { rejection.label.number == number }
-  claim not offers.is_valid(known, inbox, number)
+  claim not offer_rules.is_valid(known, inbox, number)
 }
 
 proof fn only_invalid_offers_are_called_so(
@@ -239,9 +242,9 @@ proof fn only_invalid_offers_are_called_so(
   removed: [Removal],
 ) {
   require ranks_inbox(known, inbox, ranked), rules.are_rejected_or_lost(removed, ranked, rejected)
-  require every rejection in rejected { offers.is_invalid(known, inbox, rejection.label) }
+  require every rejection in rejected { offer_rules.is_invalid(known, inbox, rejection.label) }
   claim every removal in removed {
-    (removal.kind == :invalid) == not offers.is_valid(known, inbox, removal.offer.number)
+    (removal.kind == :invalid) == not offer_rules.is_valid(known, inbox, removal.offer.number)
   } by {
     if removal.kind == :invalid {
       prove any rejection in rejected { rejection.label.number == removal.offer.number }
@@ -274,7 +277,7 @@ proof fn no_result_beats_another(ranked: Ranking, results: [Result]) {
 
 proof fn every_offer_has_stand_in(known: Airports, ranked: Ranking, results: [Result]) {
   require rules.shows_all_listed(results, ranked)
-  require every offer in ranked.offers { offers.follows_table(known, offer) }
+  require every offer in ranked.offers { offer_rules.follows_table(known, offer) }
   claim every at in 0..ranked.offers.size {
     any listed in results { rules.stands_in_for(listed, ranked.offers[at]) }
   } by {

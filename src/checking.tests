@@ -1,4 +1,5 @@
 import ./helpers { flight, sample_airports }
+import ./trips { ShortStay }
 
 pub const good = `{"supplier": "Acme", "id": 7, "price": 412.5, "currency": "usd", "flights": [`
   + `{"number": "ba 0112", "from": "jfk", "departs": "10 Mar 2027 6:30 PM EST", "seat": "1A",`

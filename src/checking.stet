@@ -1,0 +1,167 @@
+// Checks each decoded offer against the table of airports.
+import ./airports { Airports }
+import ./clocks { Doubt, LocalTime }
+import ./decoding { FlightEntry, Inbox, OfferEntry, Readings }
+import ./offer_rules as rules
+import ./offers { Label, Offer, Problem, Rejection }
+import ./spelling { normal_code, normal_flight_number }
+import ./trips { Event, Flight, Trip }
+
+// For an arrival, `leaves` is when its flight does, which lets it be a clock alone.
+fn check_event(
+  airports: Airports,
+  readings: Readings,
+  written_code: Str,
+  text: Str,
+  leaves: LocalTime?,
+) -> Event {
+  claim succeeds == (rules.meant_event(airports, readings, written_code, text, leaves) is not none)
+  claim if succeeds {
+    identical(rules.meant_event(airports, readings, written_code, text, leaves), some(result))
+  }
+
+  claim if succeeds { trips.is_in_table(airports, result) }
+
+  code = normal_code(written_code)
+  airport = airports.by_code.get(code) else fail Problem.unknown_airport(written_code)
+  reading = readings.get(text) else panic("every time was sent to Go")
+  time = match (reading, leaves) {
+    (:time(written), _) => clocks.resolve(airport.clock, written)
+    (:clock(shown), some(start)) => clocks.resolve_after(airport.clock, start.instant(), shown)
+    (:clock_with_seconds, some(_)) => fail Problem.unreadable_time(text, :has_seconds)
+    (:clock(_) | :clock_with_seconds, none) => fail Problem.unreadable_time(text, :unknown_layout)
+    (:flawed(flaw), _) => fail Problem.unreadable_time(text, flaw)
+  } catch Doubt(doubt) {
+    fail Problem.doubtful_time(text, code, doubt)
+  }
+
+  Event { airport, time }
+}
+
+fn check_flight(airports: Airports, readings: Readings, entry: FlightEntry) -> Flight {
+  claim succeeds == (rules.meant_flight(airports, readings, entry) is not none)
+  claim if succeeds {
+    identical(rules.meant_flight(airports, readings, entry), some(result))
+  }
+
+  claim if succeeds {
+    trips.is_in_table(airports, result.departure) and trips.is_in_table(airports, result.arrival)
+  }
+
+  departure = check_event(airports, readings, entry.from, entry.departs, leaves: none)
+  arrival = check_event(airports, readings, entry.to, entry.arrives, leaves: departure.time)
+  Flight { number: normal_flight_number(entry.number), departure, arrival }
+}
+
+fn check_trip(airports: Airports, readings: Readings, entries: [FlightEntry]) -> Trip {
+  claim succeeds == rules.can_be_flown(airports, readings, entries)
+  claim if succeeds { rules.is_meant(airports, readings, entries, result) }
+  claim if succeeds { trips.follows_table(airports, result) }
+  claim if fails :impossible(why) and why is :too_quick(_, _, _, _, _) {
+    rules.has_flight_to_blame(airports, readings, entries, why)
+  }
+
+  flights = entries.map(entry => check_flight(airports, readings, entry))
+  Trip.of(flights) catch why { fail Problem.impossible(why) }
+}
+
+fn check_return(
+  airports: Airports,
+  readings: Readings,
+  outbound: Trip,
+  entries: [FlightEntry],
+) -> Trip {
+  back = check_trip(airports, readings, entries) catch problem { fail Problem.on_return(problem) }
+  outbound.check_stay_before(back) catch stay { fail Problem.short_stay(stay) }
+  back
+}
+
+// Fails with the first fault of the outbound, the return and the stay, in that order.
+fn check_offer(airports: Airports, readings: Readings, label: Label, entry: OfferEntry) -> Offer {
+  claim succeeds == rules.can_be_taken(airports, readings, entry)
+  claim if succeeds {
+    result.label == label and rules.is_made_from(airports, readings, entry, result)
+  }
+
+  claim if succeeds { rules.follows_table(airports, result) }
+  claim if fails problem {
+    rules.is_fair_about_speed(airports, readings, entry, problem)
+  }
+
+  out = check_trip(airports, readings, entry.out)
+  back = if entry.back.is_empty() {
+    none
+  } else {
+    some(check_return(airports, readings, out, entry.back))
+  }
+
+  Offer { label, price: entry.price, currency: entry.currency.upper_ascii(), out, back }
+}
+
+pub data Batch { valid: List<Offer>, rejected: List<Rejection> }
+
+pub spec fn Batch.count_numbered(self, number: Int) -> Int {
+  @valid.count(offer => offer.label.number == number)
+    + @rejected.count(rejection => rejection.label.number == number)
+}
+
+// Apart from check_all, this is found without looking into how an offer is checked.
+proof fn one_more_is_as_supplied(known: Airports, inbox: Inbox, offers: List<Offer>, offer: Offer) {
+  require every done in offers { rules.is_as_supplied(known, inbox, done) }
+  require rules.is_as_supplied(known, inbox, offer)
+  claim every done in offers + [offer] { rules.is_as_supplied(known, inbox, done) }
+}
+
+pub fn check_all(airports: Airports, inbox: Inbox) -> Batch {
+  // Each offer is valid or rejected, once.
+  claim result.valid.size + result.rejected.size == inbox.offers.size
+  claim every number in 1..=inbox.offers.size { result.count_numbered(number) == 1 }
+  claim rules.have_distinct_numbers(result.valid)
+
+  claim every offer in result.valid {
+    rules.is_as_supplied(airports, inbox, offer) and rules.follows_table(airports, offer)
+  }
+
+  // An offer that can be taken is never rejected, whatever is wrong with the others.
+  claim every rejection in result.rejected { rules.is_invalid(airports, inbox, rejection.label) }
+
+  // An offer is rejected as too quick only if one of its own flights is.
+  claim every rejection in result.rejected {
+    rejection.problem is :malformed(_)
+      or (inbox.offers.get(rejection.label.number - 1) is some(:entry(_, entry))
+        and rules.is_fair_about_speed(airports, inbox.readings, entry, rejection.problem))
+  }
+
+  var batch = Batch { valid: [], rejected: [] }
+  for at, offer in inbox.offers {
+    invariant every done in batch.valid { done.label.number <= at }
+    invariant every done in batch.valid { rules.is_as_supplied(airports, inbox, done) }
+    invariant every done in batch.valid { rules.follows_table(airports, done) }
+
+    invariant every done in batch.rejected { rules.is_invalid(airports, inbox, done.label) }
+    invariant every done in batch.rejected {
+      done.problem is :malformed(_)
+        or (inbox.offers.get(done.label.number - 1) is some(:entry(_, entry))
+          and rules.is_fair_about_speed(airports, inbox.readings, entry, done.problem))
+    }
+
+    invariant every number in 1..=inbox.offers.size {
+      batch.count_numbered(number) == if number <= at { 1 } else { 0 }
+    }
+
+    match offer {
+      :rejected(rejection) => batch.rejected.push(rejection)
+      :entry(label, entry) => {
+        valid = check_offer(airports, inbox.readings, label, entry) catch problem {
+          batch.rejected.push(Rejection { label, problem })
+          continue
+        }
+
+        proof one_more_is_as_supplied(airports, inbox, batch.valid, valid)
+        batch.valid.push(valid)
+      }
+    }
+  }
+
+  batch
+}
