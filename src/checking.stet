@@ -1,7 +1,7 @@
 // Checks each decoded offer against the table of airports.
 import ./airports { Airports }
 import ./clocks { Doubt, LocalTime }
-import ./decoding { FlightEntry, Inbox, OfferEntry, Readings }
+import ./decoding { Decoded, FlightEntry, Inbox, OfferEntry, Readings }
 import ./offer_rules as rules
 import ./offers { Label, Offer, Problem, Rejection }
 import ./spelling { normal_code, normal_flight_number }
@@ -61,6 +61,8 @@ fn check_trip(airports: Airports, readings: Readings, entries: [FlightEntry]) ->
     rules.has_flight_to_blame(airports, readings, entries, why)
   }
 
+  claim if fails problem { problem is not :on_return(_) }
+
   flights = entries.map(entry => check_flight(airports, readings, entry))
   Trip.of(flights) catch why { fail Problem.impossible(why) }
 }
@@ -98,18 +100,85 @@ fn check_offer(airports: Airports, readings: Readings, label: Label, entry: Offe
   Offer { label, price: entry.price, currency: entry.currency.upper_ascii(), out, back }
 }
 
+// check_offer's claims are about an entry, and check_one's are about the inbox that has it. These
+// two lemmas take that step, and unfold only the terms that it needs. Without them the prover
+// searches through the whole of what makes an offer valid, and can run out of time.
+proof fn passed_entry_is_as_supplied(
+  known: Airports,
+  inbox: Inbox,
+  entry: OfferEntry,
+  offer: Offer,
+) {
+  require identical(
+    inbox.offers.get(offer.label.number - 1),
+    some(Decoded.entry(offer.label, entry)),
+  )
+  require rules.can_be_taken(known, inbox.readings, entry)
+  require rules.is_made_from(known, inbox.readings, entry, offer)
+  claim rules.is_as_supplied(known, inbox, offer) by {
+    unfold rules.is_as_supplied(known, inbox, offer)
+    unfold rules.is_valid(known, inbox, offer.label.number)
+  }
+}
+
+proof fn failed_entry_is_invalid(
+  known: Airports,
+  inbox: Inbox,
+  entry: OfferEntry,
+  rejection: Rejection,
+) {
+  require identical(
+    inbox.offers.get(rejection.label.number - 1),
+    some(Decoded.entry(rejection.label, entry)),
+  )
+  require not rules.can_be_taken(known, inbox.readings, entry)
+  require rules.is_fair_about_speed(known, inbox.readings, entry, rejection.problem)
+  claim rules.is_invalid(known, inbox, rejection.label) by {
+    unfold rules.is_invalid(known, inbox, rejection.label)
+    unfold rules.is_valid(known, inbox, rejection.label.number)
+  }
+
+  claim rules.blames_speed_fairly(known, inbox, rejection) by {
+    unfold rules.blames_speed_fairly(known, inbox, rejection)
+  }
+}
+
+// Checks one offer of the inbox, and fails with its Rejection. Its claims are all that check_all's
+// proof needs to know about an offer, so that proof doesn't have to look into the checks above.
+fn check_one(airports: Airports, inbox: Inbox, at: Size) -> Offer {
+  proved require at < inbox.offers.size
+  claim if succeeds {
+    result.label.number == at + 1
+      and rules.is_as_supplied(airports, inbox, result)
+      and rules.follows_table(airports, result)
+  }
+
+  claim if fails rejection {
+    rejection.label.number == at + 1
+      and rules.is_invalid(airports, inbox, rejection.label)
+      and rules.blames_speed_fairly(airports, inbox, rejection)
+  }
+
+  match inbox.offers[at] {
+    :rejected(rejection) => fail rejection
+    :entry(label, entry) => {
+      offer = check_offer(airports, inbox.readings, label, entry) catch problem {
+        rejection = Rejection { label, problem }
+        proof failed_entry_is_invalid(airports, inbox, entry, rejection)
+        fail rejection
+      }
+
+      proof passed_entry_is_as_supplied(airports, inbox, entry, offer)
+      offer
+    }
+  }
+}
+
 pub data Batch { valid: List<Offer>, rejected: List<Rejection> }
 
 pub spec fn Batch.count_numbered(self, number: Int) -> Int {
   @valid.count(offer => offer.label.number == number)
     + @rejected.count(rejection => rejection.label.number == number)
-}
-
-// Apart from check_all, this is found without looking into how an offer is checked.
-proof fn one_more_is_as_supplied(known: Airports, inbox: Inbox, offers: List<Offer>, offer: Offer) {
-  require every done in offers { rules.is_as_supplied(known, inbox, done) }
-  require rules.is_as_supplied(known, inbox, offer)
-  claim every done in offers + [offer] { rules.is_as_supplied(known, inbox, done) }
 }
 
 pub fn check_all(airports: Airports, inbox: Inbox) -> Batch {
@@ -126,41 +195,25 @@ pub fn check_all(airports: Airports, inbox: Inbox) -> Batch {
   claim every rejection in result.rejected { rules.is_invalid(airports, inbox, rejection.label) }
 
   // An offer is rejected as too quick only if one of its own flights is.
-  claim every rejection in result.rejected {
-    rejection.problem is :malformed(_)
-      or (inbox.offers.get(rejection.label.number - 1) is some(:entry(_, entry))
-        and rules.is_fair_about_speed(airports, inbox.readings, entry, rejection.problem))
-  }
+  claim every rejection in result.rejected { rules.blames_speed_fairly(airports, inbox, rejection) }
 
   var batch = Batch { valid: [], rejected: [] }
-  for at, offer in inbox.offers {
+  for at in 0..inbox.offers.size {
     invariant every done in batch.valid { done.label.number <= at }
     invariant every done in batch.valid { rules.is_as_supplied(airports, inbox, done) }
     invariant every done in batch.valid { rules.follows_table(airports, done) }
-
     invariant every done in batch.rejected { rules.is_invalid(airports, inbox, done.label) }
-    invariant every done in batch.rejected {
-      done.problem is :malformed(_)
-        or (inbox.offers.get(done.label.number - 1) is some(:entry(_, entry))
-          and rules.is_fair_about_speed(airports, inbox.readings, entry, done.problem))
-    }
-
+    invariant every done in batch.rejected { rules.blames_speed_fairly(airports, inbox, done) }
     invariant every number in 1..=inbox.offers.size {
       batch.count_numbered(number) == if number <= at { 1 } else { 0 }
     }
 
-    match offer {
-      :rejected(rejection) => batch.rejected.push(rejection)
-      :entry(label, entry) => {
-        valid = check_offer(airports, inbox.readings, label, entry) catch problem {
-          batch.rejected.push(Rejection { label, problem })
-          continue
-        }
-
-        proof one_more_is_as_supplied(airports, inbox, batch.valid, valid)
-        batch.valid.push(valid)
-      }
+    offer = check_one(airports, inbox, at) catch rejection {
+      batch.rejected.push(rejection)
+      continue
     }
+
+    batch.valid.push(offer)
   }
 
   batch

@@ -2,7 +2,7 @@
 import ./airports { Airports }
 import ./clocks { LocalTime }
 import ./decoding { FlightEntry, Inbox, OfferEntry, Readings, label_of }
-import ./offers { Label, Offer, Problem }
+import ./offers { Label, Offer, Problem, Rejection }
 import ./spelling { normal_code, normal_flight_number }
 import ./trips { Event, Flight, Impossible, Trip }
 
@@ -68,6 +68,8 @@ pub spec fn is_valid(known: Airports, inbox: Inbox, number: Int) -> Bool {
 
 // Whether the label is that of an offer in the inbox that isn't valid.
 pub spec fn is_invalid(known: Airports, inbox: Inbox, label: Label) -> Bool {
+  opaque
+
   inbox.offers.get(label.number - 1) is some(offer)
     and label_of(offer) == label
     and not is_valid(known, inbox, label.number)
@@ -106,6 +108,8 @@ pub spec fn is_made_from(
 
 // Whether the offer is a valid one from the inbox, with its supplier's own price and flights.
 pub spec fn is_as_supplied(known: Airports, inbox: Inbox, offer: Offer) -> Bool {
+  opaque
+
   is_valid(known, inbox, offer.label.number)
     and inbox.offers[offer.label.number - 1] is :entry(label, entry)
     and offer.label == label
@@ -124,12 +128,15 @@ pub spec fn follows_table(known: Airports, offer: Offer) -> Bool {
     }
 }
 
+// Whether one of the flights is too quick, in just the way that `why` says.
 pub spec fn has_flight_to_blame(
   known: Airports,
   readings: Readings,
   entries: [FlightEntry],
   why: Impossible,
 ) -> Bool {
+  opaque
+
   any entry in entries {
     meant_flight(known, readings, entry) is some(flight) and trips.blames_for_speed(why, flight)
   }
@@ -142,6 +149,8 @@ pub spec fn is_fair_about_speed(
   entry: OfferEntry,
   problem: Problem,
 ) -> Bool {
+  opaque
+
   match problem {
     :impossible(why) if why is :too_quick(_, _, _, _, _) =>
       has_flight_to_blame(known, readings, entry.out, why)
@@ -149,6 +158,15 @@ pub spec fn is_fair_about_speed(
       has_flight_to_blame(known, readings, entry.back, why)
     else => true
   }
+}
+
+// Whether the rejection says "too quick" only if one of its own offer's flights is.
+pub spec fn blames_speed_fairly(known: Airports, inbox: Inbox, rejection: Rejection) -> Bool {
+  opaque
+
+  rejection.problem is :malformed(_)
+    or (inbox.offers.get(rejection.label.number - 1) is some(:entry(_, entry))
+      and is_fair_about_speed(known, inbox.readings, entry, rejection.problem))
 }
 
 pub spec fn have_distinct_numbers(offers: [Offer]) -> Bool {

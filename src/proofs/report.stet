@@ -11,10 +11,26 @@ spec fn ranks_inbox(known: Airports, inbox: Inbox, ranked: Ranking) -> Bool {
     }
 }
 
+proof fn copy_is_as_supplied(known: Airports, inbox: Inbox, offer: Offer, twin: Offer) {
+  require identical(offer, twin), offer_rules.is_as_supplied(known, inbox, offer)
+  claim offer_rules.is_as_supplied(known, inbox, twin) by {
+    // Unfolding just this keeps the prover out of what makes an offer valid.
+    unfold offer_rules.is_as_supplied(known, inbox, offer)
+    unfold offer_rules.is_as_supplied(known, inbox, twin)
+  }
+}
+
 proof fn sorting_keeps_offers(known: Airports, inbox: Inbox, valid: [Offer], sorted: [Offer]) {
   require is_permutation(sorted, valid)
   require every offer in valid { offer_rules.is_as_supplied(known, inbox, offer) }
-  claim every offer in sorted { offer_rules.is_as_supplied(known, inbox, offer) }
+  claim every twin in sorted { offer_rules.is_as_supplied(known, inbox, twin) } by {
+    // Each sorted offer is a copy of a valid one.
+    prove every offer in valid {
+      if identical(offer, twin) { offer_rules.is_as_supplied(known, inbox, twin) }
+    } by {
+      copy_is_as_supplied(known, inbox, offer, twin)
+    }
+  }
 }
 
 proof fn valid_offers_are_ranked(known: Airports, inbox: Inbox, batch: Batch, ranked: Ranking) {
@@ -234,6 +250,17 @@ proof fn rejected_number_is_invalid(
   claim not offer_rules.is_valid(known, inbox, number)
 }
 
+proof fn ranked_number_is_valid(known: Airports, inbox: Inbox, ranked: [Offer], number: Int) {
+  require every offer in ranked { offer_rules.is_as_supplied(known, inbox, offer) }
+  require any offer in ranked { offer.label.number == number }
+  claim offer_rules.is_valid(known, inbox, number)
+
+  // Unfolding just this keeps the prover out of what makes an offer valid.
+  prove every offer in ranked { offer_rules.is_valid(known, inbox, offer.label.number) } by {
+    unfold offer_rules.is_as_supplied(known, inbox, offer)
+  }
+}
+
 proof fn only_invalid_offers_are_called_so(
   known: Airports,
   inbox: Inbox,
@@ -249,6 +276,9 @@ proof fn only_invalid_offers_are_called_so(
     if removal.kind == :invalid {
       prove any rejection in rejected { rejection.label.number == removal.offer.number }
       rejected_number_is_invalid(known, inbox, rejected, removal.offer.number)
+    } else {
+      prove any offer in ranked.offers { offer.label.number == removal.offer.number }
+      ranked_number_is_valid(known, inbox, ranked.offers, removal.offer.number)
     }
   }
 }
