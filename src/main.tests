@@ -6,15 +6,64 @@ import ./helpers { table_json }
 const sample_offers: Str = embed "../examples/offers.json"
 const sample_report: Str = embed "../examples/report.txt"
 
-const overnight = `{"supplier": "Acme", "id": "A1", "price": 412.5, "currency": "USD", "flights": [`
-  + `{"number": "EI104", "from": "JFK", "departs": "2027-03-10 11:00",`
-  + ` "to": "DUB", "arrives": "2027-03-10 22:00"},`
-  + `{"number": "EI152", "from": "DUB", "departs": "2027-03-11 06:30",`
-  + ` "to": "LHR", "arrives": "2027-03-11 07:55"}]}`
-
 fn with_tool(scene: fn()) {
   scenarios.run(main, autostart: false, files: [("table", table_json), ("none", "[]")], scene)
 }
+
+fn expect_report(offers: [Text], expected: Str, airports: Str = table_json) {
+  with_tool(() => {
+    write_file("table", airports)
+    expect run_command("--airports table", input: "[{offers.join(", ")}]")
+      == CommandResult { stdout: "{expected}\n" }
+  })
+}
+
+// Returns the sample table with these entries too.
+fn table_with(entries: [Str]) -> Text { "\{{entries.join(", ")}, {table_json[1..]}" }
+
+// Puts a time such as "03-10 18:30" in 2027, and leaves any other as it is.
+fn with_year(time: Str) -> Text {
+  if time.bytes is [_, _, '-', _, _, ' ', ..] { "2027-{time}" } else { time }
+}
+
+fn flight_json(flight: Str) -> Text {
+  [number, from, departs, to, arrives] = flight.split_text(" | ").list() else panic("it has five")
+  json.object()
+    .put("number", number)
+    .put("from", from)
+    .put("departs", with_year(departs))
+    .put("to", to)
+    .put("arrives", with_year(arrives))
+    .finish()
+}
+
+fn flights_json(flights: [Str]) -> Text {
+  "[{flights.map(flight => flight_json(flight)).join(", ")}]"
+}
+
+// Writes an offer. Each flight is like `ba112` below. The price and any `more` fields are put in
+// the JSON as they are, so that a test can write them as a careless supplier would.
+fn offer_json(
+  price: Str,
+  out: [Str],
+  back: [Str] = [],
+  currency: Str = "USD",
+  more: Str = "",
+) -> Text {
+  var text = "\{\"currency\": \"{currency}\", \"price\": {price}, \"flights\": {flights_json(out)}"
+  if not back.is_empty() { text.add(", \"return\": {flights_json(back)}") }
+  if not more.is_empty() { text.add(", {more}") }
+  text + "}"
+}
+
+const ba112 = "BA112 | JFK | 03-10 18:30 | LHR | 03-11 06:30"
+const aa100 = "AA100 | JFK | 03-10 18:30 | LHR | 03-11 06:15"
+const ba117 = "BA117 | LHR | 03-17 11:00 | JFK | 03-17 15:00"
+const ei151 = "EI151 | LHR | 03-17 20:00 | DUB | 03-17 21:20"
+const ei105 = "EI105 | DUB | 03-18 08:00 | JFK | 03-18 11:30"
+const ei104 = "EI104 | JFK | 03-10 11:00 | DUB | 03-10 22:00"
+const ei152 = "EI152 | DUB | 03-11 06:30 | LHR | 03-11 07:55"
+const acme_a1 = `"supplier": "Acme", "id": "A1"`
 
 test "the example is printed as text" with scenarios {
   with_tool(() => {
@@ -31,16 +80,25 @@ test "no offers is no error" with scenarios {
 }
 
 test "a supplier can't forge a line of the report" with scenarios {
-  input = "[{overnight.replace(each("Acme", "A1", "EI104", "DUB", "11:00"), `x\nFAKE\u001b[2J`)}]"
+  (fake, escaped) = ("x\nFAKE\x1b[2J", `"x\nFAKE\u001b[2J"`)
+  offer = each(
+    offer_json("412.5", [ei104, ei152], more: "\"supplier\": {escaped}"),
+    offer_json("412.5", [ei104, ei152], more: "\"id\": {escaped}"),
+    offer_json("412.5", ["{fake} | JFK | 03-10 11:00 | DUB | 03-10 22:00", ei152]),
+    offer_json("412.5", ["EI104 | JFK | 03-10 11:00 | {fake} | 03-10 22:00", ei152]),
+    offer_json("412.5", ["EI104 | JFK | 03-10 {fake} | DUB | 03-10 22:00", ei152]),
+  )
   with_tool(() => {
-    ran = run_command("--airports table", input: input)
+    ran = run_command("--airports table", input: "[{offer}]")
     expect ran.stdout.contains("FAKE")
     expect not ran.stdout.contains("\nFAKE") and not ran.stdout.contains("\x1b")
   })
 }
 
 test "results and removals are printed as JSON" with scenarios {
-  input = "[{overnight.replace("412.5", "430")}, 7, {overnight}]"
+  dearer = offer_json("430", [ei104, ei152], more: acme_a1)
+  cheaper = offer_json("412.5", [ei104, ei152], more: acme_a1)
+  input = "[{dearer}, 7, {cheaper}]"
   expected = """
     \{"results":[\{"offer":\{"number":3,"supplier":"Acme","id":"A1"},
     "market":\{"date":"2027-03-10","from":"NYC","to":"LON","currency":"USD"},
@@ -192,8 +250,8 @@ test "damaged offers are refused or accounted for" (position: u16, new_byte: u8?
 }
 
 test "the calendar's first and last minutes, at the highest price" with scenarios {
-  input = `[{"price": 9223372036854775.807, "currency": "USD", "flights": [{"number": "X",`
-    + ` "from": "HND", "departs": "0000-01-01 00:00", "to": "HNL", "arrives": "9999-12-31 23:59"}]}]`
+  longest = "X | HND | 0000-01-01 00:00 | HNL | 9999-12-31 23:59"
+  input = "[{offer_json("9223372036854775.807", [longest])}]"
   with_tool(() => {
     expect run_command("--airports table", input: input).stdout.lines()[..2] == [
       "TYO to HNL on 0000-01-01, in USD",
@@ -203,80 +261,69 @@ test "the calendar's first and last minutes, at the highest price" with scenario
 }
 
 test "each fault in an offer is given its own reason" with scenarios {
-  (before, after, reason) = each(
-    ("11:00", "0:30 PM", "isn't a real date and time in a known layout"),
-    ("11:00", "11:00 -04:60", "isn't a real date and time in a known layout"),
-    ("11:00", "11:00:30", `"2027-03-10 11:00:30" isn't on a whole minute`),
-    ("2027-03-10 11", "Thu 2027-03-10 11", "names the wrong day of the week"),
-    ("11:00", "11:00 -05:00 UTC", "gives both universal time and another offset"),
+  unknown_layout = "isn't a real date and time in a known layout"
+  (flights, reason) = each<(List<Str>, Str)>(
+    (["EI104 | JFK | 03-10 0:30 PM | DUB | 03-10 22:00", ei152], unknown_layout),
+    (["EI104 | JFK | 03-10 11:00 -04:60 | DUB | 03-10 22:00", ei152], unknown_layout),
     (
-      "03-10 11:00",
-      "11-07 01:30",
+      ["EI104 | JFK | 03-10 11:00:30 | DUB | 03-10 22:00", ei152],
+      `"2027-03-10 11:00:30" isn't on a whole minute`,
+    ),
+    (
+      ["EI104 | JFK | Thu 2027-03-10 11:00 | DUB | 03-10 22:00", ei152],
+      "names the wrong day of the week",
+    ),
+    (
+      ["EI104 | JFK | 03-10 11:00 -05:00 UTC | DUB | 03-10 22:00", ei152],
+      "gives both universal time and another offset",
+    ),
+    (
+      ["EI104 | JFK | 11-07 01:30 | DUB | 03-10 22:00", ei152],
       "happens twice at JFK, whose clocks go back, and doesn't say which it means",
     ),
-    ("JFK", "XXX", `the airport "XXX" isn't in the table`),
-    ("JFK", "DUB", "EI104 lands at the airport that it leaves from"),
-    ("07:55", "06:30", "EI152 doesn't land after it leaves"),
     (
-      `"from": "DUB"`,
-      `"from": "LGW"`,
+      ["EI104 | XXX | 03-10 11:00 | DUB | 03-10 22:00", ei152],
+      `the airport "XXX" isn't in the table`,
+    ),
+    (
+      ["EI104 | DUB | 03-10 11:00 | DUB | 03-10 22:00", ei152],
+      "EI104 lands at the airport that it leaves from",
+    ),
+    (
+      [ei104, "EI152 | DUB | 03-11 06:30 | LHR | 03-11 06:30"],
+      "EI152 doesn't land after it leaves",
+    ),
+    (
+      [ei104, "EI152 | LGW | 03-11 06:30 | LHR | 03-11 07:55"],
       "it lands at DUB and goes on from LGW, with no transfer in the table",
     ),
-    (`"flights"`, `"flights": [], "legs"`, "the offer has no flights"),
+    ([], "the offer has no flights"),
   )
+  offer = offer_json("412.5", flights, more: acme_a1)
   with_tool(() => {
-    lines = run_command("--airports table", input: "[{overnight.replace(before, after)}]").stdout
-      .lines()
-      .map(line => "{line}")
+    lines = run_command("--airports table", input: "[{offer}]").stdout.lines().map(line => "{line}")
     expect lines[1].starts_with("  #1 Acme A1: ") and lines[1].ends_with(reason)
     expect lines[3] == "1 offer: 0 kept, 1 invalid, 0 merged, 0 beaten"
   })
 }
 
 test "a flight number with no airline code keeps its digits" with scenarios {
-  input = "[{overnight.replace("EI104", "1007")}, {overnight.replace("EI104", "107")}]"
+  offers = ["1007", "107"].map(number => {
+    offer_json("412.5", ["{number} | JFK | 03-10 11:00 | DUB | 03-10 22:00", ei152])
+  })
+
   with_tool(() => {
-    printed = run_command("--airports table", input: input).stdout
+    printed = run_command("--airports table", input: "[{offers.join(", ")}]").stdout
     expect printed.contains("6h00m 1007 JFK") and printed.contains("6h00m 107 JFK")
     expect printed.ends_with("2 offers: 2 kept, 0 invalid, 0 merged, 0 beaten\n")
   })
 }
 
-// Puts a time such as "03-10 18:30" in 2027, and leaves any other as it is.
-fn with_year(time: Str) -> Text {
-  if time.find('-') == 2 { "2027-{time}" } else { time }
-}
-
-// Takes a flight such as "BA112, JFK, 03-10 18:30, LHR, 03-11 06:30".
-fn flight_json(flight: Str) -> Text {
-  [number, from, departs, to, arrives] = flight.split_text(", ").list() else panic("it has five")
-  json.object()
-    .put("number", number)
-    .put("from", from)
-    .put("departs", with_year(departs))
-    .put("to", to)
-    .put("arrives", with_year(arrives))
-    .finish()
-}
-
-fn offer_json(price: Int, flights: [Str]) -> Text {
-  flights_json = flights.map(flight => flight_json(flight)).join(", ")
-  `{"currency": "USD", "price": ` + "{price}, \"flights\": [{flights_json}]}"
-}
-
-fn expect_report(offers: [Text], expected: Str, airports: Str = table_json) {
-  with_tool(() => {
-    write_file("table", airports)
-    expect run_command("--airports table", input: "[{offers.join(", ")}]")
-      == CommandResult { stdout: "{expected}\n" }
-  })
-}
-
 test "a one-minute flight to London goes, and the real ones stay" with scenarios {
   offers = [
-    offer_json(498, ["BA112, JFK, 03-10 18:30, LHR, 03-11 06:30"]),
-    offer_json(480, ["VS4, JFK, 03-10 18:30, LHR, 03-10 23:31"]),
-    offer_json(650, ["AA100, JFK, 03-10 18:30, LHR, 03-11 06:15"]),
+    offer_json("498", ["BA112 | JFK | 03-10 18:30 | LHR | 03-11 06:30"]),
+    offer_json("480", ["VS4 | JFK | 03-10 18:30 | LHR | 03-10 23:31"]),
+    offer_json("650", ["AA100 | JFK | 03-10 18:30 | LHR | 03-11 06:15"]),
   ]
   expected = """
     NYC to LON on 2027-03-10, in USD
@@ -296,9 +343,9 @@ test "a one-minute flight to London goes, and the real ones stay" with scenarios
 
 test "exactly the least time passes, and no time at all keeps its own reason" with scenarios {
   offers = [
-    offer_json(90, ["EI152, DUB, 03-10 06:30, LHR, 03-10 06:53"]),
-    offer_json(80, ["EI154, DUB, 03-10 07:30, LHR, 03-10 07:52"]),
-    offer_json(70, ["EI156, DUB, 03-10 08:30, LHR, 03-10 08:30"]),
+    offer_json("90", ["EI152 | DUB | 03-10 06:30 | LHR | 03-10 06:53"]),
+    offer_json("80", ["EI154 | DUB | 03-10 07:30 | LHR | 03-10 07:52"]),
+    offer_json("70", ["EI156 | DUB | 03-10 08:30 | LHR | 03-10 08:30"]),
   ]
   expected = """
     DUB to LON on 2027-03-10, in USD
@@ -315,10 +362,10 @@ test "exactly the least time passes, and no time at all keeps its own reason" wi
 }
 
 test "each flight is judged alone, however slow the rest of its trip is" with scenarios {
-  first = "EI104, JFK, 03-10 17:00, DUB, 03-11 04:30"
+  first = "EI104 | JFK | 03-10 17:00 | DUB | 03-11 04:30"
   offers = [
-    offer_json(300, [first, "EI152, DUB, 03-11 06:30, LHR, 03-11 06:45"]),
-    offer_json(365, [first, "EI152, DUB, 03-11 06:30, LHR, 03-11 07:55"]),
+    offer_json("300", [first, "EI152 | DUB | 03-11 06:30 | LHR | 03-11 06:45"]),
+    offer_json("365", [first, "EI152 | DUB | 03-11 06:30 | LHR | 03-11 07:55"]),
   ]
   expected = """
     NYC to LON on 2027-03-10, in USD
@@ -337,8 +384,8 @@ test "each flight is judged alone, however slow the rest of its trip is" with sc
 
 test "a flight is judged by its real minutes as the clocks change" with scenarios {
   offers = [
-    offer_json(60, ["EI190, DUB, 03-28 00:50, LHR, 03-28 02:05"]),
-    offer_json(75, ["EI192, DUB, 03-28 00:50, LHR, 03-28 03:05"]),
+    offer_json("60", ["EI190 | DUB | 03-28 00:50 | LHR | 03-28 02:05"]),
+    offer_json("75", ["EI192 | DUB | 03-28 00:50 | LHR | 03-28 03:05"]),
   ]
   expected = """
     DUB to LON on 2027-03-28, in USD
@@ -354,8 +401,8 @@ test "a flight is judged by its real minutes as the clocks change" with scenario
 }
 
 test "a flight across the date line is measured the short way" with scenarios {
-  real = offer_json(730, ["JL74, HND, 03-13 00:30, HNL, 03-12 12:30"])
-  quick = offer_json(700, ["NH186, HND, 03-13 00:30, HNL, 03-12 10:30"])
+  real = offer_json("730", ["JL74 | HND | 03-13 00:30 | HNL | 03-12 12:30"])
+  quick = offer_json("700", ["NH186 | HND | 03-13 00:30 | HNL | 03-12 10:30"])
   removed = `"removed":[{"offer":{"number":2},"kind":"invalid",`
     + `"reason":"NH186 takes 5h00m from HND to HNL, and needs at least 5h10m"}]}`
   with_tool(() => {
@@ -366,7 +413,7 @@ test "a flight across the date line is measured the short way" with scenarios {
 }
 
 test "a one-minute flight passes if its airport has no position" with scenarios {
-  offer = offer_json(480, ["UA14, EWR, 03-10 18:30, LHR, 03-10 23:31"])
+  offer = offer_json("480", ["UA14 | EWR | 03-10 18:30 | LHR | 03-10 23:31"])
   with_tool(() => {
     newark = `"position": {"latitude": 40.69, "longitude": -74.17},`
     write_file("table", table_json.replace(newark, ""))
@@ -385,24 +432,13 @@ test "a bad position gives 2, and names its airport" with scenarios {
   })
 }
 
-fn return_json(price: Int, outbound: [Str], back: [Str]) -> Text {
-  back_json = back.map(flight => flight_json(flight)).join(", ")
-  "\{\"return\": [{back_json}], {offer_json(price, outbound)[1..]}"
-}
-
-const ba112 = "BA112, JFK, 03-10 18:30, LHR, 03-11 06:30"
-const aa100 = "AA100, JFK, 03-10 18:30, LHR, 03-11 06:15"
-const ba117 = "BA117, LHR, 03-17 11:00, JFK, 03-17 15:00"
-const ei151 = "EI151, LHR, 03-17 20:00, DUB, 03-17 21:20"
-const ei105 = "EI105, DUB, 03-18 08:00, JFK, 03-18 11:30"
-
 test "in JSON, a return result ends with its return" with scenarios {
-  short_connection = ei105.replace("03-18 08:00", "03-17 21:50")
+  short_connection = "EI105 | DUB | 03-17 21:50 | JFK | 03-18 11:30"
   offers = [
-    return_json(640, [ba112], [ei151, ei105]),
-    return_json(655, [ba112], [ei151, ei105]),
-    offer_json(498, [ba112]),
-    return_json(500, [ba112], [ei151, short_connection]),
+    offer_json("640", [ba112], [ei151, ei105]),
+    offer_json("655", [ba112], [ei151, ei105]),
+    offer_json("498", [ba112]),
+    offer_json("500", [ba112], [ei151, short_connection]),
   ]
   market = `"market":{"date":"2027-03-10","from":"NYC","to":"LON","currency":"USD"}`
   outbound = """
@@ -441,11 +477,11 @@ test "in JSON, a return result ends with its return" with scenarios {
 test "return trips compete on five counts, and only with those that come back that day"
     with scenarios {
   offers = [
-    return_json(700, [ba112], [ba117]),
-    return_json(750, [aa100], ["AA101, LHR, 03-17 10:00, JFK, 03-17 15:00"]),
-    return_json(750, [aa100], ["UA15, LHR, 03-17 12:00, EWR, 03-17 17:05"]),
-    return_json(990, [ba112], ["BA117, LHR, 03-16 11:00, JFK, 03-16 15:00"]),
-    return_json(700, [ba112], ["VS3, LHR, 03-17 09:00, JFK, 03-17 13:00"]),
+    offer_json("700", [ba112], [ba117]),
+    offer_json("750", [aa100], ["AA101 | LHR | 03-17 10:00 | JFK | 03-17 15:00"]),
+    offer_json("750", [aa100], ["UA15 | LHR | 03-17 12:00 | EWR | 03-17 17:05"]),
+    offer_json("990", [ba112], ["BA117 | LHR | 03-16 11:00 | JFK | 03-16 15:00"]),
+    offer_json("700", [ba112], ["VS3 | LHR | 03-17 09:00 | JFK | 03-17 13:00"]),
   ]
   expected = """
     NYC to LON on 2027-03-10, back LON to NYC on 2027-03-16, in USD
@@ -488,15 +524,15 @@ test "return trips compete on five counts, and only with those that come back th
 
 test "a stay needs its minimum connection or its transfer, in real minutes" with scenarios {
   offers = [
-    return_json(900, [ba112], ["BA1, LHR, 03-11 07:45, JFK, 03-11 10:45"]),
-    return_json(500, [ba112], ["BA3, LHR, 03-11 07:44, JFK, 03-11 10:44"]),
-    return_json(500, [ba112], ["BA5, LHR, 03-11 04:30, JFK, 03-11 07:30"]),
-    return_json(500, [ba112], ["BA7, LGW, 03-11 09:29, JFK, 03-11 12:29"]),
-    return_json(900, [ba112], ["BA9, LGW, 03-11 09:30, JFK, 03-11 12:30"]),
-    return_json(
-      800,
-      ["BA112, JFK, 03-26 18:30, LHR, 03-27 05:30"],
-      ["BA11, LHR, 03-28 06:30, JFK, 03-28 09:30"],
+    offer_json("900", [ba112], ["BA1 | LHR | 03-11 07:45 | JFK | 03-11 10:45"]),
+    offer_json("500", [ba112], ["BA3 | LHR | 03-11 07:44 | JFK | 03-11 10:44"]),
+    offer_json("500", [ba112], ["BA5 | LHR | 03-11 04:30 | JFK | 03-11 07:30"]),
+    offer_json("500", [ba112], ["BA7 | LGW | 03-11 09:29 | JFK | 03-11 12:29"]),
+    offer_json("900", [ba112], ["BA9 | LGW | 03-11 09:30 | JFK | 03-11 12:30"]),
+    offer_json(
+      "800",
+      ["BA112 | JFK | 03-26 18:30 | LHR | 03-27 05:30"],
+      ["BA11 | LHR | 03-28 06:30 | JFK | 03-28 09:30"],
     ),
   ]
   expected = """
@@ -536,11 +572,11 @@ test "a stay needs its minimum connection or its transfer, in real minutes" with
 test "a return may leave from anywhere that can be reached in time, and end anywhere"
     with scenarios {
   offers = [
-    return_json(880, [ba112], ["EI105, DUB, 03-17 11:00, JFK, 03-17 14:30"]),
-    return_json(700, [ba112], [ba117]),
-    return_json(600, [ba112], ["AI101, DEL, 03-11 17:36, JFK, 03-11 22:36"]),
-    return_json(1400, [ba112], ["AI103, DEL, 03-11 17:37, JFK, 03-11 22:37"]),
-    return_json(950, [ba112], ["EK2, LHR, 03-17 13:40, DXB, 03-18 00:40"]),
+    offer_json("880", [ba112], ["EI105 | DUB | 03-17 11:00 | JFK | 03-17 14:30"]),
+    offer_json("700", [ba112], [ba117]),
+    offer_json("600", [ba112], ["AI101 | DEL | 03-11 17:36 | JFK | 03-11 22:36"]),
+    offer_json("1400", [ba112], ["AI103 | DEL | 03-11 17:37 | JFK | 03-11 22:37"]),
+    offer_json("950", [ba112], ["EK2 | LHR | 03-17 13:40 | DXB | 03-18 00:40"]),
   ]
   expected = """
     NYC to LON on 2027-03-10, back DEL to NYC on 2027-03-11, in USD
@@ -585,22 +621,28 @@ test "a return may leave from anywhere that can be reached in time, and end anyw
 
 test "a fault in either direction removes the whole offer" with scenarios {
   offers = [
-    return_json(
-      500,
+    offer_json(
+      "500",
       [ba112],
-      ["EI151, LHR, 03-17 09:00, DUB, 03-17 10:20", "EI105, DUB, 03-17 10:50, JFK, 03-17 14:20"],
+      [
+        "EI151 | LHR | 03-17 09:00 | DUB | 03-17 10:20",
+        "EI105 | DUB | 03-17 10:50 | JFK | 03-17 14:20",
+      ],
     ),
-    return_json(510, [ba112], ["BA117, LHR, 03-17 11:00, JFK, 03-17 15:00 EST"]),
-    return_json(520, [ba112], ["VS3, LHR, 03-17 11:00, JFK, 03-17 07:01"]),
-    return_json(
-      530,
-      ["VS4, JFK, 03-10 18:30, LHR, 03-10 23:31"],
-      ["EI151, LHR, 03-17 09:00, DUB, 03-17 10:20", "EI105, DUB, 03-17 10:50, JFK, 03-17 14:20"],
+    offer_json("510", [ba112], ["BA117 | LHR | 03-17 11:00 | JFK | 03-17 15:00 EST"]),
+    offer_json("520", [ba112], ["VS3 | LHR | 03-17 11:00 | JFK | 03-17 07:01"]),
+    offer_json(
+      "530",
+      ["VS4 | JFK | 03-10 18:30 | LHR | 03-10 23:31"],
+      [
+        "EI151 | LHR | 03-17 09:00 | DUB | 03-17 10:20",
+        "EI105 | DUB | 03-17 10:50 | JFK | 03-17 14:20",
+      ],
     ),
-    return_json(540, [ba112], ["BA5, LHR, 03-11 04:30, JFK, 03-10 23:30"]),
-    return_json(498, [ba112], []).replace("[]", "null"),
-    return_json(499, [ba112], []),
-    return_json(820, [ba112], [ba117]),
+    offer_json("540", [ba112], ["BA5 | LHR | 03-11 04:30 | JFK | 03-10 23:30"]),
+    offer_json("498", [ba112], more: `"return": null`),
+    offer_json("499", [ba112], more: `"return": []`),
+    offer_json("820", [ba112], [ba117]),
   ]
   expected = """
     NYC to LON on 2027-03-10, in USD
@@ -631,15 +673,15 @@ test "a fault in either direction removes the whole offer" with scenarios {
 
 test "each direction counts its own days, across the date line" with scenarios {
   offers = [
-    return_json(
-      1100,
-      ["JL74, HND, 03-13 00:30, HNL, 03-12 12:30"],
-      ["JL73, HNL, 03-12 16:00, HND, 03-13 19:30"],
+    offer_json(
+      "1100",
+      ["JL74 | HND | 03-13 00:30 | HNL | 03-12 12:30"],
+      ["JL73 | HNL | 03-12 16:00 | HND | 03-13 19:30"],
     ),
-    return_json(
-      1200,
-      ["JL74, HND, 03-13 00:30, HNL, 03-12 12:30"],
-      ["JL71, HNL, 03-19 23:50, HND, 03-21 03:20"],
+    offer_json(
+      "1200",
+      ["JL74 | HND | 03-13 00:30 | HNL | 03-12 12:30"],
+      ["JL71 | HNL | 03-19 23:50 | HND | 03-21 03:20"],
     ),
   ]
   expected = """
@@ -667,30 +709,42 @@ test "each direction counts its own days, across the date line" with scenarios {
 test "the same flights divided elsewhere are another trip, and a loop is never beaten"
     with scenarios {
   offers = [
-    return_json(
-      600,
-      ["EI104, JFK, 03-10 17:00, DUB, 03-11 04:20", "EI152, DUB, 03-11 06:30, LHR, 03-11 07:55"],
-      ["BA177, LHR, 03-11 13:00, JFK, 03-11 16:00"],
+    offer_json(
+      "600",
+      [
+        "EI104 | JFK | 03-10 17:00 | DUB | 03-11 04:20",
+        "EI152 | DUB | 03-11 06:30 | LHR | 03-11 07:55",
+      ],
+      ["BA177 | LHR | 03-11 13:00 | JFK | 03-11 16:00"],
     ),
-    return_json(
-      610,
-      ["EI104, JFK, 03-10 17:00, DUB, 03-11 04:20"],
-      ["EI152, DUB, 03-11 06:30, LHR, 03-11 07:55", "BA177, LHR, 03-11 13:00, JFK, 03-11 16:00"],
+    offer_json(
+      "610",
+      ["EI104 | JFK | 03-10 17:00 | DUB | 03-11 04:20"],
+      [
+        "EI152 | DUB | 03-11 06:30 | LHR | 03-11 07:55",
+        "BA177 | LHR | 03-11 13:00 | JFK | 03-11 16:00",
+      ],
     ),
-    offer_json(620, [
-      "EI104, JFK, 03-10 17:00, DUB, 03-11 04:20",
-      "EI152, DUB, 03-11 06:30, LHR, 03-11 07:55",
-      "BA177, LHR, 03-11 13:00, JFK, 03-11 16:00",
+    offer_json("620", [
+      "EI104 | JFK | 03-10 17:00 | DUB | 03-11 04:20",
+      "EI152 | DUB | 03-11 06:30 | LHR | 03-11 07:55",
+      "BA177 | LHR | 03-11 13:00 | JFK | 03-11 16:00",
     ]),
-    return_json(
-      700,
+    offer_json(
+      "700",
       [ba112],
-      ["EI152, LHR, 03-17 08:00, DUB, 03-17 09:20", "EI230, DUB, 03-17 11:00, LGW, 03-17 12:25"],
+      [
+        "EI152 | LHR | 03-17 08:00 | DUB | 03-17 09:20",
+        "EI230 | DUB | 03-17 11:00 | LGW | 03-17 12:25",
+      ],
     ),
-    return_json(
-      650,
+    offer_json(
+      "650",
       [aa100],
-      ["EI152, LHR, 03-17 08:00, DUB, 03-17 09:20", "EI230, DUB, 03-17 11:00, LGW, 03-17 12:25"],
+      [
+        "EI152 | LHR | 03-17 08:00 | DUB | 03-17 09:20",
+        "EI230 | DUB | 03-17 11:00 | LGW | 03-17 12:25",
+      ],
     ),
   ]
   expected = """
@@ -747,7 +801,7 @@ test "the same flights divided elsewhere are another trip, and a loop is never b
 }
 
 test "a one-way offer neither merges nor competes with a return, and comes first" with scenarios {
-  offers = [return_json(400, [ba112], [ba117]), offer_json(498, [ba112])]
+  offers = [offer_json("400", [ba112], [ba117]), offer_json("498", [ba112])]
   expected = """
     NYC to LON on 2027-03-10, in USD
       498.00 USD, 7h00m, nonstop  JFK 18:30 -> LHR 06:30+1  #2
@@ -766,19 +820,20 @@ test "a one-way offer neither merges nor competes with a return, and comes first
   expect_report(offers, expected)
 }
 
-// The sample table, and four more airports that have no positions.
-const wider_table = `{"ATL": {"min_connection": 40, "clock": [{"offset": "-05:00"}]},`
-  + `"BHM": {"min_connection": 30, "clock": [{"offset": "-06:00"}]},`
-  + `"LAX": {"min_connection": 60, "clock": [{"offset": "-08:00"}]},`
-  + `"SYD": {"min_connection": 60, "clock": [{"offset": "+11:00"}]},`
-  + table_json[1..]
+// None of these has a position.
+const wider_table = table_with([
+  `"ATL": {"min_connection": 40, "clock": [{"offset": "-05:00"}]}`,
+  `"BHM": {"min_connection": 30, "clock": [{"offset": "-06:00"}]}`,
+  `"LAX": {"min_connection": 60, "clock": [{"offset": "-08:00"}]}`,
+  `"SYD": {"min_connection": 60, "clock": [{"offset": "+11:00"}]}`,
+])
 
 test "an arrival that's only a clock may be that day or the next, and earlier by the clock"
     with scenarios {
   offers = [
-    offer_json(520, ["BA112, JFK, 03-10 18:30, LHR, 06:30"]),
-    offer_json(480, ["BA178, JFK, 03-10 08:00, LHR, 20:10"]),
-    offer_json(90, ["DL9, ATL, 03-10 10:00, BHM, 09:55"]),
+    offer_json("520", ["BA112 | JFK | 03-10 18:30 | LHR | 06:30"]),
+    offer_json("480", ["BA178 | JFK | 03-10 08:00 | LHR | 20:10"]),
+    offer_json("90", ["DL9 | ATL | 03-10 10:00 | BHM | 09:55"]),
   ]
   expected = """
     ATL to BHM on 2027-03-10, in USD
@@ -799,10 +854,10 @@ test "an arrival that's only a clock may be that day or the next, and earlier by
 
 test "an arrival that's only a clock merges with the same one in full" with scenarios {
   offers = [
-    offer_json(520, ["BA112, JFK, 03-10 18:30, LHR, 03-11 06:30"]),
-    offer_json(498, ["BA112, JFK, 03-10 18:30, LHR, 6:30 am"]).replace("498", "498.5"),
-    offer_json(510, ["BA112, JFK, 03-10 18:30, LHR, 06:30:00"]),
-    offer_json(540, ["VS4, JFK, 03-10 19:00, LHR, 7:15 AM"]),
+    offer_json("520", ["BA112 | JFK | 03-10 18:30 | LHR | 03-11 06:30"]),
+    offer_json("498.5", ["BA112 | JFK | 03-10 18:30 | LHR | 6:30 am"]),
+    offer_json("510", ["BA112 | JFK | 03-10 18:30 | LHR | 06:30:00"]),
+    offer_json("540", ["VS4 | JFK | 03-10 19:00 | LHR | 7:15 AM"]),
   ]
   expected = """
     NYC to LON on 2027-03-10, in USD
@@ -823,8 +878,8 @@ test "an arrival that's only a clock merges with the same one in full" with scen
 
 test "an arrival that's only a clock may be the day before, or two days later" with scenarios {
   offers = [
-    offer_json(730, ["JL74, HND, 03-01 00:30, HNL, 12:30"]),
-    offer_json(1100, ["QF12, LAX, 02-27 22:30, SYD, 8:30 AM"]),
+    offer_json("730", ["JL74 | HND | 03-01 00:30 | HNL | 12:30"]),
+    offer_json("1100", ["QF12 | LAX | 02-27 22:30 | SYD | 8:30 AM"]),
   ]
   expected = """
     LAX to SYD on 2027-02-27, in USD
@@ -842,17 +897,23 @@ test "an arrival that's only a clock may be the day before, or two days later" w
 
 test "an arrival that's only a clock counts for the connection and the stay" with scenarios {
   offers = [
-    offer_json(365, ["EI104, JFK, 03-10 11:00, DUB, 22:00", "EI152, DUB, 03-11 06:30, LHR, 07:55"]),
-    offer_json(300, ["EI106, JFK, 03-10 18:00, DUB, 06:00", "EI152, DUB, 03-11 06:30, LHR, 07:55"]),
-    return_json(
-      820,
-      ["BA112, JFK, 03-10 18:30, LHR, 06:30"],
-      ["BA183, LHR, 03-12 21:00, JFK, 00:00"],
+    offer_json("365", [
+      "EI104 | JFK | 03-10 11:00 | DUB | 22:00",
+      "EI152 | DUB | 03-11 06:30 | LHR | 07:55",
+    ]),
+    offer_json("300", [
+      "EI106 | JFK | 03-10 18:00 | DUB | 06:00",
+      "EI152 | DUB | 03-11 06:30 | LHR | 07:55",
+    ]),
+    offer_json(
+      "820",
+      ["BA112 | JFK | 03-10 18:30 | LHR | 06:30"],
+      ["BA183 | LHR | 03-12 21:00 | JFK | 00:00"],
     ),
-    return_json(
-      700,
-      ["BA112, JFK, 03-10 18:30, LHR, 06:30"],
-      ["BA117, LHR, 03-11 07:44, JFK, 10:44"],
+    offer_json(
+      "700",
+      ["BA112 | JFK | 03-10 18:30 | LHR | 06:30"],
+      ["BA117 | LHR | 03-11 07:44 | JFK | 10:44"],
     ),
   ]
   expected = """
@@ -881,10 +942,10 @@ test "an arrival that's only a clock counts for the connection and the stay" wit
 
 test "an arrival that's only a clock and too quick isn't tried a day later" with scenarios {
   offers = [
-    offer_json(100, ["VS4, JFK, 03-10 18:30, LHR, 23:31"]),
-    offer_json(200, ["VS6, JFK, 03-10 18:30, LHR, 23:30"]),
-    offer_json(300, ["VS8, JFK, 03-10 18:30, LHR, 04:07"]),
-    offer_json(400, ["VS10, JFK, 03-10 18:30, LHR, 04:08"]),
+    offer_json("100", ["VS4 | JFK | 03-10 18:30 | LHR | 23:31"]),
+    offer_json("200", ["VS6 | JFK | 03-10 18:30 | LHR | 23:30"]),
+    offer_json("300", ["VS8 | JFK | 03-10 18:30 | LHR | 04:07"]),
+    offer_json("400", ["VS10 | JFK | 03-10 18:30 | LHR | 04:08"]),
   ]
   expected = """
     NYC to LON on 2027-03-10, in USD
@@ -905,14 +966,18 @@ test "an arrival that's only a clock and too quick isn't tried a day later" with
 
 test "only an arrival may be a clock alone, and only with nothing after it" with scenarios {
   offers = [
-    offer_json(500, ["BA112, JFK, 18:30, LHR, 03-11 06:30"]),
-    offer_json(500, ["BA112, JFK, 03-10 18:30, LHR, 06:30 GMT"]),
-    offer_json(500, ["BA112, JFK, 03-10 18:30, LHR, 06:30+1"]),
-    offer_json(500, ["BA112, JFK, 03-10 18:30, LHR, 24:00"]),
-    offer_json(500, ["BA112, JFK, 03-10 18:30, LHR, 0630"]),
-    offer_json(500, ["BA112, JFK, 03-10 18:30, LHR, 06:30:15"]),
-    return_json(500, ["BA112, JFK, 03-10 18:30, LHR, 06:30"], ["BA117, LHR, 11:00, JFK, 14:00"]),
-    offer_json(520, ["BA112, JFK, 03-10 18:30, LHR, 06:30"]),
+    offer_json("500", ["BA112 | JFK | 18:30 | LHR | 03-11 06:30"]),
+    offer_json("500", ["BA112 | JFK | 03-10 18:30 | LHR | 06:30 GMT"]),
+    offer_json("500", ["BA112 | JFK | 03-10 18:30 | LHR | 06:30+1"]),
+    offer_json("500", ["BA112 | JFK | 03-10 18:30 | LHR | 24:00"]),
+    offer_json("500", ["BA112 | JFK | 03-10 18:30 | LHR | 0630"]),
+    offer_json("500", ["BA112 | JFK | 03-10 18:30 | LHR | 06:30:15"]),
+    offer_json(
+      "500",
+      ["BA112 | JFK | 03-10 18:30 | LHR | 06:30"],
+      ["BA117 | LHR | 11:00 | JFK | 14:00"],
+    ),
+    offer_json("520", ["BA112 | JFK | 03-10 18:30 | LHR | 06:30"]),
   ]
   expected = """
     NYC to LON on 2027-03-10, in USD
@@ -934,7 +999,7 @@ test "only an arrival may be a clock alone, and only with nothing after it" with
 }
 
 test "in JSON, an arrival that's only a clock has its date" with scenarios {
-  offer = offer_json(520, ["BA112, JFK, 2026-12-31 18:30, LHR, 06:30"])
+  offer = offer_json("520", ["BA112 | JFK | 2026-12-31 18:30 | LHR | 06:30"])
   expected = """
     \{"results":[\{"offer":\{"number":1},
     "market":\{"date":"2026-12-31","from":"NYC","to":"LON","currency":"USD"},
@@ -952,12 +1017,12 @@ test "in JSON, an arrival that's only a clock has its date" with scenarios {
 
 test "an arrival that's only a clock is never guessed, and is quoted as written" with scenarios {
   offers = [
-    offer_json(500, ["BA183, LHR, 03-13 23:00, JFK, 2:30 am"]),
-    offer_json(500, ["BA183, LHR, 11-06 22:00, JFK, 01:30:00"]),
-    offer_json(500, ["EK1, DXB, 2026-10-01 08:00, LHR, 12:30"]),
-    offer_json(500, ["EK1, DXB, 2028-03-26 02:00, LHR, 06:30"]),
-    offer_json(500, ["EK510, DXB, 9999-12-31 22:00, DEL, 02:45"]),
-    offer_json(600, ["BA183, LHR, 03-13 23:00, JFK, 03:00"]),
+    offer_json("500", ["BA183 | LHR | 03-13 23:00 | JFK | 2:30 am"]),
+    offer_json("500", ["BA183 | LHR | 11-06 22:00 | JFK | 01:30:00"]),
+    offer_json("500", ["EK1 | DXB | 2026-10-01 08:00 | LHR | 12:30"]),
+    offer_json("500", ["EK1 | DXB | 2028-03-26 02:00 | LHR | 06:30"]),
+    offer_json("500", ["EK510 | DXB | 9999-12-31 22:00 | DEL | 02:45"]),
+    offer_json("600", ["BA183 | LHR | 03-13 23:00 | JFK | 03:00"]),
   ]
   expected = """
     LON to NYC on 2027-03-13, in USD
@@ -976,21 +1041,16 @@ test "an arrival that's only a clock is never guessed, and is quoted as written"
   expect_report(offers, expected)
 }
 
-// Takes the price as it's written in the JSON.
-fn priced_json(price: Str, currency: Str, flight: Str) -> Text {
-  "\{\"price\": {price}, \"currency\": \"{currency}\", \"flights\": [{flight_json(flight)}]}"
-}
-
 test "a price whose point could mark thousands is removed, and the true fare stays" with scenarios {
-  ba114 = ba112.replace("BA112", "BA114")
+  ba114 = "BA114 | JFK | 03-10 18:30 | LHR | 03-11 06:30"
   offers = [
-    priced_json(`"1.234"`, "EUR", ba112),
-    priced_json("600", "EUR", ba114),
-    priced_json("1.200", "EUR", ba114),
-    priced_json(`"1234.567"`, "EUR", ba114),
-    priced_json(`"89.500"`, "JPY", ba112),
-    priced_json(`"145.255"`, "kwd", ba112),
-    priced_json(`"145.250"`, "KWD", ba112),
+    offer_json(`"1.234"`, [ba112], currency: "EUR"),
+    offer_json("600", [ba114], currency: "EUR"),
+    offer_json("1.200", [ba114], currency: "EUR"),
+    offer_json(`"1234.567"`, [ba114], currency: "EUR"),
+    offer_json(`"89.500"`, [ba112], currency: "JPY"),
+    offer_json(`"145.255"`, [ba112], currency: "kwd"),
+    offer_json(`"145.250"`, [ba112], currency: "KWD"),
   ]
   expected = """
     NYC to LON on 2027-03-10, in EUR
@@ -1016,10 +1076,10 @@ test "a price whose point could mark thousands is removed, and the true fare sta
 }
 
 test "a next-day marker isn't taken for an offset, and the true trip stays" with scenarios {
-  first = "EI152, DUB, 06-10 07:00, LHR, 06-10 08:20"
+  first = "EI152 | DUB | 06-10 07:00 | LHR | 06-10 08:20"
   offers = [
-    offer_json(400, [first, "BA175, LHR, 06-10 12:00+1, JFK, 15:00"]),
-    offer_json(450, [first, "BA177, LHR, 06-10 13:00, JFK, 16:00"]),
+    offer_json("400", [first, "BA175 | LHR | 06-10 12:00+1 | JFK | 15:00"]),
+    offer_json("450", [first, "BA177 | LHR | 06-10 13:00 | JFK | 16:00"]),
   ]
   expected = """
     DUB to NYC on 2027-06-10, in USD
@@ -1038,12 +1098,12 @@ test "a next-day marker isn't taken for an offset, and the true trip stays" with
 
 test "an offset of one digit needs GMT or UTC directly before it" with scenarios {
   offers = [
-    offer_json(500, ["BA175, LHR, 06-10 12:00+01, JFK, 06-10 15:00"]),
-    offer_json(510, ["BA175, LHR, 06-10 12:00 +1:00, JFK, 06-10 15:00"]),
-    offer_json(520, ["BA175, LHR, 06-10 12:00 GMT+1, JFK, 06-10 15:00 utc-4"]),
-    offer_json(400, ["BA175, LHR, 06-10 12:00 +1 BST, JFK, 06-10 15:00"]),
-    offer_json(400, ["BA175, LHR, 06-10 12:00+2, JFK, 06-10 15:00"]),
-    offer_json(400, ["BA175, LHR, 06-10 12:00, JFK, 06-10 15:00 -4"]),
+    offer_json("500", ["BA175 | LHR | 06-10 12:00+01 | JFK | 06-10 15:00"]),
+    offer_json("510", ["BA175 | LHR | 06-10 12:00 +1:00 | JFK | 06-10 15:00"]),
+    offer_json("520", ["BA175 | LHR | 06-10 12:00 GMT+1 | JFK | 06-10 15:00 utc-4"]),
+    offer_json("400", ["BA175 | LHR | 06-10 12:00 +1 BST | JFK | 06-10 15:00"]),
+    offer_json("400", ["BA175 | LHR | 06-10 12:00+2 | JFK | 06-10 15:00"]),
+    offer_json("400", ["BA175 | LHR | 06-10 12:00 | JFK | 06-10 15:00 -4"]),
   ]
   expected = """
     LON to NYC on 2027-06-10, in USD
@@ -1065,15 +1125,17 @@ test "an offset of one digit needs GMT or UTC directly before it" with scenarios
 }
 
 test "a zone's abbreviation may be a number, if it gives the same offset" with scenarios {
-  airports = `{"KTM": {"min_connection": 60,`
-    + ` "clock": [{"offset": "+05:45", "abbreviation": "+0545"}]},`
-    + table_json[1..]
+  airports = table_with([
+    `"KTM": {"min_connection": 60, "clock": [{"offset": "+05:45", "abbreviation": "+0545"}]}`,
+  ])
   offers = [
-    offer_json(300, ["FZ573, DXB, 03-10 10:00 +0400 (+04), KTM, 03-10 16:00"]),
-    offer_json(310, ["FZ573, DXB, 03-10 10:00:00 +0400 +04, KTM, 03-10 16:00:00 +0545 +0545"]),
-    offer_json(200, ["FZ573, DXB, 03-10 10:00 +0400 (+05), KTM, 03-10 16:00"]),
-    offer_json(200, ["FZ573, DXB, 03-10 10:00 +0500 (+05), KTM, 03-10 16:00"]),
-    offer_json(200, ["FZ573, DXB, 03-10 10:00 +0400 (+4), KTM, 03-10 16:00"]),
+    offer_json("300", ["FZ573 | DXB | 03-10 10:00 +0400 (+04) | KTM | 03-10 16:00"]),
+    offer_json("310", [
+      "FZ573 | DXB | 03-10 10:00:00 +0400 +04 | KTM | 03-10 16:00:00 +0545 +0545",
+    ]),
+    offer_json("200", ["FZ573 | DXB | 03-10 10:00 +0400 (+05) | KTM | 03-10 16:00"]),
+    offer_json("200", ["FZ573 | DXB | 03-10 10:00 +0500 (+05) | KTM | 03-10 16:00"]),
+    offer_json("200", ["FZ573 | DXB | 03-10 10:00 +0400 (+4) | KTM | 03-10 16:00"]),
   ]
   expected = """
     DXB to KTM on 2027-03-10, in USD
@@ -1094,12 +1156,12 @@ test "a zone's abbreviation may be a number, if it gives the same offset" with s
 
 test "a flight with a number in Cyrillic is listed once" with scenarios {
   offers = [
-    (520, "СУ 123"),
-    (510, "СУ 0123"),
-    (500, "су 123"),
-    (500, "SU 123"),
-    (500, "5н 0010"),
-  ].map(((price, number)) => offer_json(price, [ba112.replace("BA112", number)]))
+    offer_json("520", ["СУ 123 | JFK | 03-10 18:30 | LHR | 03-11 06:30"]),
+    offer_json("510", ["СУ 0123 | JFK | 03-10 18:30 | LHR | 03-11 06:30"]),
+    offer_json("500", ["су 123 | JFK | 03-10 18:30 | LHR | 03-11 06:30"]),
+    offer_json("500", ["SU 123 | JFK | 03-10 18:30 | LHR | 03-11 06:30"]),
+    offer_json("500", ["5н 0010 | JFK | 03-10 18:30 | LHR | 03-11 06:30"]),
+  ]
   expected = """
     NYC to LON on 2027-03-10, in USD
       500.00 USD, 7h00m, nonstop  JFK 18:30 -> LHR 06:30+1  #3
@@ -1124,12 +1186,12 @@ test "a flight with a number in Cyrillic is listed once" with scenarios {
 
 test "a bad offer whose end is clear costs only itself" with scenarios {
   offers = [
-    offer_json(500, [ba112]),
+    offer_json("500", [ba112]),
     `{'price': 400, 'flights': []}`,
     `{"price": 400, flights: []}`,
     "Service Unavailable",
-    "\u{a0}{offer_json(520, [ba112])}",
-    offer_json(510, [ba112]),
+    "\u{a0}{offer_json("520", [ba112])}",
+    offer_json("510", [ba112]),
   ]
   expected = """
     NYC to LON on 2027-03-10, in USD
@@ -1158,7 +1220,7 @@ test "a byte-order mark before an offer costs nothing" with scenarios {
 }
 
 test "no comma between two offers stops the run, even if one of them is bad" with scenarios {
-  (good, bad) = (offer_json(500, [ba112]), "Service Unavailable")
+  (good, bad) = (offer_json("500", [ba112]), "Service Unavailable")
   input = each("[{good}, {bad}, {good} {good}]", "[{bad} {good}]", "[{good} {bad}]")
   with_tool(() => {
     ran = run_command("--airports table", input: input)
