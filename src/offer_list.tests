@@ -1,4 +1,5 @@
-const sample_offers: Str = embed "../examples/offers.json"
+import server/scenarios { run_command }
+import ./main { sample_offers, with_tool }
 
 fn split_both_ways(source: Str) -> List<Text> {
   expect split_by_outline(source) == split(source)
@@ -199,4 +200,79 @@ test "no scraps on each side of a good offer silently swallow it" {
       expect items.has(middle)
     }
   }
+}
+
+// The rest is a slow model of which lists can be cut. It shares no code with offer_list.stet.
+
+// Whether an offer's quotes, brackets and commas make one value. Its strings are written as s.
+fn is_one_value(marks: Str) -> Bool {
+  end = marks.find_in(ascii_set("]}")) else return marks == "v"
+  start = marks.bytes[..end].find_last_where(byte => byte is '[' | '{') else return false
+  allowed: List<Text> = match (marks[start], marks[end]) {
+    ('[', ']') => ["", "s", "v"]
+    ('{', '}') => ["", "s", "ss", "sv"]
+    else => return false
+  }
+
+  marks[start + 1..end].split(',').all(part => allowed.has(part))
+    and is_one_value("{marks[..start]}v{marks[end + 1..]}")
+}
+
+// Whether it would be a JSON list if each string, word and offer in it were a good one. An offer
+// may have a stray byte beside it, or a colon before it. One damaged byte can't make an error
+// message or a name without quotes, so the tests above draw those.
+fn has_sound_punctuation(input: [u8]) -> Bool {
+  var tokens = List<Text>(), at = 0
+  while at < input.size {
+    start = at
+    at += 1
+    if input[start] == '"' {
+      while input.get(at) is some(byte) and byte != '"' {
+        at += if byte == '\\' { 2 } else { 1 }
+      }
+
+      tokens.push(if at < input.size { `"s"` } else { "unclosed" })
+      at += 1
+    } else if "[]\{},: \t\r\n".bytes.has(input[start]) {
+      tokens.push(input[start..at].utf8_lossy())
+    } else {
+      while input.get(at) is some(byte) and not "[]\{},: \t\r\n\"".bytes.has(byte) { at += 1 }
+      is_stray = input[start..at].all(byte => byte >= 0x80 or byte is 0x0b | 0x0c)
+      tokens.push(if is_stray { "stray" } else { "true" })
+    }
+  }
+
+  var list = "", offer = "", depth = 0
+  for token in tokens {
+    if token is "[" | "\{" { depth += 1 }
+    if token.is_blank() or (depth == 1 and token == "stray") { continue }
+    if depth < 2 {
+      list.add(token)
+    } else if token is `"s"` | "[" | "]" | "\{" | "}" | "," {
+      offer.add(token.replace(`"`, ""))
+    }
+
+    if token is "]" | "}" { depth -= 1 }
+    if depth == 1 and not offer.is_empty() {
+      if not is_one_value(replace(edit offer, "")) { return false }
+      list.add("null")
+    }
+  }
+
+  json.try_decode<List<json.RawJson>>(list.replace(":null", "null")) is not none
+}
+
+// Stet's own damage to inputs leaves out tests that call Go.
+test "damaged offers are refused or accounted for" (position: u16, new_byte: u8?) with scenarios {
+  var input = copy sample_offers.bytes
+  index = Int(position) % input.size
+  if new_byte is some(byte) { input[index] = byte } else { _ = input.remove(index) }
+  with_tool(() => {
+    ran = run_command("--airports table", input: input)
+    if has_sound_punctuation(input) {
+      expect ran.exit_code == 0 and ran.stdout.contains("\n14 offers: ")
+    } else {
+      expect (ran.exit_code, ran.stdout) == (2, "")
+    }
+  })
 }

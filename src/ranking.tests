@@ -75,7 +75,7 @@ test "a bargain doesn't remove a trip that it can't replace" {
   expect verdicts([offer(400, nonstop()), bargain]) == "listed, listed"
 }
 
-test "round trips don't remove each other" {
+test "loops, which end in the city where they began, don't remove each other" {
   short = [
     flight("LHR 03-10 10:00", "DUB 03-10 11:00"),
     flight("DUB 03-10 18:00", "LHR 03-10 19:00"),
