@@ -38,7 +38,7 @@ fn flight_json(flight: Str) -> Text {
     .finish()
 }
 
-fn flights_json(flights: [Str]) -> Text {
+pub fn flights_json(flights: [Str]) -> Text {
   "[{flights.map(flight => flight_json(flight)).join(", ")}]"
 }
 
@@ -126,5 +126,15 @@ test "a bad position gives 2, and names its airport" with scenarios {
     ran = run_command("--airports table none")
     expect (ran.exit_code, ran.stdout) == (2, "")
     expect ran.stderr.starts_with("flightfilter: the airport table: JFK.position.")
+  })
+}
+
+test "periods that overlap by a minute give 2, and name their airport" with scenarios {
+  summer = `"IST", "from": "2027-03-28T`
+  message = "flightfilter: the airport table: DUB: two periods of its clock overlap\n"
+  with_tool(() => {
+    write_file("table", table_json.replace("{summer}01:00", "{summer}00:59"))
+    expect run_command("--airports table", input: "[{offer_json("500", [ba112])}]")
+      == CommandResult { exit_code: 2, stderr: message }
   })
 }

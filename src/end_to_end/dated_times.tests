@@ -91,3 +91,54 @@ test "a zone's abbreviation may be a number, if it gives the same offset" with s
     """
   expect_report(offers, expected, airports)
 }
+
+test "a time is read in any layout, and one in doubt says why" with scenarios {
+  offers = [
+    offer_json("500", ["BA112 | JFK | Wed, 10 Mar 2027 6:30 PM EST | LHR | 2027-03-11T06:30:00Z"]),
+    offer_json("510", [
+      "BA112 | JFK | March 10, 2027 18:30 -0500 (EST) | LHR | 11MAR2027 06:30 GMT",
+    ]),
+    offer_json("520", ["BA112 | JFK | 2027/03/10 18:30 GMT-5 | LHR | 11-Mar-2027 6:30 am"]),
+    offer_json("400", ["BA112 | JFK | Thu, 10 Mar 2027 18:30 | LHR | 03-11 06:30"]),
+    offer_json("400", ["BA112 | JFK | 03-10 18:30 -05:00 UTC | LHR | 03-11 06:30"]),
+    offer_json("400", ["BA112 | JFK | 03-10 18:30 XYZ | LHR | 03-11 06:30"]),
+    offer_json("400", ["BA112 | JFK | 03/10/2027 18:30 | LHR | 03-11 06:30"]),
+    offer_json("400", ["BA112 | JFK | 03-10 18:30:15 -25:00 | LHR | 03-11 06:30"]),
+    offer_json("400", ["BA112 | JFK | 03-10 18:30:15-5 | LHR | 03-11 06:30"]),
+    offer_json("400", ["BA112 | JFK | 03-14 02:30 | LHR | 03-14 14:00"]),
+    offer_json("400", ["BA112 | JFK | 11-07 01:30 | LHR | 11-07 13:00"]),
+    offer_json("400", ["BA112 | JFK | 2026-10-01 18:30 | LHR | 2026-10-02 06:30"]),
+    offer_json("600", ["BA112 | JFK | 11-07 01:30 EDT | LHR | 11-07 13:00"]),
+    offer_json("610", ["BA112 | JFK | 11-07 01:30 EST | LHR | 11-07 13:00"]),
+  ]
+  expected = """
+    NYC to LON on 2027-03-10, in USD
+      500.00 USD, 7h00m, nonstop  JFK 18:30 -> LHR 06:30+1  #1
+        7h00m BA112 JFK 18:30 -> LHR 06:30+1
+        also 510.00 from #2
+        also 520.00 from #3
+
+    NYC to LON on 2027-11-07, in USD
+      600.00 USD, 7h30m, nonstop  JFK 01:30 -> LHR 13:00  #13
+        7h30m BA112 JFK 01:30 -> LHR 13:00
+
+      610.00 USD, 6h30m, nonstop  JFK 01:30 -> LHR 13:00  #14
+        6h30m BA112 JFK 01:30 -> LHR 13:00
+
+    Removed
+      #2: #1 has the same flights for 500.00 instead of 510.00 USD
+      #3: #1 has the same flights for 500.00 instead of 520.00 USD
+      #4: "Thu, 10 Mar 2027 18:30" names the wrong day of the week
+      #5: "2027-03-10 18:30 -05:00 UTC" gives both universal time and another offset
+      #6: "2027-03-10 18:30 XYZ" doesn't match the zone at JFK, which is then -05:00 EST
+      #7: "03/10/2027 18:30" isn't a real date and time in a known layout
+      #8: "2027-03-10 18:30:15 -25:00" isn't on a whole minute
+      #9: "2027-03-10 18:30:15-5" isn't a real date and time in a known layout
+      #10: "2027-03-14 02:30" never happens at JFK, whose clocks skip it
+      #11: "2027-11-07 01:30" happens twice at JFK, whose clocks go back, and doesn't say which it means
+      #12: "2026-10-01 18:30" is outside the dates that the table covers for JFK
+
+    14 offers: 3 kept, 9 invalid, 2 merged, 0 beaten
+    """
+  expect_report(offers, expected)
+}

@@ -43,3 +43,46 @@ test "a flight with a number in Cyrillic is listed once" with scenarios {
     """
   expect_report(offers, expected)
 }
+
+test "a flight number is printed in its one spelling" with scenarios {
+  offers = [
+    offer_json("500", ["u2 0008 | JFK | 03-10 18:30 | LHR | 03-11 06:30"]),
+    offer_json("500", ["U2-8 |  jfk  | 03-10 18:30 | LHR | 03-11 06:30"]),
+    offer_json("500", ["9W 0012 | JFK | 03-10 18:30 | LHR | 03-11 06:30"]),
+    offer_json("500", ["BAW012A | JFK | 03-10 18:30 | LHR | 03-11 06:30"]),
+    offer_json("500", ["0117 | JFK | 03-10 18:30 | LHR | 03-11 06:30"]),
+    offer_json("500", ["BA117 | JFK | 03-10 18:30 | LHR | 03-11 06:30"]),
+    offer_json("500", ["Aeroflot 0123 | JFK | 03-10 18:30 | LHR | 03-11 06:30"]),
+    offer_json("500", ["007AB | JFK | 03-10 18:30 | LHR | 03-11 06:30"]),
+  ]
+  expected = """
+    NYC to LON on 2027-03-10, in USD
+      500.00 USD, 7h00m, nonstop  JFK 18:30 -> LHR 06:30+1  #1
+        7h00m U28 JFK 18:30 -> LHR 06:30+1
+        also 500.00 from #2
+
+      500.00 USD, 7h00m, nonstop  JFK 18:30 -> LHR 06:30+1  #3
+        7h00m 9W12 JFK 18:30 -> LHR 06:30+1
+
+      500.00 USD, 7h00m, nonstop  JFK 18:30 -> LHR 06:30+1  #4
+        7h00m BAW12A JFK 18:30 -> LHR 06:30+1
+
+      500.00 USD, 7h00m, nonstop  JFK 18:30 -> LHR 06:30+1  #5
+        7h00m 117 JFK 18:30 -> LHR 06:30+1
+
+      500.00 USD, 7h00m, nonstop  JFK 18:30 -> LHR 06:30+1  #6
+        7h00m BA117 JFK 18:30 -> LHR 06:30+1
+
+      500.00 USD, 7h00m, nonstop  JFK 18:30 -> LHR 06:30+1  #7
+        7h00m AEROFLOT123 JFK 18:30 -> LHR 06:30+1
+
+      500.00 USD, 7h00m, nonstop  JFK 18:30 -> LHR 06:30+1  #8
+        7h00m 007AB JFK 18:30 -> LHR 06:30+1
+
+    Removed
+      #2: #1 has the same flights at the same price
+
+    8 offers: 7 kept, 0 invalid, 1 merged, 0 beaten
+    """
+  expect_report(offers, expected)
+}
