@@ -1,10 +1,13 @@
 // Cuts a JSON list into its offers without reading them, so that a bad one doesn't spoil the rest.
+//
+// If the list isn't JSON throughout, two sets of states decide where an offer ends:
+// - Room works inside an offer's brackets. It finds the one that closes them, or a quote or a
+//   bracket that's out of place. The brackets and all that's in them are then one Piece.
+// - Piece works outside them. The pieces between two of the list's own commas say whether that's
+//   one offer, or several that lack a comma.
+// Each that's one offer is written as 0 in an outline of the list, which the JSON reader judges.
 import json
-import unicode
-
-// `text` is the list with each offer written as 0, so it's JSON if it's clear where each one ends.
-// `cuts` has the positions of the outer brackets and their commas.
-data Outline { text: List<u8>, cuts: List<Size> }
+import ./spelling { is_unseen }
 
 // A list or an object that's open, and what it can still take before its next comma.
 data Group { closer: u8, room: Room }
@@ -12,9 +15,25 @@ data Group { closer: u8, room: Room }
 // In an object, a word may be a name without its quotes, or only noise before the name.
 type Room = name_and_value | after_word | value | nothing
 
-// A part of what's between two of the list's own commas. A scalar is a JSON value such as 7 or
-// null.
-type Piece = object | list | string | scalar | word | colon | out_of_place
+type Piece =
+  | object
+  | list
+  | string
+  | scalar  // a JSON value such as 7 or null
+  | word    // one that isn't JSON, such as Error or NaN
+  | stray   // what nobody would take for a word, such as a no-break space
+  | colon
+  | broken       // brackets that never close, or that hold a quote or a bracket that's out of place
+  | lone_closer  // a } that closes nothing
+
+// A piece, and the positions of its first and last bytes. If it never closes, `last` is the
+// source's size.
+data Span { piece: Piece, first: Size, last: Size }
+
+// `text` is the list with each offer written as 0, and all else in its old place. So it's JSON if
+// it's clear where each offer ends, and otherwise the JSON reader's error says where it isn't.
+// `cuts` has the positions of the outer brackets and their commas.
+data Outline { text: List<u8>, cuts: List<Size> }
 
 const whitespace = ascii_set(" \t\r\n")
 const word_ends = ascii_set(" \t\r\n\",:[]\{}")
@@ -62,41 +81,44 @@ fn closing_quote(text: [u8], opening: Size) -> Size {
   min(at, text.size)
 }
 
-// Blanks what's between the brackets that open at `start`, and returns the position of the closing
-// one. It stops early at a quote or a bracket that's out of place, and leaves a syntax error there.
-fn empty_offer(edit text: [u8], start: Size) -> Size {
-  var open: List<Group> = [Group.opened_by(text[start])], string_end = start
-  for at in start + 1..text.size {
-    if at > string_end {
-      if not follow(edit open, text[at]) {
-        text[at] = '?'
-        return at
-      }
-
-      if open.is_empty() { return at }
-      if text[at] == '"' { string_end = closing_quote(text, at) }
+// Reads the list or the object that opens at `first`. A broken one ends at the byte that's out of
+// place.
+fn read_brackets(source: [u8], first: Size) -> Span {
+  var open: List<Group> = [Group.opened_by(source[first])], at = first + 1
+  while at < source.size and follow(edit open, source[at]) {
+    if open.is_empty() {
+      return Span { piece: if source[at] == '}' { :object } else { :list }, first, last: at }
     }
 
-    if text[at] != '\n' { text[at] = ' ' }  // A later error still gets its own line's number.
+    at = 1 + if source[at] == '"' { closing_quote(source, at) } else { at }
   }
 
-  text.size
+  Span { piece: :broken, first, last: min(at, source.size) }
 }
 
-// Returns none for what nobody would take for a word, such as a no-break space, a byte-order mark
-// or a byte that isn't UTF-8.
-fn word_piece(word: Str) -> Piece? {
-  is_stray = word.chars.all(char => {
-    char.is_space() or unicode.is_default_ignorable(char) or char == '\u{fffd}'
-  })
-
-  if is_stray { return none }
+// A byte that isn't UTF-8 has become U+FFFD.
+fn word_piece(word: Str) -> Piece {
+  if word.chars.all(char => is_unseen(char) or char == '\u{fffd}') { return :stray }
   if json.try_decode<json.RawJson>(word) is none { :word } else { :scalar }
 }
 
-// Whether the pieces are a single offer, good or bad, and not several that lack a comma.
+fn read_piece(source: [u8], first: Size) -> Span {
+  match source[first] {
+    '[' | '{' => read_brackets(source, first)
+    '"' => Span { piece: :string, first, last: closing_quote(source, first) }
+    ':' => Span { piece: :colon, first, last: first }
+    '}' => Span { piece: :lone_closer, first, last: first }
+    else => {
+      end = first + (source[first..].find_in(word_ends) else (source.size - first))
+      Span { piece: word_piece(source[first..end].utf8_lossy()), first, last: end - 1 }
+    }
+  }
+}
+
+// Whether the pieces are a single offer, good or bad, and not several that lack a comma. They
+// don't include strays.
 fn is_one_offer(pieces: [Piece]) -> Bool {
-  if pieces.has(:out_of_place) { return false }
+  if pieces.any(piece => piece is :broken | :lone_closer) { return false }
   if not pieces.has(:word) and not pieces.has(:colon) { return pieces.size <= 1 }
 
   // An object may be a good offer beside a bad one, unless it's named, as in Error: {"code": 503}.
@@ -109,48 +131,58 @@ fn is_one_offer(pieces: [Piece]) -> Bool {
     .all(part => part.count(piece => piece is :string | :list) <= 1)
 }
 
-// Writes 0 over whatever is there, if anything is.
+// Newlines stay, so that a later error still gets its own line's number.
+fn blank(edit text: [u8]) {
+  for edit byte in text {
+    if byte != '\n' { byte = ' ' }
+  }
+}
+
+// Makes the text one JSON value, unless it's empty. 0 is one that fits in any piece's place.
 fn write_zero(edit text: [u8]) {
   start = text.skip(0, whitespace)
-  for edit byte in text {
-    if byte != '\n' { byte = ' ' }  // A later error still gets its own line's number.
-  }
-
+  blank(edit text)
   if start < text.size { text[start] = '0' }
 }
 
+// Takes out of a piece any fault that costs only its own offer, so that the JSON reader's error is
+// about the punctuation.
+fn simplify(edit text: [u8], span: Span) {
+  Span { piece, first, last } = span
+  match piece {
+    :object | :list => blank(edit text[first + 1..last])
+    :string => text[first + 1..last].fill(' ')  // JSON allows no newline in a string.
+    :scalar | :word | :stray => write_zero(edit text[first..last + 1])
+    :broken => {
+      blank(edit text[first + 1..last])
+
+      // With the rest blank, the byte that's out of place could pass. A ? never does.
+      if last < text.size { text[last] = '?' }
+    }
+    :colon | :lone_closer => {}
+  }
+}
+
+// Pieces are read only from the source, and only the outline's text is written.
 fn outline(source: [u8]) -> Outline {
   var text = copy source, cuts = List<Size>(), pieces = List<Piece>(), at = 0
-  while at < text.size {
-    match text[at] {
-      '"' => {
-        end = closing_quote(text, at)
-        for edit byte in text[at + 1..end] { byte = ' ' }
-        at = end
-        pieces.push(:string)
-      }
+  while at < source.size {
+    match source[at] {
+      ' ' | '\t' | '\r' | '\n' => {}
       '[' if cuts.is_empty() => cuts.push(at)
-      '[' | '{' => {
-        at = empty_offer(edit text, at)
-        pieces.push(match text.get(at) {
-          some('}') => :object
-          some(']') => :list
-          else => :out_of_place
-        })
-      }
       ',' | ']' => {
         if cuts.last() is some(cut) and is_one_offer(pieces) { write_zero(edit text[cut + 1..at]) }
         cuts.push(at)
         pieces.clear()
       }
-      '}' => pieces.push(:out_of_place)
-      ':' => pieces.push(:colon)
-      ' ' | '\t' | '\r' | '\n' => {}
-      else => if not cuts.is_empty() {
-        end = at + (text[at..].find_in(word_ends) else (text.size - at))
-        if word_piece(text[at..end].utf8_lossy()) is some(piece) { pieces.push(piece) }
-        write_zero(edit text[at..end])
-        at = end - 1
+
+      // A word before the list is left for the JSON reader, which allows a byte-order mark there.
+      byte if cuts.is_empty() and not word_ends.has(byte) => {}
+      else => {
+        span = read_piece(source, at)
+        simplify(edit text, span)
+        if span.piece != :stray { pieces.push(span.piece) }
+        at = span.last
       }
     }
 

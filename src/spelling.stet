@@ -2,7 +2,7 @@
 import unicode
 
 // Whether it's a space of any kind, or a character that's invisible.
-fn is_unseen(char: Char) -> Bool { char.is_space() or unicode.is_default_ignorable(char) }
+pub fn is_unseen(char: Char) -> Bool { char.is_space() or unicode.is_default_ignorable(char) }
 
 // Whether it's only there for the layout of a flight number, as any kind of space or hyphen is.
 fn is_separator(char: Char) -> Bool {
