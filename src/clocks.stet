@@ -99,10 +99,13 @@ fn Period.ends_by_skipping(self, wall: Int, clock: [Period]) -> Bool {
   wall - next.offset < change <= wall - @offset
 }
 
+spec fn includes(period: Period, instant: Int) -> Bool {
+  (period.from else instant) <= instant < (period.until else (instant + 1))
+}
+
 // Whether the supplier could have meant a time in this period.
 pub spec fn could_mean(written: Written, period: Period) -> Bool {
-  instant = written.wall - period.offset
-  (period.from else instant) <= instant < (period.until else (instant + 1))
+  includes(period, written.wall - period.offset)
     and (written.offset else period.offset) == period.offset
     and (written.abbreviation is none or written.abbreviation == period.abbreviation)
 }
@@ -116,10 +119,8 @@ pub spec fn meaning(clock: [Period], written: Written) -> LocalTime? {
 
 // Whether the clock really shows this time, with this offset.
 pub spec fn keeps(clock: [Period], local: LocalTime) -> Bool {
-  instant = local.wall - local.offset
   any period in clock {
-    period.offset == local.offset
-      and (period.from else instant) <= instant < (period.until else (instant + 1))
+    period.offset == local.offset and includes(period, local.wall - local.offset)
   }
 }
 
@@ -149,10 +150,6 @@ pub fn resolve(clock: [Period], written: Written) -> LocalTime {
 
   if clock.any(period => period.ends_by_skipping(wall, clock)) { fail Doubt.skipped }
   fail Doubt.not_in_table
-}
-
-spec fn includes(period: Period, instant: Int) -> Bool {
-  (period.from else instant) <= instant < (period.until else (instant + 1))
 }
 
 spec fn is_known_at(clock: [Period], instant: Int) -> Bool {

@@ -93,13 +93,7 @@ fn direction_row(trip: Trip) -> DirectionRow {
 fn result_of(offer: Offer, take other_offers: List<Quote>) -> Result {
   claim rules.shows_offer(result, offer) and result.other_offers == old other_offers
 
-  // The minutes still add up, and the connections are still long enough, as they're reported.
-  claim rules.adds_up(result)
-  claim every known: Airports {
-    if offer_rules.follows_table(known, offer) { rules.meets_minimums(known, result) }
-  }
-
-  listed = Result {
+  Result {
     offer: offer.label,
     market: ranking.market(offer),
     price: offer.price,
@@ -109,15 +103,6 @@ fn result_of(offer: Offer, take other_offers: List<Quote>) -> Result {
     }),
     other_offers,
   }
-
-  proof result_adds_up(listed, offer)
-  prove every known: Airports {
-    if offer_rules.follows_table(known, offer) { rules.meets_minimums(known, listed) }
-  } by {
-    if offer_rules.follows_table(known, offer) { result_is_sound(known, listed, offer) }
-  }
-
-  listed
 }
 
 // Returns, for each ranked offer, the ones that were merged into it.
@@ -262,7 +247,6 @@ pub fn Report.of(known: Airports, take inbox: Inbox) -> Report {
   proof valid_offers_are_ranked(known, supplied, batch, ranked)
   outcome = assemble(ranked, rejected)
   proof results_are_true(known, supplied, ranked, outcome.results)
-  proof results_meet_clocks(known, supplied, ranked, outcome.results)
   proof removals_are_true(known, supplied, ranked, rejected, outcome)
   proof only_invalid_offers_are_called_so(known, supplied, ranked, rejected, outcome.removed)
   proof no_result_beats_another(ranked, outcome.results)

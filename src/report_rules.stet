@@ -140,25 +140,24 @@ pub spec fn lands_at(known: Airports, row: FlightRow, time_of_day: Int) -> Bool 
     }
 }
 
-pub spec fn land_at_their_clocks(
+pub spec fn lands_at_its_clocks(
   known: Airports,
   readings: Readings,
   entries: [FlightEntry],
-  rows: [FlightRow],
+  row: DirectionRow,
 ) -> Bool {
-  rows.size == entries.size and every at, entry in entries {
-    if readings.get(entry.arrives) is some(:clock(shown)) { lands_at(known, rows[at], shown) }
+  row.flights.size == entries.size and every at, entry in entries {
+    if readings.get(entry.arrives) is some(:clock(shown)) {
+      lands_at(known, row.flights[at], shown)
+    }
   }
 }
 
 // Whether each of the result's arrivals that was only a clock is reported at that clock.
 pub spec fn meets_clocks(known: Airports, inbox: Inbox, listed: Result) -> Bool {
   inbox.offers.get(listed.offer.number - 1) is some(:entry(_, entry))
-    and land_at_their_clocks(known, inbox.readings, entry.out, listed.out.flights)
-    and if listed.back is some(back) {
-      land_at_their_clocks(known, inbox.readings, entry.back, back.direction.flights)
-    } else {
-      true
+    and every at, row in directions(listed) {
+      lands_at_its_clocks(known, inbox.readings, if at == 0 { entry.out } else { entry.back }, row)
     }
 }
 

@@ -94,72 +94,21 @@ proof fn listed_offer_is_sole_and_cheapest(
   }
 }
 
-proof fn direction_is_sound(known: Airports, row: DirectionRow, trip: Trip) {
-  require rules.shows_direction(row, trip), trips.follows_table(known, trip)
-  claim rules.has_long_enough_waits(known, row)
-  claim rules.has_slow_enough_flights(known, row)
-}
+// Each rule about a direction has a lemma of its own, which holds for an outbound or a return.
 
 proof fn direction_adds_up(row: DirectionRow, trip: Trip) {
   require rules.shows_direction(row, trip)
   claim rules.total_minutes(row) == row.minutes
 }
 
-proof fn result_adds_up(listed: Result, offer: Offer) {
-  require rules.shows_offer(listed, offer)
-  claim rules.adds_up(listed)
-
-  direction_adds_up(listed.out, offer.out)
-  if listed.back is some(back) and offer.back is some(trip) {
-    direction_adds_up(back.direction, trip)
-  }
+proof fn direction_meets_minimums(known: Airports, row: DirectionRow, trip: Trip) {
+  require rules.shows_direction(row, trip), trips.follows_table(known, trip)
+  claim rules.has_long_enough_waits(known, row)
 }
 
-proof fn result_is_sound(known: Airports, listed: Result, offer: Offer) {
-  require rules.shows_offer(listed, offer), offer_rules.follows_table(known, offer)
-  claim rules.adds_up(listed) and rules.meets_minimums(known, listed)
-  claim rules.meets_least_times(known, listed)
-  claim rules.meets_stay(known, listed)
-
-  result_adds_up(listed, offer)
-  direction_is_sound(known, listed.out, offer.out)
-  if listed.back is some(back) and offer.back is some(trip) {
-    direction_is_sound(known, back.direction, trip)
-  }
-}
-
-proof fn results_are_true(known: Airports, inbox: Inbox, ranked: Ranking, results: [Result]) {
-  require ranks_inbox(known, inbox, ranked), rules.are_listed(results, ranked)
-  require every offer in ranked.offers { offer_rules.follows_table(known, offer) }
-  claim every listed in results {
-    any offer: Offer {
-      offer_rules.is_as_supplied(known, inbox, offer)
-        and rules.shows_offer(listed, offer)
-        and rules.is_sole_and_cheapest(known, inbox, offer, results)
-    }
-  }
-
-  claim every listed in results {
-    rules.adds_up(listed) and rules.meets_minimums(known, listed)
-  }
-
-  claim every listed in results { rules.meets_least_times(known, listed) }
-  claim every listed in results { rules.meets_stay(known, listed) }
-
-  prove every listed in results {
-    every at in 0..ranked.offers.size {
-      if rules.is_result_for(listed, ranked, at) {
-        rules.is_sole_and_cheapest(known, inbox, ranked.offers[at], results)
-          and rules.adds_up(listed)
-          and rules.meets_minimums(known, listed)
-          and rules.meets_least_times(known, listed)
-          and rules.meets_stay(known, listed)
-      }
-    }
-  } by {
-    listed_offer_is_sole_and_cheapest(known, inbox, ranked, results, at)
-    result_is_sound(known, listed, ranked.offers[at])
-  }
+proof fn direction_meets_least_times(known: Airports, row: DirectionRow, trip: Trip) {
+  require rules.shows_direction(row, trip), trips.follows_table(known, trip)
+  claim rules.has_slow_enough_flights(known, row)
 }
 
 proof fn flight_lands_at_clock(
@@ -181,45 +130,75 @@ proof fn direction_meets_clocks(
   known: Airports,
   readings: Readings,
   entries: [FlightEntry],
-  rows: [FlightRow],
+  row: DirectionRow,
   trip: Trip,
 ) {
   require offer_rules.is_meant(known, readings, entries, trip)
-  require rules.shows_flights(rows, trip), trips.follows_table(known, trip)
-  claim rules.land_at_their_clocks(known, readings, entries, rows)
+  require rules.shows_direction(row, trip), trips.follows_table(known, trip)
+  claim rules.lands_at_its_clocks(known, readings, entries, row)
 
   prove every at in 0..entries.size {
     if readings.get(entries[at].arrives) is some(:clock(shown)) {
-      rules.lands_at(known, rows[at], shown)
+      rules.lands_at(known, row.flights[at], shown)
     }
   } by {
-    flight_lands_at_clock(known, readings, entries[at], rows[at], trip, trip.flights[at])
+    flight_lands_at_clock(known, readings, entries[at], row.flights[at], trip, trip.flights[at])
   }
 }
 
-proof fn result_meets_clocks(known: Airports, inbox: Inbox, listed: Result, offer: Offer) {
+// The rules that Report.of claims of each result by itself. A new one goes here, and its lemma in
+// result_meets_every_rule.
+spec fn meets_every_rule(known: Airports, inbox: Inbox, listed: Result) -> Bool {
+  rules.adds_up(listed)
+    and rules.meets_minimums(known, listed)
+    and rules.meets_least_times(known, listed)
+    and rules.meets_stay(known, listed)
+    and rules.meets_clocks(known, inbox, listed)
+}
+
+proof fn result_meets_every_rule(known: Airports, inbox: Inbox, listed: Result, offer: Offer) {
   require offer_rules.is_as_supplied(known, inbox, offer), offer_rules.follows_table(known, offer)
   require rules.shows_offer(listed, offer)
-  claim rules.meets_clocks(known, inbox, listed)
+  claim meets_every_rule(known, inbox, listed)
 
   if inbox.offers[offer.label.number - 1] is :entry(_, entry) {
-    direction_meets_clocks(known, inbox.readings, entry.out, listed.out.flights, offer.out)
+    direction_adds_up(listed.out, offer.out)
+    direction_meets_minimums(known, listed.out, offer.out)
+    direction_meets_least_times(known, listed.out, offer.out)
+    direction_meets_clocks(known, inbox.readings, entry.out, listed.out, offer.out)
     if listed.back is some(back) and offer.back is some(trip) {
       // The return follows by the same argument.
-      direction_meets_clocks(known, inbox.readings, entry.back, back.direction.flights, trip)
+      direction_adds_up(back.direction, trip)
+      direction_meets_minimums(known, back.direction, trip)
+      direction_meets_least_times(known, back.direction, trip)
+      direction_meets_clocks(known, inbox.readings, entry.back, back.direction, trip)
     }
   }
 }
 
-proof fn results_meet_clocks(known: Airports, inbox: Inbox, ranked: Ranking, results: [Result]) {
+proof fn results_are_true(known: Airports, inbox: Inbox, ranked: Ranking, results: [Result]) {
   require ranks_inbox(known, inbox, ranked), rules.are_listed(results, ranked)
   require every offer in ranked.offers { offer_rules.follows_table(known, offer) }
-  claim every listed in results { rules.meets_clocks(known, inbox, listed) } by {
-    prove every at in 0..ranked.offers.size {
-      if rules.is_result_for(listed, ranked, at) { rules.meets_clocks(known, inbox, listed) }
-    } by {
-      result_meets_clocks(known, inbox, listed, ranked.offers[at])
+  claim every listed in results {
+    any offer: Offer {
+      offer_rules.is_as_supplied(known, inbox, offer)
+        and rules.shows_offer(listed, offer)
+        and rules.is_sole_and_cheapest(known, inbox, offer, results)
     }
+  }
+
+  claim every listed in results { meets_every_rule(known, inbox, listed) }
+
+  prove every listed in results {
+    every at in 0..ranked.offers.size {
+      if rules.is_result_for(listed, ranked, at) {
+        rules.is_sole_and_cheapest(known, inbox, ranked.offers[at], results)
+          and meets_every_rule(known, inbox, listed)
+      }
+    }
+  } by {
+    listed_offer_is_sole_and_cheapest(known, inbox, ranked, results, at)
+    result_meets_every_rule(known, inbox, listed, ranked.offers[at])
   }
 }
 
