@@ -69,39 +69,25 @@ func read(text string) Reading {
 
 	date, isDate := parseAny(dateLayouts, part("date"))
 	timeOfDay, isClock := parseClock(part("clock"))
-	couldMarkDay := part("base") == "" && dayMarker.MatchString(part("offset"))
-	if !isDate || !isClock || couldMarkDay {
+	zone, fault := parseZone(part("base"), part("offset"), part("numericName"), part("name"))
+	weekday := part("weekday")
+
+	// A time with several faults gets the reason of the first case that fits, so suppliers see
+	// this order. "18:30:15-5" is in no known layout, but "18:30:15 -25:00" has seconds.
+	switch {
+	case !isDate || !isClock || fault == zoneUnclear:
 		return ReadingFlawed{FlawUnknownLayout}
-	}
-	numericName := strings.Trim(part("numericName"), "()")
-	if numericName != "" && !isSameOffset(numericName, part("offset")) {
-		return ReadingFlawed{FlawUnknownLayout}
-	}
-	if hasSeconds.MatchString(part("clock")) {
+	case hasSeconds.MatchString(part("clock")):
 		return ReadingFlawed{FlawHasSeconds}
-	}
-	if weekday := part("weekday"); weekday != "" && !strings.EqualFold(weekday, date.Format("Mon")) {
+	case weekday != "" && !strings.EqualFold(weekday, date.Format("Mon")):
 		return ReadingFlawed{FlawWrongWeekday}
+	case fault == zoneBadOffset:
+		return ReadingFlawed{FlawUnknownLayout}
+	case fault == zoneTwoOffsets:
+		return ReadingFlawed{FlawTwoOffsets}
 	}
-
-	written := Written{Wall: int(date.Unix()/60) + timeOfDay}
-	if offset := part("offset"); offset != "" {
-		minutes, isOffset := parseOffset(offset)
-		if !isOffset {
-			return ReadingFlawed{FlawUnknownLayout}
-		}
-		written.Offset = &minutes
-	}
-
-	if name := strings.Trim(part("name"), "()"); slices.Contains(universalNames, name) {
-		if written.Offset != nil && *written.Offset != 0 {
-			return ReadingFlawed{FlawTwoOffsets}
-		}
-		written.Offset = new(int)
-	} else if name != "" {
-		written.Abbreviation = &name
-	}
-	return ReadingTime{written}
+	wall := int(date.Unix()/60) + timeOfDay
+	return ReadingTime{Written{Wall: wall, Offset: zone.offset, Abbreviation: zone.abbreviation}}
 }
 
 func readClockAlone(text string) Reading {
@@ -119,6 +105,49 @@ func readClockAlone(text string) Reading {
 func parseClock(text string) (minutes int, ok bool) {
 	parsed, ok := parseAny(clockLayouts, strings.ReplaceAll(text, " ", ""))
 	return parsed.Hour()*60 + parsed.Minute(), ok && !zeroHourPM.MatchString(text)
+}
+
+// writtenZone is what a time says about its zone. A part that it doesn't give is nil.
+type writtenZone struct {
+	offset       *int
+	abbreviation *string
+}
+
+type zoneFault int
+
+const (
+	zoneSound      zoneFault = iota
+	zoneUnclear              // The offset could be a day marker, or the number after it differs.
+	zoneBadOffset            // The offset is out of range, or in no layout.
+	zoneTwoOffsets           // It names universal time, and gives another offset.
+)
+
+// parseZone reads all that follows a clock, in the parts that shape finds. In "GMT+4 (+04) GST",
+// those are "GMT", "+4", "(+04)" and "GST". Any of them may be empty.
+func parseZone(base, offset, numericName, name string) (writtenZone, zoneFault) {
+	var zone writtenZone
+	if base == "" && dayMarker.MatchString(offset) {
+		return zone, zoneUnclear
+	}
+	if numericName != "" && !isSameOffset(strings.Trim(numericName, "()"), offset) {
+		return zone, zoneUnclear
+	}
+	if offset != "" {
+		minutes, isOffset := parseOffset(offset)
+		if !isOffset {
+			return zone, zoneBadOffset
+		}
+		zone.offset = &minutes
+	}
+	if name := strings.Trim(name, "()"); slices.Contains(universalNames, name) {
+		if zone.offset != nil && *zone.offset != 0 {
+			return zone, zoneTwoOffsets
+		}
+		zone.offset = new(int)
+	} else if name != "" {
+		zone.abbreviation = &name
+	}
+	return zone, zoneSound
 }
 
 // parseOffset returns the minutes in an offset such as "-05:00" or "+3".

@@ -80,6 +80,20 @@ expect read("2027-03-10 19:05:00.0000000001") == :flawed(:has_seconds)
 expect read("Thu, 10 Mar 2027 19:05") == :flawed(:wrong_weekday)
 expect read("2027-03-10 19:05 +0200 UTC") == :flawed(:two_offsets)
 
+test "a time with several faults gets the first, in the order of read's cases" {
+  (text, flaw) = each<(Str, Flaw)>(
+    ("Thu, 2027-02-30 19:05:30 +0200 UTC", :unknown_layout),
+    ("Thu, 2027-03-10 19:05:30+2 UTC", :unknown_layout),
+    ("Thu, 2027-03-10 19:05:30 +0200 +03 UTC", :unknown_layout),
+    ("Thu, 2027-03-10 19:05:30 +2500 UTC", :has_seconds),
+    ("Thu, 2027-03-10 19:05 +2500 UTC", :wrong_weekday),
+    ("Thu, 2027-03-10 19:05 +0200 UTC", :wrong_weekday),
+    ("Wed, 2027-03-10 19:05 +2500 UTC", :unknown_layout),
+    ("Wed, 2027-03-10 19:05 +0200 UTC", :two_offsets),
+  )
+  expect read(text) == :flawed(flaw)
+}
+
 test "a clock alone is read in every layout" {
   text = each("19:05", "19:05:00", "19:05:00.000", "7:05 PM", " 07:05pm ", "7:05:00\u{a0} PM")
   expect read(text) == :clock(19 * 60 + 5)
