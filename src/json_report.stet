@@ -50,6 +50,9 @@ fn result_object(take listed: Result) -> ResultObject {
 pub fn render(take outcome: Report) -> Text {
   Report { results, removed } = take outcome
   var objects = List<ResultObject>()
+  objects.reserve(results.size)
   for listed in take results { objects.push(result_object(listed)) }
-  "{json.encode(ReportObject { results: objects, removed })}\n"
+  var text = json.encode(ReportObject { results: objects, removed })
+  text.add("\n")
+  text
 }
