@@ -13,3 +13,10 @@ code=0
 "$PROGRAM" --airports "$examples/airports.json" "$examples/offers.json" > /dev/full 2> err || code=$?
 test "$code" = 3
 grep -qF 'the output is incomplete' err
+
+# README.md's example runs as it's shown.
+fenced() { sed -n "/^\`\`\`$1\$/,/^\`\`\`\$/p" "$examples/../README.md" | sed '1d;$d'; }
+ln -s "$examples" examples
+fenced sh | sed 's|^tmp/main|"$PROGRAM"|' | sh > out
+grep -q 'offers: ' out
+fenced text | diff - out
