@@ -1,4 +1,6 @@
 // Checks each decoded offer against the table of airports.
+part proofs/checking
+
 import ./airports { Airports }
 import ./clocks { Doubt, LocalTime }
 import ./decoding { Decoded, FlightEntry, Inbox, OfferEntry, Readings }
@@ -100,49 +102,6 @@ fn check_offer(airports: Airports, readings: Readings, label: Label, entry: Offe
   Offer { label, price: entry.price, currency: entry.currency.upper_ascii(), out, back }
 }
 
-// check_offer's claims are about an entry, and check_one's are about the inbox that has it. These
-// two lemmas take that step, and unfold only the terms that it needs. Without them the prover
-// searches through the whole of what makes an offer valid, and can run out of time.
-proof fn passed_entry_is_as_supplied(
-  known: Airports,
-  inbox: Inbox,
-  entry: OfferEntry,
-  offer: Offer,
-) {
-  require identical(
-    inbox.offers.get(offer.label.number - 1),
-    some(Decoded.entry(offer.label, entry)),
-  )
-  require rules.can_be_taken(known, inbox.readings, entry)
-  require rules.is_made_from(known, inbox.readings, entry, offer)
-  claim rules.is_as_supplied(known, inbox, offer) by {
-    unfold rules.is_as_supplied(known, inbox, offer)
-    unfold rules.is_valid(known, inbox, offer.label.number)
-  }
-}
-
-proof fn failed_entry_is_invalid(
-  known: Airports,
-  inbox: Inbox,
-  entry: OfferEntry,
-  rejection: Rejection,
-) {
-  require identical(
-    inbox.offers.get(rejection.label.number - 1),
-    some(Decoded.entry(rejection.label, entry)),
-  )
-  require not rules.can_be_taken(known, inbox.readings, entry)
-  require rules.is_fair_about_speed(known, inbox.readings, entry, rejection.problem)
-  claim rules.is_invalid(known, inbox, rejection.label) by {
-    unfold rules.is_invalid(known, inbox, rejection.label)
-    unfold rules.is_valid(known, inbox, rejection.label.number)
-  }
-
-  claim rules.blames_speed_fairly(known, inbox, rejection) by {
-    unfold rules.blames_speed_fairly(known, inbox, rejection)
-  }
-}
-
 // Checks one offer of the inbox, and fails with its Rejection. Its claims are all that check_all's
 // proof needs to know about an offer, so that proof doesn't have to look into the checks above.
 fn check_one(airports: Airports, inbox: Inbox, at: Size) -> Offer {
@@ -213,7 +172,12 @@ pub fn check_all(airports: Airports, inbox: Inbox) -> Batch {
       continue
     }
 
+    spec before = batch.valid
+    spec added = offer
     batch.valid.push(offer)
+
+    // This only keeps the proof short.
+    proof one_more_is_as_supplied(airports, inbox, before, added, batch.valid)
   }
 
   batch

@@ -68,8 +68,6 @@ pub spec fn is_valid(known: Airports, inbox: Inbox, number: Int) -> Bool {
 
 // Whether the label is that of an offer in the inbox that isn't valid.
 pub spec fn is_invalid(known: Airports, inbox: Inbox, label: Label) -> Bool {
-  opaque
-
   inbox.offers.get(label.number - 1) is some(offer)
     and label_of(offer) == label
     and not is_valid(known, inbox, label.number)
@@ -114,6 +112,15 @@ pub spec fn is_as_supplied(known: Airports, inbox: Inbox, offer: Offer) -> Bool 
     and inbox.offers[offer.label.number - 1] is :entry(label, entry)
     and offer.label == label
     and is_made_from(known, inbox.readings, entry, offer)
+}
+
+// is_as_supplied is opaque, so the prover doesn't see at once that it holds of an offer's copy.
+pub proof fn copy_is_as_supplied(known: Airports, inbox: Inbox, offer: Offer, twin: Offer) {
+  require identical(offer, twin), is_as_supplied(known, inbox, offer)
+  claim is_as_supplied(known, inbox, twin) by {
+    unfold is_as_supplied(known, inbox, offer)  // Each part of this is then known,
+    unfold is_as_supplied(known, inbox, twin)   // and is the same as that part of this.
+  }
 }
 
 // Whether both directions keep to the table's clocks, and the stay to its minimums.
@@ -162,8 +169,6 @@ pub spec fn is_fair_about_speed(
 
 // Whether the rejection says "too quick" only if one of its own offer's flights is.
 pub spec fn blames_speed_fairly(known: Airports, inbox: Inbox, rejection: Rejection) -> Bool {
-  opaque
-
   rejection.problem is :malformed(_)
     or (inbox.offers.get(rejection.label.number - 1) is some(:entry(_, entry))
       and is_fair_about_speed(known, inbox.readings, entry, rejection.problem))

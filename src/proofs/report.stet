@@ -11,15 +11,6 @@ spec fn ranks_inbox(known: Airports, inbox: Inbox, ranked: Ranking) -> Bool {
     }
 }
 
-proof fn copy_is_as_supplied(known: Airports, inbox: Inbox, offer: Offer, twin: Offer) {
-  require identical(offer, twin), offer_rules.is_as_supplied(known, inbox, offer)
-  claim offer_rules.is_as_supplied(known, inbox, twin) by {
-    // Unfolding just this keeps the prover out of what makes an offer valid.
-    unfold offer_rules.is_as_supplied(known, inbox, offer)
-    unfold offer_rules.is_as_supplied(known, inbox, twin)
-  }
-}
-
 proof fn sorting_keeps_offers(known: Airports, inbox: Inbox, valid: [Offer], sorted: [Offer]) {
   require is_permutation(sorted, valid)
   require every offer in valid { offer_rules.is_as_supplied(known, inbox, offer) }
@@ -28,7 +19,7 @@ proof fn sorting_keeps_offers(known: Airports, inbox: Inbox, valid: [Offer], sor
     prove every offer in valid {
       if identical(offer, twin) { offer_rules.is_as_supplied(known, inbox, twin) }
     } by {
-      copy_is_as_supplied(known, inbox, offer, twin)
+      offer_rules.copy_is_as_supplied(known, inbox, offer, twin)
     }
   }
 }
@@ -234,8 +225,8 @@ proof fn ranked_number_is_valid(known: Airports, inbox: Inbox, ranked: [Offer], 
   require any offer in ranked { offer.label.number == number }
   claim offer_rules.is_valid(known, inbox, number)
 
-  // Unfolding just this keeps the prover out of what makes an offer valid.
   prove every offer in ranked { offer_rules.is_valid(known, inbox, offer.label.number) } by {
+    // Unfolding just this keeps the prover out of what makes an offer valid.
     unfold offer_rules.is_as_supplied(known, inbox, offer)
   }
 }
@@ -253,10 +244,8 @@ proof fn only_invalid_offers_are_called_so(
     (removal.kind == :invalid) == not offer_rules.is_valid(known, inbox, removal.offer.number)
   } by {
     if removal.kind == :invalid {
-      prove any rejection in rejected { rejection.label.number == removal.offer.number }
       rejected_number_is_invalid(known, inbox, rejected, removal.offer.number)
     } else {
-      prove any offer in ranked.offers { offer.label.number == removal.offer.number }
       ranked_number_is_valid(known, inbox, ranked.offers, removal.offer.number)
     }
   }
