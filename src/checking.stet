@@ -159,6 +159,8 @@ pub fn check_all(airports: Airports, inbox: Inbox) -> Batch {
   var batch = Batch { valid: [], rejected: [] }
   for at in 0..inbox.offers.size {
     invariant every done in batch.valid { done.label.number <= at }
+
+    // Each offer so far is as check_one claimed.
     invariant every done in batch.valid { rules.is_as_supplied(airports, inbox, done) }
     invariant every done in batch.valid { rules.follows_table(airports, done) }
     invariant every done in batch.rejected { rules.is_invalid(airports, inbox, done.label) }
